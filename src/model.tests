@@ -1,0 +1,103 @@
+// Small choirs for generated tests, and a slow model of SPEC.md that calls none of the library.
+import random
+import ./beats { Ticks }
+import ./music { Choir, Neighbors, Part, Phrase, Plan, Singer, Window }
+
+// Makes a choir and a phrase that are small enough for the model to try every plan.
+pub fn small_case(edit rng: random.Rng) -> (Choir, Phrase) {
+  part_count = rng.between(1, 2)
+  length = rng.between(1, 10)
+  var singers = List<Singer>(), neighbors = List<Neighbors>(), windows = List<Window>()
+  for right in 0..rng.between(2, 5) {
+    singers.push(Singer {
+      name: "singer {right}",
+      part: rng.below(part_count),
+      capacity: rng.between(1, 7),
+      breath: rng.between(1, 3),
+    })
+
+    for left in 0..right {
+      if rng.chance(0.4) { neighbors.push(Neighbors { left, right }) }
+    }
+  }
+
+  for _ in 0..rng.below(4) {
+    start = rng.below(length)
+    windows.push(Window { start, end: min(length, start + rng.between(1, 4)) })
+  }
+
+  var parts = List<Part>()
+  for part in 0..part_count {
+    size = singers.count(singer => singer.part == part)
+    spare = if rng.chance(0.1) { rng.between(-1, 0) } else { rng.between(1, 2) }
+    parts.push(Part { name: "part {part}", minimum: max(0, size - spare) })
+  }
+
+  (Choir { parts, singers, neighbors }, Phrase { name: "Amen", length, windows })
+}
+
+// Marks each tick in which the singer is silent. Returns none if they can't sing the phrase so.
+fn silences(singer: Singer, starts: [Ticks], length: Int) -> List<Bool>? {
+  if not starts.is_sorted() { return none }
+  var silent = List.filled(length, false)
+  for start in starts {
+    for tick in start..start + singer.breath {
+      if tick >= length or silent[tick] { return none }
+      silent[tick] = true
+    }
+  }
+
+  var sung = 0
+  for is_silent in silent {
+    sung = if is_silent { 0 } else { sung + 1 }
+    if sung > singer.capacity { return none }
+  }
+
+  silent
+}
+
+// Whether the first singers' silences keep the rules, supposing that the others never breathe.
+fn sound_right(choir: Choir, phrase: Phrase, silent: [List<Bool>]) -> Bool {
+  for tick in 0..phrase.length {
+    for position, part in choir.parts {
+      var voices = 0
+      for at, singer in choir.singers {
+        if singer.part == position and not (at < silent.size and silent[at][tick]) { voices += 1 }
+      }
+
+      if voices < part.minimum { return false }
+    }
+  }
+
+  phrase.windows.all(window => choir.neighbors.all(pair => {
+    [pair.left, pair.right].any(at => {
+      at >= silent.size or not silent[at][window.start..window.end].has(true)
+    })
+  }))
+}
+
+pub fn accepts(choir: Choir, phrase: Phrase, plan: Plan) -> Bool {
+  if plan.breaths.size != choir.singers.size { return false }
+  var silent = List<List<Bool>>()
+  for at, singer in choir.singers {
+    silent.push(silences(singer, plan.breaths[at], phrase.length) else return false)
+  }
+
+  sound_right(choir, phrase, silent)
+}
+
+// Lists every way in which one singer could get through a phrase.
+pub fn ways_to_sing(singer: Singer, length: Int) -> List<List<Ticks>> {
+  var ways: List<List<Ticks>> = [[]]
+  for start in 0..=length - singer.breath {
+    for at in 0..ways.size {
+      if ways[at].all(earlier => earlier + singer.breath <= start) {
+        var longer = copy ways[at]
+        longer.push(start)
+        ways.push(longer)
+      }
+    }
+  }
+
+  ways.filter(starts => silences(singer, starts, length) is not none)
+}

@@ -1,0 +1,38 @@
+// What the director supplies, and the plan that they get back.
+import ./beats { Length, Ticks }
+
+// A voice part, with the fewest voices that it needs at any moment.
+pub data Part { name: Text, minimum: Size }
+
+pub data Singer {
+  name: Text,
+  part: Size,        // A position in the choir's parts.
+  capacity: Length,  // How long they can sing on one breath.
+  breath: Length,    // How long breathing takes them.
+}
+
+// Two singers who stand beside each other, as positions in the choir's singers.
+pub data Neighbors { left: Size, right: Size } where left != right
+
+pub data Choir { parts: List<Part>, singers: List<Singer>, neighbors: List<Neighbors> }
+  where every singer in singers { singer.part < parts.size },
+    every pair in neighbors { pair.left < singers.size and pair.right < singers.size }
+
+// A protected window. It includes its start, and not its end.
+pub data Window { start: Ticks, end: Ticks } where start < end
+
+pub data Phrase { name: Text, length: Length, windows: List<Window> = [] }
+  where every window in windows { window.end <= length }
+
+// For each of the choir's singers, the moments at which their breaths start, in order.
+pub data Plan { breaths: List<List<Ticks>> }
+
+// Returns the positions of the singers who sing a part.
+pub fn Choir.members(self, part: Int) -> List<Size> {
+  var members = List<Size>()
+  for position, singer in @singers {
+    if singer.part == part { members.push(position) }
+  }
+
+  members
+}
