@@ -1,0 +1,13 @@
+// Limits a search by counting its steps and not by the clock, so that a file gets the same answer
+// on every machine.
+
+pub data OutOfSteps {}
+pub data Budget { steps_left: Size }
+
+// Call this before the work is done, so that the budget limits memory as well as time.
+pub fn Budget.spend(edit self, steps: Int) fails OutOfSteps {
+  require steps >= 0
+
+  if steps > @steps_left { fail OutOfSteps {} }
+  @steps_left -= steps
+}
