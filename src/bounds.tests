@@ -2,11 +2,6 @@ import ./model
 
 type Small = Int where 1 <= it <= 5
 
-fn is_needless(singer: Singer, starts: [Ticks], at: Size, length: Int) -> Bool {
-  resumed = if at == 0 { 0 } else { starts[at - 1] + singer.breath }
-  (starts.get(at + 1) else length) - resumed <= singer.capacity
-}
-
 test "moving a breath earlier pulls the later ones along, and adds one if it's needed" {
   var budget = Budget { steps_left: 10_000 }
   singer = Singer { name: "Ann", part: 0, capacity: 8, breath: 2 }
@@ -23,9 +18,8 @@ test "the bounds cover every way to sing, and the latest starts are one" (
   var budget = Budget { steps_left: 1_000_000 }
   singer = Singer { name: "Ann", part: 0, capacity, breath }
   for length in 1..=10 {
-    ways = model.ways_to_sing(singer, length).filter(starts => {
-      not List.filled_by(starts.size, at => is_needless(singer, starts, at, length)).has(true)
-    })
+    ways = model.ways_to_sing(singer, length)
+      .filter(starts => { not model.has_needless_breath(singer, starts, length) })
 
     bounds = Bounds.new(singer, length, edit budget) else {
       expect ways.is_empty()

@@ -101,3 +101,43 @@ pub fn ways_to_sing(singer: Singer, length: Int) -> List<List<Ticks>> {
 
   ways.filter(starts => silences(singer, starts, length) is not none)
 }
+
+// Tries every plan in which just these singers have to breathe.
+pub fn has_plan_for(choir: Choir, phrase: Phrase, singers: [Size]) -> Bool {
+  patterns = List.filled_by(choir.singers.size, at => {
+    if not singers.has(at) { return [List.filled(phrase.length, false)] }
+    singer = choir.singers[at]
+    ways_to_sing(singer, phrase.length)
+      .filter(starts => not has_needless_breath(singer, starts, phrase.length))
+      .filter_map(starts => silences(singer, starts, phrase.length))
+  })
+
+  var silent = List<List<Bool>>()
+  can_finish(choir, phrase, patterns, edit silent)
+}
+
+pub fn has_plan(choir: Choir, phrase: Phrase) -> Bool {
+  has_plan_for(choir, phrase, List.filled_by(choir.singers.size, at => Size(at)))
+}
+
+pub fn has_needless_breath(singer: Singer, starts: [Ticks], length: Int) -> Bool {
+  starts.any(left_out => {
+    silences(singer, starts.filter(start => start != left_out), length) is not none
+  })
+}
+
+fn can_finish(
+  choir: Choir,
+  phrase: Phrase,
+  patterns: [List<List<Bool>>],
+  edit silent: List<List<Bool>>,
+) -> Bool {
+  if not sound_right(choir, phrase, silent) { return false }
+  for pattern in patterns.get(silent.size) else return true {
+    silent.push(pattern)
+    if can_finish(choir, phrase, patterns, edit silent) { return true }
+    _ = silent.pop()
+  }
+
+  false
+}

@@ -1,0 +1,211 @@
+// A complete search: given enough steps, it finds a plan or shows that there is none.
+//
+// Everyone starts out breathing as late as they can. Where those breaths clash, no breath can move
+// later, so one of them has to move earlier. The search tries each in turn, and backs up when a
+// clash has no way out.
+import random
+import ./beats { Ticks }
+import ./bounds { Bounds }
+import ./budget { Budget }
+import ./music { Choir, Phrase, Plan, Window }
+
+// `no_plan` lists singers who would have no plan even if nobody else ever had to breathe.
+pub type Answer = found(Plan) | no_plan(singers: List<Size>)
+
+// Has one breath of one singer start no later than `limit`.
+data Move { singer: Size, breath: Size, limit: Int }
+
+// Every plan that's within the current bounds makes at least one of these moves.
+type Clash = List<Move>
+
+// A clash that the search is working through.
+data Choice {
+  clash: Clash,
+  untried: List<Move>,
+  blamed: Set<Size> = Set(),  // The singers who defeated the moves that were tried.
+  trail_size: Size,           // How much of the trail is from before the last move.
+}
+
+data Search {
+  choir: read Choir,
+  phrase: read Phrase,
+  members: List<List<Size>>,         // For each part.
+  bounds: List<Bounds>,              // For each singer.
+  trouble: List<Int>,                // For each singer, how many dead ends they have been in.
+  trail: List<(Size, Bounds)> = [],  // Singers' earlier bounds, for undoing moves.
+  rng: random.Rng = random.new(1),
+}
+
+const first_patience = 50
+
+// The steps that are charged for each breath or pair of neighbors that's looked at.
+const steps_per_look = 16
+
+// Each part has to have at least as many singers as its minimum.
+pub fn search(choir: Choir, phrase: Phrase, edit budget: Budget) -> Answer {
+  var bounds = List<Bounds>()
+  for position, singer in choir.singers {
+    bounds.push(Bounds.new(singer, phrase.length, edit budget) else return :no_plan([position]))
+  }
+
+  var state = Search {
+    choir,
+    phrase,
+    members: List.filled_by(choir.parts.size, part => choir.members(part)),
+    bounds,
+    trouble: List.filled(choir.singers.size, 1),
+  }
+
+  // Starting again lets the singers who have caused the most trouble be settled first.
+  var patience = first_patience
+  loop {
+    if state.run(patience, edit budget) is some(answer) { return answer }
+    state.undo_to(0)
+    patience += patience / 4
+  }
+}
+
+// Returns none after `patience` dead ends.
+fn Search.run(edit self, patience: Int, edit budget: Budget) -> Answer? {
+  var choices = List<Choice>(), dead_ends = 0
+  while dead_ends < patience {
+    clash = @tightest_clash(edit budget) else return :found(@latest_plan())
+    untried = @open_moves(clash)
+    if untried.is_empty() {
+      dead_ends += 1
+      for move in clash { @trouble[move.singer] += 1 }
+    }
+
+    choices.push(Choice { clash, untried, trail_size: @trail.size })
+    if @make_next_move(edit choices, edit budget) is some(blamed) {
+      return :no_plan(blamed.keys().sorted())
+    }
+  }
+
+  none
+}
+
+// Makes the next move that hasn't been tried, backing up as far as that takes. If there is none
+// left, returns the singers who are to blame.
+fn Search.make_next_move(edit self, edit choices: List<Choice>, edit budget: Budget) -> Set<Size>? {
+  var defeat: Set<Size>? = none  // Who defeated the last move, if it has been defeated.
+  while choices.pop() is some(last) {
+    var choice = last
+    if defeat.take() is some(blamed) {
+      move = choice.untried.pop() else panic("a move stays listed while it's tried")
+      @undo_to(choice.trail_size)
+      choice.blamed.add_all(blamed)
+
+      // A move that played no part in the defeat can't be improved on, so go further back.
+      if not blamed.has(move.singer) {
+        defeat = choice.blamed
+        continue
+      }
+
+      @remember(move.singer)
+      @bounds[move.singer].start_after(move.breath, move.limit, edit budget)
+    }
+
+    move = copy choice.untried.last() else {
+      choice.blamed.extend(choice.clash.map(each => each.singer))
+      defeat = choice.blamed
+      continue
+    }
+
+    choices.push(Choice { ..choice, trail_size: @trail.size })
+    @remember(move.singer)
+    if @bounds[move.singer].start_by(move.breath, move.limit, edit budget) { return none }
+    defeat = Set.of([move.singer])
+  }
+
+  defeat
+}
+
+fn Search.remember(edit self, singer: Size) { @trail.push((singer, @bounds[singer])) }
+
+fn Search.undo_to(edit self, trail_size: Size) {
+  while @trail.size > trail_size and @trail.pop() is some((singer, bounds)) {
+    @bounds[singer] = bounds
+  }
+}
+
+fn Search.latest_plan(self) -> Plan {
+  Plan { breaths: @bounds.map(bounds => bounds.latest.map(start => Ticks(start))) }
+}
+
+// How much earlier still the breath could go after the move. It's negative if the move is barred.
+fn Search.slack(self, move: Move) -> Int { move.limit - @bounds[move.singer].earliest[move.breath] }
+
+// Returns the moves that aren't barred, with the most promising one last.
+fn Search.open_moves(edit self, clash: Clash) -> List<Move> {
+  var moves = clash.filter(move => @slack(move) >= 0)
+  @rng.shuffle(edit moves)
+  moves.sort_by(move => @slack(move))
+  moves
+}
+
+// Returns the clash that has the fewest ways out, for the trouble that its singers have caused.
+fn Search.tightest_clash(self, edit budget: Budget) -> Clash? {
+  var clashes = List<Clash>()
+  for window in @phrase.windows { @add_window_clashes(window, edit clashes, edit budget) }
+  for part in 0..@members.size { @add_part_clashes(part, edit clashes, edit budget) }
+  clashes.min_by(clash => {
+    ways_out = clash.count(move => @slack(move) >= 0)
+    F64(ways_out - 1) / F64(clash.sum(move => @trouble[move.singer]))
+  })
+}
+
+fn Search.add_window_clashes(self, window: Window, edit clashes: List<Clash>, edit budget: Budget) {
+  budget.spend(steps_per_look * @choir.neighbors.size)
+  for pair in @choir.neighbors {
+    left = @move_out_of(window, pair.left) else continue
+    right = @move_out_of(window, pair.right) else continue
+    clashes.push([left, right])
+  }
+}
+
+// Returns the move that the singer needs to stay out of the window, or none if they are out of it.
+fn Search.move_out_of(self, window: Window, singer: Size) -> Move? {
+  voice = @choir.singers[singer]
+  starts = @bounds[singer].latest
+  breath = starts.partition_point(start => start + voice.breath <= window.start)
+  if (try starts.get(breath)) >= window.end { return none }
+
+  // No move helps a singer who can't sing through the window, so theirs is barred.
+  can_last = voice.capacity >= window.end - window.start
+  Move { singer, breath, limit: if can_last { window.start - voice.breath } else { -1 } }
+}
+
+// Adds a clash for each breath that starts when the part has no voice to spare.
+fn Search.add_part_clashes(self, part: Size, edit clashes: List<Clash>, edit budget: Budget) {
+  spare = @members[part].size - @choir.parts[part].minimum
+  var breaths = List<Breath>()
+  for singer in @members[part] {
+    budget.spend(steps_per_look * (@bounds[singer].latest.size * (spare + 1) + 1))
+    for number, start in @bounds[singer].latest {
+      breaths.push(Breath { singer, number, start, end: start + @choir.singers[singer].breath })
+    }
+  }
+
+  breaths.sort_by_int(breath => breath.start)
+  var together = List<Breath>()
+  for breath in breaths {
+    together.retain(other => other.end > breath.start)
+    together.push(breath)
+    if together.size > spare { clashes.push(clash_of(together.last_items(spare + 1))) }
+  }
+}
+
+data Breath { singer: Size, number: Size, start: Int, end: Int }
+
+// These breaths, which are in order of their starts, can't all overlap. So one of them has to end
+// by the time that the last of the others starts.
+fn clash_of(breaths: [Breath]) -> Clash {
+  last = breaths.size - 1
+  List.filled_by(breaths.size, at => {
+    breath = breaths[at]
+    rival = breaths.get(if at == last { last - 1 } else { last })
+    limit = if rival is some(other) { other.start - (breath.end - breath.start) } else { -1 }
+    Move { singer: breath.singer, breath: breath.number, limit }
+  })
+}
