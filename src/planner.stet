@@ -1,0 +1,51 @@
+// The library's entry point, which plans the breaths of one phrase.
+import ./budget { Budget, OutOfSteps }
+import ./check
+import ./exhaustive
+import ./music { Choir, Phrase, Plan }
+import ./obstacles { Obstacle }
+
+pub type Cause = impossible(Obstacle) | gave_up
+pub data NoPlan { phrase: Text, cause: Cause }
+
+pub Cause is Shown {
+  fn text(self) -> Text {
+    match self {
+      :impossible(obstacle) => "impossible: {obstacle}"
+      :gave_up => "the search gave up, so there may still be a plan"
+    }
+  }
+}
+
+pub NoPlan is Shown {
+  fn text(self) -> Text { "{@phrase}: {@cause}" }
+}
+
+pub const default_steps = 1_000_000_000
+
+// Plans a phrase that everyone starts on full lungs. The search gives up after `steps`.
+pub fn plan(choir: Choir, phrase: Phrase, steps: Size = default_steps) -> Plan fails NoPlan {
+  claim if succeeds { check.keeps_the_rules(choir, phrase, result) }
+  claim if fails NoPlan(failure) { failure.phrase == phrase.name }
+
+  var budget = Budget { steps_left: steps }
+  proposed = propose(choir, phrase, edit budget) catch e {
+    cause: Cause = match e {
+      Obstacle(obstacle) => :impossible(obstacle)
+      OutOfSteps(_) => :gave_up
+    }
+
+    fail NoPlan { phrase: phrase.name, cause }
+  }
+
+  if not check.is_valid(choir, phrase, proposed) { panic("a search proposed a wrong plan") }
+  proposed
+}
+
+fn propose(choir: Choir, phrase: Phrase, edit budget: Budget) -> Plan {
+  if obstacles.find(choir) is some(obstacle) { fail obstacle }
+  match exhaustive.search(choir, phrase, edit budget) {
+    :found(found) => found
+    :no_plan(singers) => fail Obstacle.breaths_clash(singers.map(at => choir.singers[at].name))
+  }
+}
