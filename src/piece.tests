@@ -1,0 +1,95 @@
+const sample = """
+  # Two altos and a bass.
+  part alto: at least 1
+  part low bass: at least 0
+  singer Ann Lee: alto, lasts 7.5, breathes 0.5
+  singer Zoë: Alto, lasts 8, breathes 1
+  singer Cal: low bass, lasts 10, breathes 1.25
+  row: ann lee, ZOË,Cal
+
+  phrase No. 2: Kyrie, in F#: 12
+    protect: 4 to 6.5
+    protect: 5 to 12
+  phrase Amen: 4
+  """
+
+test "every kind of line is read" {
+  expect parse(sample) == Piece {
+    choir: Choir {
+      parts: [Part { name: "alto", minimum: 1 }, Part { name: "low bass", minimum: 0 }],
+      singers: [
+        Singer { name: "Ann Lee", part: 0, capacity: 30, breath: 2 },
+        Singer { name: "Zoë", part: 0, capacity: 32, breath: 4 },
+        Singer { name: "Cal", part: 1, capacity: 40, breath: 5 },
+      ],
+      neighbors: [Neighbors { left: 0, right: 1 }, Neighbors { left: 1, right: 2 }],
+    },
+    phrases: [
+      Phrase {
+        name: "No. 2: Kyrie, in F#",
+        length: 48,
+        windows: [Window { start: 16, end: 26 }, Window { start: 20, end: 48 }],
+      },
+      Phrase { name: "Amen", length: 16 },
+    ],
+  }
+}
+
+test "a file from Windows reads the same" {
+  expect parse("\u{feff}" + sample.replace("\n", "\r\n")) == parse(sample)
+}
+
+fn problem_with(line: Str) -> Text {
+  _ = parse("{sample}\n{line}") catch e {
+    expect e.number == 13
+    return e.problem
+  }
+
+  "accepted"
+}
+
+test "a line that's laid out wrongly is refused" {
+  expect problem_with("phrase Amen 4") == "expected a colon"
+  expect problem_with(each("prase Amen: 4", "phrase: 4", ": 4", "row Cal: Zoë"))
+    == "expected part NAME, singer NAME, row, phrase NAME or protect before the colon"
+  expect problem_with("part tenor: 2") == "expected part NAME: at least VOICES"
+  expect problem_with(each("singer Di: alto", "singer Di: alto, breathes 1, lasts 8"))
+    == "expected singer NAME: PART, lasts BEATS, breathes BEATS"
+  expect problem_with("protect: 1-2") == "expected protect: BEAT to BEAT"
+}
+
+test "a name has to stand for one part or singer" {
+  expect problem_with("part ALTO: at least 1") == `there is already a part named "ALTO"`
+  expect problem_with("singer Zoe\u{308}: alto, lasts 8, breathes 1")
+    == "there is already a singer named \"Zoe\u{308}\""
+  expect problem_with("singer Di: tenor, lasts 8, breathes 1")
+    == `no part named "tenor" is listed above`
+  expect problem_with("singer Lee, Di: alto, lasts 8, breathes 1")
+    == "a singer's name can't have a comma or a colon"
+  expect problem_with("row: Cal, Di") == `no singer named "Di" is listed above`
+  expect problem_with("row: Cal, cal") == "Cal is beside themself"
+}
+
+test "a number has to be in range" {
+  expect problem_with("part tenor: at least -1") == `expected a number of voices, and not "-1"`
+  expect problem_with(each("phrase Amen: 0", "singer Di: alto, lasts 8, breathes 0"))
+    == "expected more than 0 beats"
+  expect problem_with("phrase Amen: 4.1")
+    == `expected 0 to 1,000,000,000 beats in steps of 0.25, and not "4.1"`
+}
+
+test "a window has to be inside a phrase" {
+  expect problem_with("protect: 2 to 2") == "a window has to end after it starts"
+  expect problem_with("protect: 2 to 4.25") == "the phrase ends at 4, before this does"
+  expect parse("protect: 0 to 1") fails BadLine {
+    number: 1,
+    problem: "expected a phrase above this window",
+  }
+}
+
+test "a damaged file is read or refused, with no panic" (position: u16, new_byte: u8?) {
+  var input = copy sample.bytes
+  index = Int(position) % input.size
+  if new_byte is some(byte) { input[index] = byte } else { input.truncate(index) }
+  _ = parse(input.utf8_lossy()) catch e { expect 1 <= e.number <= 13 }
+}
