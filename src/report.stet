@@ -1,0 +1,34 @@
+// Writes a plan for people to read.
+import unicode
+import ./beats { Ticks }
+import ./music { Choir, Plan, Singer }
+
+// Returns a table with a line for each singer.
+pub fn breaths(choir: Choir, plan: Plan) -> Text {
+  var rows = List<List<Text>>()
+  for at, singer in choir.singers {
+    rows.push([
+      "  {singer.name}",
+      choir.parts[singer.part].name,
+      describe(singer, plan.breaths[at]),
+    ])
+  }
+
+  unicode.format_table(rows, [])
+}
+
+fn describe(singer: Singer, starts: [Ticks]) -> Text {
+  if starts.is_empty() { return "no breath" }
+  starts.map(start => "{beats.format(start)} to {beats.format(start + singer.breath)}").join(", ")
+}
+
+test "each singer's breaths are listed in beats" {
+  choir = Choir {
+    parts: [music.Part { name: "alto", minimum: 1 }],
+    singers: ["Ann Lee", "Bea"].map(name => Singer { name, part: 0, capacity: 40, breath: 3 }),
+    neighbors: [],
+  }
+
+  expect breaths(choir, Plan { breaths: [[8, 33], []] })
+    == "  Ann Lee  alto  2 to 2.75, 8.25 to 9\n  Bea      alto  no breath\n"
+}
