@@ -43,7 +43,7 @@ pub fn plan(choir: Choir, phrase: Phrase, steps: Size = default_steps) -> Plan f
 }
 
 fn propose(choir: Choir, phrase: Phrase, edit budget: Budget) -> Plan {
-  if obstacles.find(choir) is some(obstacle) { fail obstacle }
+  if obstacles.find(choir, phrase, edit budget) is some(obstacle) { fail obstacle }
   match exhaustive.search(choir, phrase, edit budget) {
     :found(found) => found
     :no_plan(singers) => fail Obstacle.breaths_clash(singers.map(at => choir.singers[at].name))
