@@ -2,6 +2,7 @@
 import ./budget { Budget, OutOfSteps }
 import ./check
 import ./exhaustive
+import ./grid { Grid }
 import ./music { Choir, Phrase, Plan }
 import ./obstacles { Obstacle }
 
@@ -44,8 +45,9 @@ pub fn plan(choir: Choir, phrase: Phrase, steps: Size = default_steps) -> Plan f
 
 fn propose(choir: Choir, phrase: Phrase, edit budget: Budget) -> Plan {
   if obstacles.find(choir, phrase, edit budget) is some(obstacle) { fail obstacle }
-  match exhaustive.search(choir, phrase, edit budget) {
-    :found(found) => found
+  grid = Grid.new(choir, phrase)
+  match exhaustive.search(grid.choir, grid.phrase, edit budget) {
+    :found(found) => grid.to_ticks(found)
     :no_plan(singers) => fail Obstacle.breaths_clash(singers.map(at => choir.singers[at].name))
   }
 }

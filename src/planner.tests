@@ -65,3 +65,27 @@ test "a shortage of steps never makes a phrase impossible" (seed: u64) {
     _ = plan(choir, phrase, steps) catch e { expect e.cause == :gave_up }
   }
 }
+
+test "a phrase in whole beats is planned in whole beats, unless no quarter beats would do" (
+  seed: u64,
+) {
+  var rng = random.new(seed)
+  (choir, phrase) = model.small_case(edit rng)
+  singers = choir.singers.map(singer => {
+    Singer { ..singer, capacity: singer.capacity * 4, breath: singer.breath * 4 }
+  })
+
+  windows = phrase.windows.map(window => Window { start: window.start * 4, end: window.end * 4 })
+  slow_choir = Choir { ..choir, singers }
+  slow_phrase = Phrase { name: "Amen", length: phrase.length * 4, windows }
+  planned = plan(slow_choir, slow_phrase) catch e {
+    expect e.cause is :impossible(_)
+    var budget = Budget { steps_left: default_steps }
+    expect obstacles.find(slow_choir, slow_phrase, edit budget) is not none
+      or exhaustive.search(slow_choir, slow_phrase, edit budget) is :no_plan(_)
+    return
+  }
+
+  expect model.accepts(slow_choir, slow_phrase, planned)
+  expect planned.breaths.all(starts => starts.all(start => start % 4 == 0))
+}

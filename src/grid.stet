@@ -1,0 +1,48 @@
+// Lets the searches count in whole or half beats when all of the director's numbers do. They then
+// have fewer moments to try, and singers aren't given finer beats than the director wrote.
+//
+// No phrase becomes impossible. Every rule compares two moments, or their distance with a length
+// that's on the grid, so a plan stays valid if each breath is moved back to the grid.
+import ./beats { Length }
+import ./music { Choir, Phrase, Plan, Singer, Window }
+
+// A choir and a phrase whose times are counted in units of `step` ticks.
+pub data Grid { step: Length, choir: Choir, phrase: Phrase }
+
+pub fn Grid.new(choir: Choir, phrase: Phrase) -> Grid {
+  var step = phrase.length.gcd(beats.ticks_per_beat)
+  for singer in choir.singers { step = step.gcd(singer.capacity).gcd(singer.breath) }
+  for window in phrase.windows { step = step.gcd(window.start).gcd(window.end) }
+
+  singers = choir.singers.map(singer => {
+    Singer { ..singer, capacity: singer.capacity / step, breath: singer.breath / step }
+  })
+
+  windows = phrase.windows.map(window => {
+    Window { start: window.start / step, end: window.end / step }
+  })
+
+  Grid {
+    step,
+    choir: Choir { ..choir, singers },
+    phrase: Phrase { name: phrase.name, length: phrase.length / step, windows },
+  }
+}
+
+pub fn Grid.to_ticks(self, plan: Plan) -> Plan {
+  Plan { breaths: plan.breaths.map(starts => starts.map(start => start * @step)) }
+}
+
+test "the step is the largest that fits every number, up to a beat" {
+  (capacity, breath, end, step) =
+    each((32, 8, 16, 4), (30, 8, 16, 2), (32, 3, 16, 1), (32, 8, 18, 2))
+  choir = Choir {
+    parts: [music.Part { name: "alto", minimum: 0 }],
+    singers: [Singer { name: "Ann", part: 0, capacity, breath }],
+    neighbors: [],
+  }
+
+  grid = Grid.new(choir, Phrase { name: "Amen", length: 64, windows: [Window { start: 8, end }] })
+  expect grid.step == step and grid.phrase.length * step == 64
+  expect grid.to_ticks(Plan { breaths: [[3]] }) == Plan { breaths: [[3 * step]] }
+}
