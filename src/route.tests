@@ -1,0 +1,29 @@
+import random
+import ./model
+
+fn total(starts: [Ticks], costs: [Cost]) -> (Int, Int, Int) {
+  (starts.sum(at => costs[at].clashes), starts.size, starts.sum(at => costs[at].blemishes))
+}
+
+test "an extra breath is taken to avoid a clash, but not to avoid a blemish" {
+  singer = Singer { name: "Ann", part: 0, capacity: 4, breath: 1 }
+  expect cheapest(singer, 9, at => Cost { breaths: 1, blemishes: if at == 4 { 99 } else { 0 } })
+    == [4]
+  expect cheapest(singer, 9, at => Cost { breaths: 1, clashes: if at == 4 { 1 } else { 0 } })
+    == [3, 8]
+}
+
+test "no way to sing is cheaper" (seed: u64) {
+  var rng = random.new(seed)
+  singer = Singer { name: "Ann", part: 0, capacity: rng.between(1, 5), breath: rng.between(1, 5) }
+  length = rng.between(1, 10)
+  costs =
+    List.filled_by(length, _ => Cost { clashes: rng.below(2), breaths: 1, blemishes: rng.below(9) })
+  ways = model.ways_to_sing(singer, length)
+  starts = cheapest(singer, length, at => costs[at]) else {
+    expect ways.is_empty()
+    return
+  }
+
+  expect ways.has(starts) and ways.all(way => total(way, costs) >= total(starts, costs))
+}
