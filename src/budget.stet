@@ -11,3 +11,10 @@ pub fn Budget.spend(edit self, steps: Int) fails OutOfSteps {
   if steps > @steps_left { fail OutOfSteps {} }
   @steps_left -= steps
 }
+
+type Percent = Int where 0 <= it <= 100
+
+// Returns a separate budget for one stage of the work.
+pub fn Budget.share(self, percent: Percent) -> Budget {
+  Budget { steps_left: @steps_left * percent / 100 }
+}

@@ -141,3 +141,51 @@ fn can_finish(
 
   false
 }
+
+// Makes a choir of four parts around a plan that's chosen first, so that it's known to have one.
+// Each singer can only just last that plan, and each part only just keeps its minimum.
+pub fn planted_case(edit rng: random.Rng, part_size: Size, length: Int) -> (Choir, Phrase) {
+  windows = List.filled_by(length / 8, at => {
+    Window { start: at * 8 + rng.below(3), end: at * 8 + rng.between(5, 8) }
+  })
+
+  var singers = List<Singer>(), silent = List<List<Bool>>()
+  for at in 0..4 * part_size {
+    singer = Singer {
+      name: "singer {at}",
+      part: at / part_size,
+      capacity: rng.between(8, 16),
+      breath: rng.between(1, 2),
+    }
+
+    var starts = List<Ticks>(), resumed = 0, sung = rng.below(singer.capacity)
+    while resumed + singer.capacity < length {
+      start = min(resumed + sung, length - singer.breath)
+      starts.push(start)
+      resumed = start + singer.breath
+      sung = singer.capacity
+    }
+
+    silent.push(silences(singer, starts, length) else panic("the planted breaths can be sung"))
+    singers.push(singer)
+  }
+
+  parts = List.filled_by(4, part => {
+    members = silent[part * part_size..(part + 1) * part_size]
+    voices = List.filled_by(length, tick => members.count(member => not member[tick]))
+    Part { name: "part {part}", minimum: voices.min() else panic("the phrase isn't empty") }
+  })
+
+  var neighbors = List<Neighbors>()
+  for right in 0..singers.size {
+    for left in max(0, right - 8)..right {
+      if windows.all(window => {
+        [left, right].any(at => not silent[at][window.start..window.end].has(true))
+      }) {
+        neighbors.push(Neighbors { left, right })
+      }
+    }
+  }
+
+  (Choir { parts, singers, neighbors }, Phrase { name: "Amen", length, windows })
+}

@@ -4,6 +4,7 @@ import ./check
 import ./exhaustive
 import ./grid { Grid }
 import ./music { Choir, Phrase, Plan }
+import ./negotiation
 import ./obstacles { Obstacle }
 
 pub type Cause = impossible(Obstacle) | gave_up
@@ -22,15 +23,14 @@ pub NoPlan is Shown {
   fn text(self) -> Text { "{@phrase}: {@cause}" }
 }
 
-pub const default_steps = 1_000_000_000
+pub const default_steps = 2_000_000_000
 
 // Plans a phrase that everyone starts on full lungs. The search gives up after `steps`.
 pub fn plan(choir: Choir, phrase: Phrase, steps: Size = default_steps) -> Plan fails NoPlan {
   claim if succeeds { check.keeps_the_rules(choir, phrase, result) }
   claim if fails NoPlan(failure) { failure.phrase == phrase.name }
 
-  var budget = Budget { steps_left: steps }
-  proposed = propose(choir, phrase, edit budget) catch e {
+  proposed = propose(choir, phrase, steps) catch e {
     cause: Cause = match e {
       Obstacle(obstacle) => :impossible(obstacle)
       OutOfSteps(_) => :gave_up
@@ -43,11 +43,28 @@ pub fn plan(choir: Choir, phrase: Phrase, steps: Size = default_steps) -> Plan f
   proposed
 }
 
-fn propose(choir: Choir, phrase: Phrase, edit budget: Budget) -> Plan {
+fn propose(choir: Choir, phrase: Phrase, steps: Size) -> Plan {
+  var budget = Budget { steps_left: steps }
   if obstacles.find(choir, phrase, edit budget) is some(obstacle) { fail obstacle }
   grid = Grid.new(choir, phrase)
-  match exhaustive.search(grid.choir, grid.phrase, edit budget) {
-    :found(found) => grid.to_ticks(found)
+  grid.to_ticks(search(grid.choir, grid.phrase, budget))
+}
+
+// A short exhaustive search settles small phrases either way. Negotiation is far better at finding
+// a plan for a large or tight one, so if that fails too, the phrase is probably impossible, and a
+// long exhaustive search tries to show it.
+fn search(choir: Choir, phrase: Phrase, budget: Budget) -> Plan {
+  search_exhaustively(choir, phrase, budget.share(percent: 1)) catch OutOfSteps(_) {
+    negotiation.search(choir, phrase, budget.share(percent: 60)) catch OutOfSteps(_) {
+      search_exhaustively(choir, phrase, budget.share(percent: 39))
+    }
+  }
+}
+
+fn search_exhaustively(choir: Choir, phrase: Phrase, allowance: Budget) -> Plan {
+  var budget = copy allowance
+  match exhaustive.search(choir, phrase, edit budget) {
+    :found(found) => found
     :no_plan(singers) => fail Obstacle.breaths_clash(singers.map(at => choir.singers[at].name))
   }
 }

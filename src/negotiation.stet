@@ -1,0 +1,146 @@
+// A quick search that plans most phrases, but can never show that one is impossible.
+//
+// Singers take turns choosing their cheapest breaths, given everyone else's. A clash is allowed at
+// a price, which rises for as long as it lasts, until someone would rather breathe elsewhere.
+import random
+import ./beats { Ticks }
+import ./budget { Budget }
+import ./music { Choir, Phrase, Plan, Window }
+import ./route { Cost }
+
+// One part at one moment.
+data Slot { silent: Int = 0, price: Int = 1 }
+
+// A neighbor, and the position of the pair in the choir's list.
+data Beside { singer: Size, pair: Size }
+
+data Negotiation {
+  choir: read Choir,
+  phrase: read Phrase,
+  spare: List<Int>,                // For each part, how many of its singers may be silent at once.
+  beside: List<List<Beside>>,      // For each singer.
+  breaths: List<List<Ticks>>,      // For each singer.
+  slots: List<List<Slot>>,         // For each part and moment.
+  window_prices: List<List<Int>>,  // For each pair of neighbors and window.
+  rng: random.Rng = random.new(1),
+}
+
+// The steps that are charged for each moment or window that a singer looks at.
+const steps_per_look = 16
+
+// A clash in a window is counted once, and a clash in a part for each moment. This evens them out.
+const window_weight = 4
+
+// Returns a plan, or runs out of steps. Each singer has to be able to sing the phrase alone.
+pub fn search(choir: Choir, phrase: Phrase, allowance: Budget) -> Plan {
+  var budget = copy allowance
+  var state = Negotiation.new(choir, phrase, edit budget)
+  var order = List.filled_by(choir.singers.size, singer => Size(singer))
+  loop {
+    state.rng.shuffle(edit order)
+    for singer in order { state.take_turn(singer, edit budget) }
+    if not state.raise_prices_of_clashes() { return Plan { breaths: state.breaths } }
+  }
+}
+
+// Nobody has any breaths at first.
+fn Negotiation.new(choir: Choir, phrase: Phrase, edit budget: Budget) -> Negotiation {
+  for _ in choir.parts { budget.spend(steps_per_look * phrase.length) }
+  var beside = List.filled(choir.singers.size, List<Beside>())
+  for pair, neighbors in choir.neighbors {
+    budget.spend(steps_per_look * phrase.windows.size)
+    beside[neighbors.left].push(Beside { singer: neighbors.right, pair })
+    beside[neighbors.right].push(Beside { singer: neighbors.left, pair })
+  }
+
+  Negotiation {
+    choir,
+    phrase,
+    spare: List.filled_by(choir.parts.size, at => choir.members(at).size - choir.parts[at].minimum),
+    beside,
+    breaths: List.filled(choir.singers.size, List<Ticks>()),
+    slots: List.filled_by(choir.parts.size, _ => List.filled(phrase.length, Slot {})),
+    window_prices: List.filled_by(choir.neighbors.size, _ => List.filled(phrase.windows.size, 1)),
+  }
+}
+
+fn Negotiation.take_turn(edit self, singer: Size, edit budget: Budget) {
+  voice = @choir.singers[singer]
+  budget.spend(steps_per_look * (@phrase.length + @phrase.windows.size * @beside[singer].size))
+  for window in @phrase.windows { budget.spend(window.end - window.start + voice.breath) }
+
+  @count_silences(singer, -1)
+  costs = @breath_costs(singer)
+  @breaths[singer] = route.cheapest(voice, @phrase.length, start => costs[start])
+    else panic("each singer can sing the phrase alone")
+  @count_silences(singer, 1)
+}
+
+fn Negotiation.count_silences(edit self, singer: Size, change: Int) {
+  voice = @choir.singers[singer]
+  for start in @breaths[singer] {
+    for edit slot in @slots[voice.part][start..start + voice.breath] { slot.silent += change }
+  }
+}
+
+// Returns what a breath would cost the singer, for each moment at which one could start.
+fn Negotiation.breath_costs(edit self, singer: Size) -> List<Cost> {
+  voice = @choir.singers[singer]
+  slots = @slots[voice.part]
+  spare = @spare[voice.part]
+  var costs = List<Cost>(), clashes = 0
+  for moment, slot in slots {
+    clashes += slot.price_of_silence(spare)
+    start = moment + 1 - voice.breath
+    if start < 0 { continue }
+
+    // Chance settles ties, so that singers don't repeat the same choices forever.
+    costs.push(Cost { clashes, breaths: 1, blemishes: @rng.below(16) })
+    clashes -= slots[start].price_of_silence(spare)
+  }
+
+  for at, window in @phrase.windows {
+    price = @beside[singer].sum(other => {
+      if @breathes_in(other.singer, window) { @window_prices[other.pair][at] } else { 0 }
+    })
+
+    for start in max(0, window.start - voice.breath + 1)..min(window.end, costs.size) {
+      costs[start].clashes += window_weight * price
+    }
+  }
+
+  costs
+}
+
+fn Slot.price_of_silence(self, spare: Int) -> Int {
+  if @silent >= spare { @price } else { 0 }
+}
+
+fn Negotiation.breathes_in(self, singer: Size, window: Window) -> Bool {
+  starts = @breaths[singer]
+  next = starts.partition_point(start => start + @choir.singers[singer].breath <= window.start)
+  next < starts.size and starts[next] < window.end
+}
+
+// Returns false if there are no clashes.
+fn Negotiation.raise_prices_of_clashes(edit self) -> Bool {
+  var has_clash = false
+  for part, spare in @spare {
+    for edit slot in @slots[part] {
+      if slot.silent <= spare { continue }
+      slot.price += 1
+      has_clash = true
+    }
+  }
+
+  for pair, neighbors in @choir.neighbors {
+    for at, window in @phrase.windows {
+      if @breathes_in(neighbors.left, window) and @breathes_in(neighbors.right, window) {
+        @window_prices[pair][at] += 1
+        has_clash = true
+      }
+    }
+  }
+
+  has_clash
+}
