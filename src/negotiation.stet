@@ -1,11 +1,12 @@
 // A quick search that plans most phrases, but can never show that one is impossible.
 //
 // Singers take turns choosing their cheapest breaths, given everyone else's. A clash is allowed at
-// a price, which rises for as long as it lasts, until someone would rather breathe elsewhere.
+// a price, which rises for as long as it lasts, until someone would rather breathe elsewhere. Once
+// there is a plan, more turns spread its breaths out.
 import random
 import ./beats { Ticks }
-import ./budget { Budget }
-import ./music { Choir, Phrase, Plan, Window }
+import ./budget { Budget, OutOfSteps }
+import ./music { Choir, Phrase, Plan, Singer, Window }
 import ./route { Cost }
 
 // One part at one moment.
@@ -13,6 +14,9 @@ data Slot { silent: Int = 0, price: Int = 1 }
 
 // A neighbor, and the position of the pair in the choir's list.
 data Beside { singer: Size, pair: Size }
+
+// What a singer goes by when several choices clash equally and take as many breaths.
+type Aim = agreement | smoothness
 
 data Negotiation {
   choir: read Choir,
@@ -38,8 +42,27 @@ pub fn search(choir: Choir, phrase: Phrase, allowance: Budget) -> Plan {
   var order = List.filled_by(choir.singers.size, singer => Size(singer))
   loop {
     state.rng.shuffle(edit order)
-    for singer in order { state.take_turn(singer, edit budget) }
+    for singer in order { state.take_turn(singer, :agreement, edit budget) }
     if not state.raise_prices_of_clashes() { return Plan { breaths: state.breaths } }
+  }
+}
+
+// Spreads out a valid plan's breaths, for as long as the steps last. Every turn leaves it valid,
+// since the singer's present breaths have no clash, and so their cheapest ones have none either.
+pub fn smooth(choir: Choir, phrase: Phrase, take plan: Plan, allowance: Budget) -> Plan {
+  var budget = copy allowance
+  var state = Negotiation.new(choir, phrase, edit budget) catch OutOfSteps(_) { return plan }
+  state.breaths = plan.breaths
+  for singer in 0..choir.singers.size { state.count_silences(singer, 1) }
+  loop {
+    before = copy state.breaths
+    for singer in 0..choir.singers.size {
+      state.take_turn(singer, :smoothness, edit budget) catch OutOfSteps(_) {
+        return Plan { breaths: state.breaths }
+      }
+    }
+
+    if state.breaths == before { return Plan { breaths: before } }
   }
 }
 
@@ -64,13 +87,19 @@ fn Negotiation.new(choir: Choir, phrase: Phrase, edit budget: Budget) -> Negotia
   }
 }
 
-fn Negotiation.take_turn(edit self, singer: Size, edit budget: Budget) {
+fn Negotiation.take_turn(edit self, singer: Size, aim: Aim, edit budget: Budget) {
   voice = @choir.singers[singer]
   budget.spend(steps_per_look * (@phrase.length + @phrase.windows.size * @beside[singer].size))
   for window in @phrase.windows { budget.spend(window.end - window.start + voice.breath) }
 
   @count_silences(singer, -1)
-  costs = @breath_costs(singer)
+  var costs = @breath_costs(singer)
+  match aim {
+    // Chance settles ties, so that singers don't repeat the same choices forever.
+    :agreement => for edit cost in costs { cost.blemishes = @rng.below(16) }
+    :smoothness => @add_blemishes(voice, edit costs)
+  }
+
   @breaths[singer] = route.cheapest(voice, @phrase.length, start => costs[start])
     else panic("each singer can sing the phrase alone")
   @count_silences(singer, 1)
@@ -84,7 +113,7 @@ fn Negotiation.count_silences(edit self, singer: Size, change: Int) {
 }
 
 // Returns what a breath would cost the singer, for each moment at which one could start.
-fn Negotiation.breath_costs(edit self, singer: Size) -> List<Cost> {
+fn Negotiation.breath_costs(self, singer: Size) -> List<Cost> {
   voice = @choir.singers[singer]
   slots = @slots[voice.part]
   spare = @spare[voice.part]
@@ -93,9 +122,7 @@ fn Negotiation.breath_costs(edit self, singer: Size) -> List<Cost> {
     clashes += slot.price_of_silence(spare)
     start = moment + 1 - voice.breath
     if start < 0 { continue }
-
-    // Chance settles ties, so that singers don't repeat the same choices forever.
-    costs.push(Cost { clashes, breaths: 1, blemishes: @rng.below(16) })
+    costs.push(Cost { clashes, breaths: 1 })
     clashes -= slots[start].price_of_silence(spare)
   }
 
@@ -104,12 +131,38 @@ fn Negotiation.breath_costs(edit self, singer: Size) -> List<Cost> {
       if @breathes_in(other.singer, window) { @window_prices[other.pair][at] } else { 0 }
     })
 
-    for start in max(0, window.start - voice.breath + 1)..min(window.end, costs.size) {
-      costs[start].clashes += window_weight * price
-    }
+    add_inside(window, voice, Cost { clashes: window_weight * price }, edit costs)
   }
 
   costs
+}
+
+// Adds to the cost of each breath that would overlap the window.
+fn add_inside(window: Window, voice: Singer, extra: Cost, edit costs: [Cost]) {
+  for start in max(0, window.start - voice.breath + 1)..min(window.end, costs.size) {
+    costs[start] = costs[start].plus(extra)
+  }
+}
+
+// What a listener would notice, for each moment of a breath. By comparison, it costs 1 for each
+// moment by which a breath is too close to the phrase's start or end.
+const blemish_for_each_other_silent_voice = 16
+const blemish_in_window = 12
+
+fn Negotiation.add_blemishes(self, voice: Singer, edit costs: [Cost]) {
+  slots = @slots[voice.part]
+  var others_silent = slots.first_items(voice.breath - 1).sum(slot => slot.silent)
+  for start, edit cost in costs {
+    end = start + voice.breath
+    others_silent += slots[end - 1].silent
+    too_close = max(0, voice.capacity / 2 - min(start, @phrase.length - end))
+    cost.blemishes += blemish_for_each_other_silent_voice * others_silent + too_close
+    others_silent -= slots[start].silent
+  }
+
+  for window in @phrase.windows {
+    add_inside(window, voice, Cost { blemishes: blemish_in_window * voice.breath }, edit costs)
+  }
 }
 
 fn Slot.price_of_silence(self, spare: Int) -> Int {

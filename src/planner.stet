@@ -47,7 +47,8 @@ fn propose(choir: Choir, phrase: Phrase, steps: Size) -> Plan {
   var budget = Budget { steps_left: steps }
   if obstacles.find(choir, phrase, edit budget) is some(obstacle) { fail obstacle }
   grid = Grid.new(choir, phrase)
-  grid.to_ticks(search(grid.choir, grid.phrase, budget))
+  found = search(grid.choir, grid.phrase, budget.share(percent: 95))
+  grid.to_ticks(negotiation.smooth(grid.choir, grid.phrase, found, budget.share(percent: 5)))
 }
 
 // A short exhaustive search settles small phrases either way. Negotiation is far better at finding

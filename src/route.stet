@@ -7,7 +7,7 @@ pub data Cost { clashes: Int = 0, breaths: Int = 0, blemishes: Int = 0 }
 
 pub Cost is Ordered
 
-fn Cost.plus(self, other: Cost) -> Cost {
+pub fn Cost.plus(self, other: Cost) -> Cost {
   Cost {
     clashes: @clashes + other.clashes,
     breaths: @breaths + other.breaths,
