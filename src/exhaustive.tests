@@ -1,3 +1,4 @@
+import ./budget { OutOfSteps }
 import ./model
 import ./music { Neighbors, Part, Singer }
 
@@ -37,4 +38,12 @@ test "every plan is right, and so is every refusal" (seed: u64) {
       :no_plan(singers) => expect not model.has_plan_for(choir, phrase, singers)
     }
   }
+}
+
+// These are large enough for the search to back up a long way, and to start again.
+test "a tight phrase that's known to have a plan is never refused" (seed: u64) {
+  var rng = random.new(seed), budget = Budget { steps_left: 2_000_000 }
+  (choir, phrase) = model.planted_case(edit rng, rng.between(3, 6), 32)
+  answered = search(choir, phrase, edit budget) catch OutOfSteps(_) { return }
+  expect answered is :found(plan) and model.accepts(choir, phrase, plan)
 }
