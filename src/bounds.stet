@@ -19,6 +19,9 @@ pub type Bounds {
 // The steps that are charged for each breath in a pass over the lists.
 const steps_per_breath = 16
 
+// A new breath is charged more, for its memory, so that an absurdly long phrase can't use it all.
+const steps_per_new_breath = 256
+
 // Returns none if the singer couldn't get through the phrase even alone.
 pub fn Bounds.new(singer: Singer, length: Ticks, edit budget: Budget) -> Bounds? {
   var bounds = Bounds { capacity: singer.capacity, breath: singer.breath, length }
@@ -60,7 +63,7 @@ fn Bounds.add_needed_breaths(edit self, edit budget: Budget) {
   loop {
     resumes = if @latest.last() is some(start) { start + @breath } else { 0 }
     if resumes + @capacity >= @length { return }
-    budget.spend(steps_per_breath)
+    budget.spend(steps_per_new_breath)
     @earliest.push(0)
     @latest.push(min(resumes + @capacity, @length - @breath))
   }

@@ -32,6 +32,9 @@ data Negotiation {
 // The steps that are charged for each moment or window that a singer looks at.
 const steps_per_look = 16
 
+// A slot is charged more, for its memory, so that an absurdly long phrase can't use it all.
+const steps_per_new_slot = 256
+
 // A clash in a window is counted once, and a clash in a part for each moment. This evens them out.
 const window_weight = 4
 
@@ -68,7 +71,7 @@ pub fn smooth(choir: Choir, phrase: Phrase, take plan: Plan, allowance: Budget) 
 
 // Nobody has any breaths at first.
 fn Negotiation.new(choir: Choir, phrase: Phrase, edit budget: Budget) -> Negotiation {
-  for _ in choir.parts { budget.spend(steps_per_look * phrase.length) }
+  for _ in choir.parts { budget.spend(steps_per_new_slot * phrase.length) }
   var beside = List.filled(choir.singers.size, List<Beside>())
   for pair, neighbors in choir.neighbors {
     budget.spend(steps_per_look * phrase.windows.size)
