@@ -13,3 +13,15 @@ SPEC.md leaves these open. Each has the answer that the program gives today.
 3. Two neighbors never breathe within the same protected window, even at different moments, and even if they sing different parts.
 4. A phrase is called impossible only if it has no plan. A search that stops early says that it gave up.
 5. When planning fails, the director is told which phrase it was.
+
+## Other rules
+- A time that isn't a whole number of quarter beats is refused, and never rounded.
+- If the times of a phrase, its windows and all the singers are whole beats, or half beats, so are the breaths.
+- Nobody is given a breath that they could simply leave out.
+- Where there's a choice, each singer takes as few breaths as the others leave room for. Those are kept apart from the rest of the part's, out of windows, and away from the phrase's ends. This is a preference, and the result may not be the best possible.
+- A breath may be at the very start or end of a phrase, or straight after another, if that's what it takes.
+- One singer may breathe more than once in a window. Windows may overlap, and each is protected separately.
+- A part with fewer singers than its minimum makes every phrase impossible. It isn't a mistake in the file.
+- Names of parts and singers ignore case, have to be unique, and can't have a comma or a colon. Phrases may share a name, so the command numbers them.
+- A mistake in the file is reported with its line, and no plans are printed. A file with no phrases is a mistake.
+- The same file and effort always give the same answer, on any machine.
