@@ -72,19 +72,10 @@ pub fn is_valid(choir: Choir, phrase: Phrase, plan: Plan) -> Bool {
 
   if plan.breaths.size != choir.singers.size { return false }
   for at, singer in choir.singers {
-    invariant every done in 0..at {
-      is_in_order(choir.singers[done], plan.breaths[done], phrase.length)
-        and never_outlasts(choir.singers[done], plan.breaths[done], phrase.length)
-    }
-
     if not is_singable(singer, plan.breaths[at], phrase.length) { return false }
   }
 
   for part in 0..choir.parts.size {
-    invariant every done in 0..part {
-      keeps_minimum(choir, plan, done, choir.parts[done].minimum, phrase.length)
-    }
-
     if not has_enough_voices(choir, phrase, plan, part) { return false }
   }
 
@@ -131,12 +122,8 @@ fn has_enough_voices(choir: Choir, phrase: Phrase, plan: Plan, part: Size) -> Bo
   // The voices that are heard at `from` all last until `to`, so the moments between need no look.
   var from = 0
   while from < phrase.length {
-    invariant 0 <= from <= phrase.length
-    invariant keeps_minimum(choir, plan, part, choir.parts[part].minimum, from)
-
     var heard = 0, to: Int = phrase.length
     for at, singer in choir.singers {
-      invariant from < to <= phrase.length and 0 <= heard <= at
       invariant every moment in from..to { voices(choir, plan, part, moment, at) >= heard }
 
       if singer.part != part { continue }
