@@ -6,6 +6,7 @@ import ./grid { Grid }
 import ./music { Choir, Phrase, Plan }
 import ./negotiation
 import ./obstacles { Obstacle }
+import ./rules
 
 pub type Cause = impossible(Obstacle) | gave_up
 pub data NoPlan { phrase: Text, cause: Cause }
@@ -27,7 +28,7 @@ pub const default_steps = 2_000_000_000
 
 // Plans a phrase that everyone starts on full lungs. The search gives up after `steps`.
 pub fn plan(choir: Choir, phrase: Phrase, steps: Size = default_steps) -> Plan fails NoPlan {
-  claim if succeeds { check.keeps_the_rules(choir, phrase, result) }
+  claim if succeeds { rules.keeps_the_rules(choir, phrase, result) }
   claim if fails NoPlan(failure) { failure.phrase == phrase.name }
 
   proposed = propose(choir, phrase, steps) catch e {
