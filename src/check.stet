@@ -8,7 +8,9 @@ import ./rules {
 }
 
 pub fn is_valid(choir: Choir, phrase: Phrase, plan: Plan) -> Bool {
-  claim if result { keeps_the_rules(choir, phrase, plan) }
+  claim result == keeps_the_rules(choir, phrase, plan)
+  claim terminates
+  claim never panics
 
   if plan.breaths.size != choir.singers.size { return false }
   for at, singer in choir.singers {
@@ -23,9 +25,7 @@ pub fn is_valid(choir: Choir, phrase: Phrase, plan: Plan) -> Bool {
 }
 
 fn is_singable(singer: Singer, starts: [Ticks], length: Ticks) -> Bool {
-  claim if result {
-    is_in_order(singer, starts, length) and never_outlasts(singer, starts, length)
-  }
+  claim result == (is_in_order(singer, starts, length) and never_outlasts(singer, starts, length))
 
   var resumed = 0
   for at, start in starts {
@@ -33,6 +33,8 @@ fn is_singable(singer: Singer, starts: [Ticks], length: Ticks) -> Bool {
     invariant every from in 0..resumed {
       breathes_in(singer, starts, from, from + singer.capacity + 1)
     }
+
+    invariant resumed == if at == 0 { 0 } else { starts[at - 1] + singer.breath }
 
     if not resumed <= start <= resumed + singer.capacity { return false }
     resumed = start + singer.breath
@@ -48,6 +50,7 @@ fn next_silence(singer: Singer, starts: [Ticks], from: Int, length: Ticks) -> In
   proved require 0 <= from < length and is_in_order(singer, starts, length)
   claim from <= result <= length
   claim result == from or not breathes_in(singer, starts, from, result)
+  claim result == length or breathes_in(singer, starts, result, result + 1)
 
   next = starts.partition_point(start => start + singer.breath <= from)
   if next < starts.size { max(starts[next], from) } else { length }
@@ -55,9 +58,7 @@ fn next_silence(singer: Singer, starts: [Ticks], from: Int, length: Ticks) -> In
 
 fn has_enough_voices(choir: Choir, phrase: Phrase, plan: Plan, part: Size) -> Bool {
   proved require part < choir.parts.size and fits(choir, phrase, plan)
-  claim if result {
-    keeps_minimum(choir, plan, part, choir.parts[part].minimum, phrase.length)
-  }
+  claim result == keeps_minimum(choir, plan, part, choir.parts[part].minimum, phrase.length)
 
   // The voices that are heard at `from` all last until `to`, so the moments between need no look.
   var from = 0
@@ -65,6 +66,7 @@ fn has_enough_voices(choir: Choir, phrase: Phrase, plan: Plan, part: Size) -> Bo
     var heard = 0, to: Int = phrase.length
     for at, singer in choir.singers {
       invariant every moment in from..to { voices(choir, plan, part, moment, at) >= heard }
+      invariant voices(choir, plan, part, from, at) == heard
 
       if singer.part != part { continue }
       silence = next_silence(singer, plan.breaths[at], from, phrase.length)
@@ -82,7 +84,7 @@ fn has_enough_voices(choir: Choir, phrase: Phrase, plan: Plan, part: Size) -> Bo
 
 fn are_neighbors_apart(choir: Choir, phrase: Phrase, plan: Plan) -> Bool {
   proved require fits(choir, phrase, plan)
-  claim if result { keeps_neighbors_apart(choir, phrase, plan) }
+  claim result == keeps_neighbors_apart(choir, phrase, plan)
 
   phrase.windows.all(window => choir.neighbors.all(pair => {
     left =
