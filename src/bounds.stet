@@ -4,6 +4,7 @@
 // breath out of a plan breaks no rule.
 import ./beats { Ticks }
 import ./budget { Budget }
+import ./lean { gets_through, is_lean, needs_each }
 import ./music { Singer }
 
 // The lists have an item for each breath that the singer is sure to need. Breathing at the latest
@@ -15,6 +16,15 @@ pub type Bounds {
   pub readonly earliest: List<Int> = [],
   pub readonly latest: List<Int> = [],
 }
+  claim @earliest.size == @latest.size
+
+// Whether this is a way to sing, with no needless breath, that's within the bounds.
+pub spec fn Bounds.allows(self, starts: [Ticks]) -> Bool {
+  gets_through(starts, @capacity, @breath, @length)
+    and needs_each(starts, @capacity, @breath)
+    and @latest.size <= starts.size
+    and every at in 0..@latest.size { @earliest[at] <= starts[at] <= @latest[at] }
+}
 
 // The steps that are charged for each breath in a pass over the lists.
 const steps_per_breath = 16
@@ -24,12 +34,24 @@ const steps_per_new_breath = 256
 
 // Returns none if the singer couldn't get through the phrase even alone.
 pub fn Bounds.new(singer: Singer, length: Ticks, edit budget: Budget) -> Bounds? {
+  claim if succeeds {
+    every starts: List<Ticks> {
+      if is_lean(singer, starts, length) { result is some(bounds) and bounds.allows(starts) }
+    }
+  }
+
   var bounds = Bounds { capacity: singer.capacity, breath: singer.breath, length }
   if bounds.settle(edit budget) { bounds } else { none }
 }
 
 // Has a breath start no later than `limit`. Returns false, and spoils the bounds, if it can't.
 pub fn Bounds.start_by(edit self, at: Size, limit: Int, edit budget: Budget) -> Bool {
+  claim if succeeds {
+    every starts: List<Ticks> {
+      if (old self).allows(starts) and starts[at] <= limit { result and @allows(starts) }
+    }
+  }
+
   @latest[at] = min(@latest[at], limit)
   @settle(edit budget)
 }
@@ -37,6 +59,9 @@ pub fn Bounds.start_by(edit self, at: Size, limit: Int, edit budget: Budget) -> 
 // Has a breath start later than `limit`, which is always possible if its latest start is.
 pub fn Bounds.start_after(edit self, at: Size, limit: Int, edit budget: Budget) {
   require limit < @latest[at]
+  claim every starts: List<Ticks> {
+    if (old self).allows(starts) and starts[at] > limit { @allows(starts) }
+  }
 
   @earliest[at] = max(@earliest[at], limit + 1)
   if not @settle(edit budget) { panic("the latest starts are still allowed") }
@@ -44,6 +69,10 @@ pub fn Bounds.start_after(edit self, at: Size, limit: Int, edit budget: Budget) 
 
 // Narrows the bounds until they agree with each other. Returns false if some breath has no room.
 fn Bounds.settle(edit self, edit budget: Budget) -> Bool {
+  claim every starts: List<Ticks> {
+    if (old self).allows(starts) { @allows(starts) and (fails or result) }
+  }
+
   loop {
     before = copy self
     budget.spend(steps_per_breath * (@latest.size + 1))
@@ -60,6 +89,10 @@ fn Bounds.settle(edit self, edit budget: Budget) -> Bool {
 }
 
 fn Bounds.add_needed_breaths(edit self, edit budget: Budget) {
+  claim every starts: List<Ticks> {
+    if (old self).allows(starts) { @allows(starts) }
+  }
+
   loop {
     resumes = if @latest.last() is some(start) { start + @breath } else { 0 }
     if resumes + @capacity >= @length { return }
@@ -70,6 +103,10 @@ fn Bounds.add_needed_breaths(edit self, edit budget: Budget) {
 }
 
 fn Bounds.fit_to_earlier_breaths(edit self, at: Size) {
+  claim every starts: List<Ticks> {
+    if (old self).allows(starts) { @allows(starts) }
+  }
+
   @keep_gap(at - 1, at, @breath)
   @keep_gap(at, at - 1, -(@breath + @capacity))
 
