@@ -3,8 +3,8 @@
 import ./beats { Ticks }
 import ./music { Choir, Phrase, Plan, Singer }
 import ./rules {
-  breathes_in, is_in_order, keeps_minimum, keeps_neighbors_apart, keeps_the_rules, never_outlasts,
-  voices,
+  breathes_in, is_in_order, is_impossible, keeps_minimum, keeps_neighbors_apart, keeps_the_rules,
+  never_outlasts, voices,
 }
 
 // When the singer resumes after their first `count` breaths.
@@ -32,6 +32,15 @@ pub spec fn is_lean(singer: Singer, starts: [Ticks], length: Int) -> Bool {
 pub spec fn is_lean_plan(choir: Choir, phrase: Phrase, plan: Plan) -> Bool {
   keeps_the_rules(choir, phrase, plan)
     and every at, singer in choir.singers { is_lean(singer, plan.breaths[at], phrase.length) }
+}
+
+pub proof fn lean_plans_are_enough(choir: Choir, phrase: Phrase) {
+  require every plan: Plan { not is_lean_plan(choir, phrase, plan) }
+  claim is_impossible(choir, phrase)
+
+  prove every plan: Plan { not keeps_the_rules(choir, phrase, plan) } by {
+    thinning_keeps_the_rules(choir, phrase, plan)
+  }
 }
 
 pub proof fn rules_by_breath(singer: Singer, starts: [Ticks], length: Int) {
@@ -68,7 +77,7 @@ spec fn thinned(singer: Singer, starts: [Ticks]) -> [Ticks] {
   starts
 }
 
-pub spec fn thinned_plan(choir: Choir, plan: Plan) -> Plan {
+spec fn thinned_plan(choir: Choir, plan: Plan) -> Plan {
   require plan.breaths.size == choir.singers.size
 
   Plan {
@@ -77,7 +86,7 @@ pub spec fn thinned_plan(choir: Choir, plan: Plan) -> Plan {
   }
 }
 
-pub proof fn thinning_keeps_the_rules(choir: Choir, phrase: Phrase, plan: Plan) {
+proof fn thinning_keeps_the_rules(choir: Choir, phrase: Phrase, plan: Plan) {
   require keeps_the_rules(choir, phrase, plan)
   claim is_lean_plan(choir, phrase, thinned_plan(choir, plan))
 

@@ -27,8 +27,27 @@ pub data Phrase { name: Text, length: Length, windows: List<Window> = [] }
 // For each of the choir's singers, the moments at which their breaths start, in order.
 pub data Plan { breaths: List<List<Ticks>> }
 
+// Those of the choir's first `count` singers who sing a part.
+pub spec fn Choir.members_among(self, part: Int, count: Int) -> [Size] {
+  claim every member in result {
+    member < min(count, @singers.size) and @singers[member].part == part
+  }
+
+  claim every at, singer in @singers {
+    if at < count <= @singers.size and singer.part == part { result.has(at) }
+  }
+
+  claim result.all_distinct(member => member)
+
+  if not 0 < count <= @singers.size { return [] }
+  earlier = @members_among(part, count - 1)
+  if @singers[count - 1].part == part { earlier + [Size(count - 1)] } else { earlier }
+}
+
 // Returns the positions of the singers who sing a part.
 pub fn Choir.members(self, part: Int) -> List<Size> {
+  claim result == @members_among(part, @singers.size)
+
   var members = List<Size>()
   for position, singer in @singers {
     if singer.part == part { members.push(position) }

@@ -2,7 +2,9 @@
 import ./beats { Ticks }
 import ./bounds { Bounds }
 import ./budget { Budget }
-import ./music { Choir, Phrase, Window }
+import ./limits
+import ./music { Choir, Phrase, Plan, Window }
+import ./rules { is_impossible, keeps_the_rules }
 
 pub type Obstacle =
   | too_few_singers(part: Text)
@@ -30,22 +32,45 @@ fn listed(names: [Text]) -> Text {
 // Looks for an obstacle that can be seen without a search. These explain more than a search can,
 // and a search would take far too long to rule out every order for a large part's breaths.
 pub fn find(choir: Choir, phrase: Phrase, edit budget: Budget) -> Obstacle? {
-  for position, part in choir.parts {
-    if choir.members(position).size < part.minimum { return :too_few_singers(part.name) }
+  if find_small_part(choir) is some(obstacle) { return obstacle }
+  if find_long_window(choir, phrase) is some(obstacle) { return obstacle }
+  for part in 0..choir.parts.size {
+    if count_breaths(choir, part, phrase.length, edit budget) is some(obstacle) { return obstacle }
   }
+
+  none
+}
+
+fn find_small_part(choir: Choir) -> Obstacle? {
+  claim result is none or every phrase: Phrase { is_impossible(choir, phrase) }
+
+  for position, part in choir.parts {
+    if choir.members(position).size >= part.minimum { continue }
+    prove every phrase: Phrase, plan: Plan { not keeps_the_rules(choir, phrase, plan) } by {
+      limits.only_spare_voices_are_silent(choir, phrase, plan, position, 0)
+    }
+
+    return :too_few_singers(part.name)
+  }
+
+  none
+}
+
+fn find_long_window(choir: Choir, phrase: Phrase) -> Obstacle? {
+  claim result is none or is_impossible(choir, phrase)
 
   for window in phrase.windows {
     for pair in choir.neighbors {
       left = choir.singers[pair.left]
       right = choir.singers[pair.right]
-      if max(left.capacity, right.capacity) < window.end - window.start {
-        return :window_too_long([left.name, right.name], window)
+      if max(left.capacity, right.capacity) >= window.end - window.start { continue }
+      prove every plan: Plan { not keeps_the_rules(choir, phrase, plan) } by {
+        limits.long_window_has_a_breath(choir, phrase, plan, pair.left, window)
+        limits.long_window_has_a_breath(choir, phrase, plan, pair.right, window)
       }
-    }
-  }
 
-  for part in 0..choir.parts.size {
-    if count_breaths(choir, part, phrase.length, edit budget) is some(obstacle) { return obstacle }
+      return :window_too_long([left.name, right.name], window)
+    }
   }
 
   none

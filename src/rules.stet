@@ -65,3 +65,8 @@ pub spec fn keeps_the_rules(choir: Choir, phrase: Phrase, plan: Plan) -> Bool {
     })
     and keeps_neighbors_apart(choir, phrase, plan)
 }
+
+// No plan at all keeps the rules.
+pub spec fn is_impossible(choir: Choir, phrase: Phrase) -> Bool {
+  every plan: Plan { not keeps_the_rules(choir, phrase, plan) }
+}

@@ -1,0 +1,61 @@
+// What the rules imply for every valid plan, in the forms that the refusals rely on. Nothing here
+// runs.
+import ./music { Choir, Phrase, Plan, Singer, Window }
+import ./rules { breathes_in, keeps_the_rules, never_outlasts, voices }
+
+pub spec fn is_silent(choir: Choir, plan: Plan, singer: Int, moment: Int) -> Bool {
+  0 <= singer < min(choir.singers.size, plan.breaths.size)
+    and breathes_in(choir.singers[singer], plan.breaths[singer], moment, moment + 1)
+}
+
+// How many of a part's singers may be silent at once.
+pub spec fn spare_voices(choir: Choir, part: Size) -> Int {
+  require part < choir.parts.size
+
+  choir.members_among(part, choir.singers.size).size - choir.parts[part].minimum
+}
+
+pub proof fn only_spare_voices_are_silent(
+  choir: Choir,
+  phrase: Phrase,
+  plan: Plan,
+  part: Size,
+  moment: Int,
+) {
+  require keeps_the_rules(choir, phrase, plan), part < choir.parts.size, 0 <= moment < phrase.length
+  claim choir.members_among(part, choir.singers.size)
+      .count(member => is_silent(choir, plan, member, moment))
+    <= spare_voices(choir, part)
+
+  each_member_sings_or_is_silent(choir, plan, part, moment, choir.singers.size)
+}
+
+proof fn each_member_sings_or_is_silent(
+  choir: Choir,
+  plan: Plan,
+  part: Int,
+  moment: Int,
+  count: Int,
+) {
+  require plan.breaths.size == choir.singers.size
+  claim voices(choir, plan, part, moment, count)
+      + choir.members_among(part, count).count(member => is_silent(choir, plan, member, moment))
+    == choir.members_among(part, count).size
+}
+
+pub proof fn long_window_has_a_breath(
+  choir: Choir,
+  phrase: Phrase,
+  plan: Plan,
+  singer: Size,
+  window: Window,
+) {
+  require keeps_the_rules(choir, phrase, plan),
+    singer < choir.singers.size,
+    window.end <= phrase.length
+  claim if choir.singers[singer].capacity < window.end - window.start {
+    breathes_in(choir.singers[singer], plan.breaths[singer], window.start, window.end)
+  }
+
+  prove never_outlasts(choir.singers[singer], plan.breaths[singer], phrase.length)
+}
