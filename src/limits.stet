@@ -22,12 +22,18 @@ pub proof fn only_spare_voices_are_silent(
   part: Size,
   moment: Int,
 ) {
-  require keeps_the_rules(choir, phrase, plan), part < choir.parts.size, 0 <= moment < phrase.length
+  require keeps_the_rules(choir, phrase, plan), part < choir.parts.size, moment >= 0
   claim choir.members_among(part, choir.singers.size)
       .count(member => is_silent(choir, plan, member, moment))
     <= spare_voices(choir, part)
 
   each_member_sings_or_is_silent(choir, plan, part, moment, choir.singers.size)
+  each_member_sings_or_is_silent(choir, plan, part, 0, choir.singers.size)
+  if moment >= phrase.length {
+    prove every member in choir.members_among(part, choir.singers.size) {
+      not is_silent(choir, plan, member, moment)
+    }
+  }
 }
 
 proof fn each_member_sings_or_is_silent(

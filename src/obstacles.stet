@@ -1,8 +1,11 @@
 // The reasons why a phrase can be impossible, in terms that a director can act on.
-import ./beats { Ticks }
+part proofs/obstacles
+
+import ./beats { Length, Ticks }
 import ./bounds { Bounds }
 import ./budget { Budget }
-import ./limits
+import ./lean { is_lean_plan }
+import ./limits { is_silent, spare_voices }
 import ./music { Choir, Phrase, Plan, Window }
 import ./rules { is_impossible, keeps_the_rules }
 
@@ -32,10 +35,12 @@ fn listed(names: [Text]) -> Text {
 // Looks for an obstacle that can be seen without a search. These explain more than a search can,
 // and a search would take far too long to rule out every order for a large part's breaths.
 pub fn find(choir: Choir, phrase: Phrase, edit budget: Budget) -> Obstacle? {
+  claim if succeeds { result is none or is_impossible(choir, phrase) }
+
   if find_small_part(choir) is some(obstacle) { return obstacle }
   if find_long_window(choir, phrase) is some(obstacle) { return obstacle }
   for part in 0..choir.parts.size {
-    if count_breaths(choir, part, phrase.length, edit budget) is some(obstacle) { return obstacle }
+    if count_breaths(choir, part, phrase, edit budget) is some(obstacle) { return obstacle }
   }
 
   none
@@ -76,32 +81,104 @@ fn find_long_window(choir: Choir, phrase: Phrase) -> Obstacle? {
   none
 }
 
-// A breath that has to be over by some moment.
-data Due { by: Ticks, length: Int }
+// A breath that has to be over by some moment. The proof also knows which of whose breaths it is.
+data Due { by: Ticks, length: Length, singer: ProofOnly<Size>, number: ProofOnly<Size> }
 
 // Each spare voice makes room for one breath at a time. This tests that the breaths that are due by
 // each moment fit in that room.
-fn count_breaths(choir: Choir, part: Size, length: Ticks, edit budget: Budget) -> Obstacle? {
+fn count_breaths(choir: Choir, part: Size, phrase: Phrase, edit budget: Budget) -> Obstacle? {
+  proved require part < choir.parts.size
+  claim if succeeds and result is not none { is_impossible(choir, phrase) } by {
+    lean.lean_plans_are_enough(choir, phrase)
+  }
+
   members = choir.members(part)
   var breaths = List<Due>()
-  for member in members {
+  for done, member in members {
+    invariant every plan: Plan {
+      if is_lean_plan(choir, phrase, plan) {
+        are_on_time(breaths, plan) and every moment: Ticks {
+          under_way(breaths, plan, moment)
+            <= members[..done].count(other => is_silent(choir, plan, other, moment))
+        }
+      }
+    }
+
     singer = choir.singers[member]
-    bounds = Bounds.new(singer, length, edit budget) else return :breaths_clash([singer.name])
-    for start in bounds.latest {
-      breaths.push(Due { by: start + singer.breath, length: singer.breath })
+    bounds =
+      Bounds.new(singer, phrase.length, edit budget) else return :breaths_clash([singer.name])
+    add_due_breaths(choir, member, bounds, edit breaths)
+  }
+
+  spare = members.size - choir.parts[part].minimum
+  prove every plan: Plan {
+    if is_lean_plan(choir, phrase, plan) { are_taken(breaths, plan, spare) }
+  } by {
+    prove every moment: Ticks { under_way(breaths, plan, moment) <= spare } by {
+      limits.only_spare_voices_are_silent(choir, phrase, plan, part, moment)
     }
   }
 
+  :too_few_spare_voices(choir.parts[part].name, try first_overflow(breaths, spare))
+}
+
+fn add_due_breaths(choir: Choir, member: Size, bounds: Bounds, edit breaths: List<Due>) {
+  proved require member < choir.singers.size
+  claim every plan: Plan {
+    if keeps_to(choir, plan, member, bounds) and are_on_time(old breaths, plan) {
+      are_on_time(breaths, plan) and every moment: Ticks {
+        under_way(breaths, plan, moment)
+          <= under_way(old breaths, plan, moment) + Int(is_silent(choir, plan, member, moment))
+      }
+    }
+  }
+
+  length = choir.singers[member].breath
+  for number, start in bounds.latest {
+    invariant every plan: Plan {
+      if keeps_to(choir, plan, member, bounds) and are_on_time(old breaths, plan) {
+        are_on_time(breaths, plan) and every moment: Ticks {
+          under_way(breaths, plan, moment)
+            <= under_way(old breaths, plan, moment) + Int(
+              is_silent(choir, plan, member, moment)
+                and moment < lean.resumes_at(plan.breaths[member], length, number)
+            )
+        }
+      }
+    }
+
+    breaths.push(Due {
+      by: start + length,
+      length,
+      singer: proof_only(member),
+      number: proof_only(number),
+    })
+  }
+}
+
+// Returns the first moment by which more breaths are due than the spare voices have room for.
+fn first_overflow(take breaths: List<Due>, spare: Int) -> Ticks? {
+  claim result is none or every plan: Plan { not are_taken(breaths, plan, spare) }
+
+  spec unsorted = breaths
   breaths.sort_by_int(due => due.by)
-  spare = members.size - choir.parts[part].minimum
   var needed = 0, unit = 0
-  for due in breaths {
+  for at, due in breaths {
+    invariant needed == breaths[..at].sum(earlier => earlier.length)
+    invariant unit >= 0
+      and every earlier in breaths[..at] { unit > 0 and earlier.length % unit == 0 }
+
     needed += due.length
 
     // Breaths that are all multiples of a unit can't fill what's left after the last whole unit.
     unit = unit.gcd(due.length)
     if needed > spare * (due.by - due.by % unit) {
-      return :too_few_spare_voices(choir.parts[part].name, due.by)
+      prove every plan: Plan { not are_taken(unsorted, plan, spare) } by {
+        first_breaths_are_taken(unsorted, breaths, at + 1, plan, spare)
+        breaths_fit_in_whole_units(breaths[..at + 1], plan, spare, unit, due.by)
+      }
+
+      return due.by
     }
   }
 
