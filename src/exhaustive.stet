@@ -3,11 +3,15 @@
 // Everyone starts out breathing as late as they can. Where those breaths clash, no breath can move
 // later, so one of them has to move earlier. The search tries each in turn, and backs up when a
 // clash has no way out.
+part proofs/clashes
+
 import random
 import ./beats { Ticks }
 import ./bounds { Bounds }
 import ./budget { Budget }
+import ./limits { is_silent, spare_voices }
 import ./music { Choir, Phrase, Plan, Window }
+import ./rules { breathes_in, keeps_the_rules }
 
 // `no_plan` lists singers who would have no plan even if nobody else ever had to breathe.
 pub type Answer = found(Plan) | no_plan(singers: List<Size>)
@@ -26,7 +30,7 @@ data Choice {
   trail_size: Size,           // How much of the trail is from before the last move.
 }
 
-data Search {
+type Search {
   choir: read Choir,
   phrase: read Phrase,
   members: List<List<Size>>,         // For each part.
@@ -35,6 +39,10 @@ data Search {
   trail: List<(Size, Bounds)> = [],  // Singers' earlier bounds, for undoing moves.
   rng: random.Rng = random.new(1),
 }
+  claim @bounds.size == @choir.singers.size and @members.size == @choir.parts.size
+  claim every part, members in @members {
+    members == @choir.members_among(part, @choir.singers.size)
+  }
 
 const first_patience = 50
 
@@ -146,6 +154,8 @@ fn Search.open_moves(edit self, clash: Clash) -> List<Move> {
 
 // Returns the clash that has the fewest ways out, for the trouble that its singers have caused.
 fn Search.tightest_clash(self, edit budget: Budget) -> Clash? {
+  claim if succeeds and result is some(clash) { is_clash(@choir, @phrase, @bounds, clash) }
+
   var clashes = List<Clash>()
   for window in @phrase.windows { @add_window_clashes(window, edit clashes, edit budget) }
   for part in 0..@members.size { @add_part_clashes(part, edit clashes, edit budget) }
@@ -156,16 +166,32 @@ fn Search.tightest_clash(self, edit budget: Budget) -> Clash? {
 }
 
 fn Search.add_window_clashes(self, window: Window, edit clashes: List<Clash>, edit budget: Budget) {
+  proved require @phrase.windows.has(window) and @are_clashes(clashes)
+  claim @are_clashes(clashes)
+
   budget.spend(steps_per_look * @choir.neighbors.size)
   for pair in @choir.neighbors {
+    invariant @are_clashes(clashes)
+
     left = @move_out_of(window, pair.left) else continue
     right = @move_out_of(window, pair.right) else continue
+    prove is_clash(@choir, @phrase, @bounds, [left, right])
     clashes.push([left, right])
   }
 }
 
 // Returns the move that the singer needs to stay out of the window, or none if they are out of it.
 fn Search.move_out_of(self, window: Window, singer: Size) -> Move? {
+  proved require singer < @choir.singers.size and window.end <= @phrase.length
+  claim if result is some(move) {
+    move.singer == singer and every plan: Plan {
+      if keeps_the_rules(@choir, @phrase, plan) and is_within(@bounds, plan, singer) {
+        makes(plan, move)
+          or breathes_in(@choir.singers[singer], plan.breaths[singer], window.start, window.end)
+      }
+    }
+  }
+
   voice = @choir.singers[singer]
   starts = @bounds[singer].latest
   breath = starts.partition_point(start => start + voice.breath <= window.start)
@@ -173,27 +199,75 @@ fn Search.move_out_of(self, window: Window, singer: Size) -> Move? {
 
   // No move helps a singer who can't sing through the window, so theirs is barred.
   can_last = voice.capacity >= window.end - window.start
+  prove every plan: Plan {
+    if keeps_the_rules(@choir, @phrase, plan) and not can_last {
+      breathes_in(voice, plan.breaths[singer], window.start, window.end)
+    }
+  } by {
+    limits.long_window_has_a_breath(@choir, @phrase, plan, singer, window)
+  }
+
   Move { singer, breath, limit: if can_last { window.start - voice.breath } else { -1 } }
 }
 
 // Adds a clash for each breath that starts when the part has no voice to spare.
 fn Search.add_part_clashes(self, part: Size, edit clashes: List<Clash>, edit budget: Budget) {
+  proved require part < @choir.parts.size and @are_clashes(clashes)
+  claim @are_clashes(clashes)
+
   spare = @members[part].size - @choir.parts[part].minimum
+  breaths = @latest_breaths(part, spare, edit budget)
+  var together = List<Breath>()
+  for at, breath in breaths {
+    invariant @are_clashes(clashes) and are_latest(@choir, @bounds, part, together)
+    invariant every other in together { breaths[..at].has(other) }
+
+    together.retain(other => other.end > breath.start)
+    prove are_latest(@choir, @bounds, part, together)
+    prove every other in together { breaths[..at].has(other) }
+    together.push(breath)
+    prove are_latest(@choir, @bounds, part, together)
+    if together.size <= spare { continue }
+    crowd = together.last_items(spare + 1)
+    prove are_latest(@choir, @bounds, part, crowd)
+    clash = clash_of(crowd)
+    prove is_clash(@choir, @phrase, @bounds, clash) by {
+      crowd_is_a_clash(@choir, @phrase, @bounds, part, crowd, clash)
+    }
+
+    clashes.push(clash)
+  }
+}
+
+// Lists a part's breaths in order of their latest starts.
+fn Search.latest_breaths(self, part: Size, spare: Int, edit budget: Budget) -> List<Breath> {
+  proved require part < @choir.parts.size
+  claim if succeeds { are_latest(@choir, @bounds, part, result) }
+
   var breaths = List<Breath>()
-  for singer in @members[part] {
+  for done, singer in @members[part] {
+    invariant every breath in breaths {
+      is_latest(@choir, @bounds, part, breath) and @members[part][..done].has(breath.singer)
+    }
+
+    invariant breaths.all_distinct(breath => (breath.singer, breath.number))
+
     budget.spend(steps_per_look * (@bounds[singer].latest.size * (spare + 1) + 1))
     for number, start in @bounds[singer].latest {
+      invariant every breath in breaths {
+        is_latest(@choir, @bounds, part, breath)
+          and (@members[part][..done].has(breath.singer)
+            or (breath.singer == singer and breath.number < number))
+      }
+
+      invariant breaths.all_distinct(breath => (breath.singer, breath.number))
+
       breaths.push(Breath { singer, number, start, end: start + @choir.singers[singer].breath })
     }
   }
 
   breaths.sort_by_int(breath => breath.start)
-  var together = List<Breath>()
-  for breath in breaths {
-    together.retain(other => other.end > breath.start)
-    together.push(breath)
-    if together.size > spare { clashes.push(clash_of(together.last_items(spare + 1))) }
-  }
+  breaths
 }
 
 data Breath { singer: Size, number: Size, start: Int, end: Int }
@@ -201,6 +275,8 @@ data Breath { singer: Size, number: Size, start: Int, end: Int }
 // These breaths, which are in order of their starts, can't all overlap. So one of them has to end
 // by the time that the last of the others starts.
 fn clash_of(breaths: [Breath]) -> Clash {
+  claim if breaths.sorted((a, b) => a.start < b.start) { separates(result, breaths) }
+
   last = breaths.size - 1
   List.filled_by(breaths.size, at => {
     breath = breaths[at]

@@ -1,0 +1,157 @@
+// Why a clash leaves no way out but its moves.
+part of exhaustive
+
+spec fn is_within(bounds: [Bounds], plan: Plan, singer: Size) -> Bool {
+  singer < min(bounds.size, plan.breaths.size) and bounds[singer].allows(plan.breaths[singer])
+}
+
+// When one of a singer's breaths starts.
+spec fn start_of(plan: Plan, singer: Size, number: Size) -> Int {
+  starts = plan.breaths.get(singer) else return 0
+  starts.get(number) else 0
+}
+
+spec fn makes(plan: Plan, move: Move) -> Bool {
+  start_of(plan, move.singer, move.breath) <= move.limit
+}
+
+spec fn has_breath(bounds: [Bounds], singer: Size, number: Size) -> Bool {
+  singer < bounds.size and number < bounds[singer].latest.size
+}
+
+// A valid plan that keeps the clash's singers within their bounds makes at least one of these
+// moves.
+spec fn needs_one_of(
+  choir: Choir,
+  phrase: Phrase,
+  bounds: [Bounds],
+  clash: [Move],
+  moves: [Move],
+) -> Bool {
+  every plan: Plan {
+    if keeps_the_rules(choir, phrase, plan)
+        and every move in clash { is_within(bounds, plan, move.singer) } {
+      any move in moves { makes(plan, move) }
+    }
+  }
+}
+
+spec fn is_clash(choir: Choir, phrase: Phrase, bounds: [Bounds], clash: [Move]) -> Bool {
+  needs_one_of(choir, phrase, bounds, clash, clash)
+}
+
+spec fn Search.are_clashes(self, clashes: [Clash]) -> Bool {
+  every clash in clashes { is_clash(@choir, @phrase, @bounds, clash) }
+}
+
+// This is a breath by one of the part's singers, at its latest start.
+spec fn is_latest(choir: Choir, bounds: [Bounds], part: Size, breath: Breath) -> Bool {
+  breath.singer < choir.singers.size
+    and choir.singers[breath.singer].part == part
+    and has_breath(bounds, breath.singer, breath.number)
+    and breath.start == bounds[breath.singer].latest[breath.number]
+    and breath.end == breath.start + choir.singers[breath.singer].breath
+}
+
+// These are different breaths of one part, in order of their latest starts.
+spec fn are_latest(choir: Choir, bounds: [Bounds], part: Size, breaths: [Breath]) -> Bool {
+  (every breath in breaths { is_latest(choir, bounds, part, breath) })
+    and breaths.all_distinct(breath => (breath.singer, breath.number))
+    and breaths.sorted((a, b) => a.start < b.start)
+}
+
+// The moves are those of `clash_of`. If one isn't made, its breath ends after each other's latest
+// start.
+spec fn separates(clash: [Move], breaths: [Breath]) -> Bool {
+  clash.size == breaths.size and every at, move in clash {
+    move.singer == breaths[at].singer
+      and move.breath == breaths[at].number
+      and every other, rival in breaths {
+        other == at or rival.start <= move.limit + breaths[at].end - breaths[at].start
+      }
+  }
+}
+
+proof fn crowd_is_a_clash(
+  choir: Choir,
+  phrase: Phrase,
+  bounds: [Bounds],
+  part: Size,
+  breaths: [Breath],
+  clash: [Move],
+) {
+  require part < choir.parts.size, breaths.size > spare_voices(choir, part)
+  require are_latest(choir, bounds, part, breaths), separates(clash, breaths)
+  claim is_clash(choir, phrase, bounds, clash)
+
+  prove every plan: Plan {
+    if keeps_the_rules(choir, phrase, plan)
+        and every move in clash { is_within(bounds, plan, move.singer) } {
+      any move in clash { makes(plan, move) }
+    }
+  } by {
+    limits.only_spare_voices_are_silent(choir, phrase, plan, part, 0)
+    crowd_makes_a_move(choir, phrase, bounds, part, breaths, clash, plan)
+  }
+}
+
+// If no move were made, all of the breaths would be under way as the last one started.
+proof fn crowd_makes_a_move(
+  choir: Choir,
+  phrase: Phrase,
+  bounds: [Bounds],
+  part: Size,
+  breaths: [Breath],
+  clash: [Move],
+  plan: Plan,
+) {
+  require part < choir.parts.size, breaths.size > max(0, spare_voices(choir, part))
+  require are_latest(choir, bounds, part, breaths), separates(clash, breaths)
+  require keeps_the_rules(choir, phrase, plan),
+    every move in clash { is_within(bounds, plan, move.singer) }
+  claim any move in clash { makes(plan, move) }
+
+  if every move in clash { not makes(plan, move) } {
+    last = last_to_start(breaths, plan)
+    moment = start_of(plan, breaths[last].singer, breaths[last].number)
+    prove every at, breath in breaths {
+      is_within(bounds, plan, breath.singer)
+        and not makes(plan, clash[at])
+        and breath.number < plan.breaths[breath.singer].size
+        and start_of(plan, breath.singer, breath.number) <= breath.start
+    }
+
+    prove every at, breath in breaths {
+      0 <= moment - plan.breaths[breath.singer][breath.number] < choir.singers[breath.singer].breath
+    }
+
+    prove every breath in breaths {
+      rules.is_in_order(choir.singers[breath.singer], plan.breaths[breath.singer], phrase.length)
+    }
+
+    prove breaths.all_distinct(breath => breath.singer)
+    silent = choir.members_among(part, choir.singers.size)
+      .filter(member => is_silent(choir, plan, member, moment))
+    prove every breath in breaths {
+      is_silent(choir, plan, breath.singer, moment) and silent.has(breath.singer)
+    }
+
+    pigeonhole(breaths, breath => breath.singer, silent)
+    limits.only_spare_voices_are_silent(choir, phrase, plan, part, moment)
+  }
+}
+
+spec fn last_to_start(breaths: [Breath], plan: Plan) -> Int {
+  require breaths.size > 0
+  claim 0 <= result < breaths.size and every breath in breaths {
+    start_of(plan, breath.singer, breath.number)
+      <= start_of(plan, breaths[result].singer, breaths[result].number)
+  }
+
+  last = breaths.size - 1
+  if last == 0 { return 0 }
+  other = last_to_start(breaths[..last], plan)
+  is_later = start_of(plan, breaths[last].singer, breaths[last].number)
+    > start_of(plan, breaths[other].singer, breaths[other].number)
+  if is_later { last } else { other }
+}
