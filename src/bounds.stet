@@ -48,8 +48,12 @@ pub fn Bounds.new(singer: Singer, length: Ticks, edit budget: Budget) -> Bounds?
 pub fn Bounds.start_by(edit self, at: Size, limit: Int, edit budget: Budget) -> Bool {
   claim if succeeds {
     every starts: List<Ticks> {
-      if (old self).allows(starts) and starts[at] <= limit { result and @allows(starts) }
+      if (old self).allows(starts) and starts[at] <= limit { @allows(starts) }
     }
+  }
+
+  claim if succeeds and not result {
+    every starts: List<Ticks> { not @allows(starts) }
   }
 
   @latest[at] = min(@latest[at], limit)
@@ -70,7 +74,11 @@ pub fn Bounds.start_after(edit self, at: Size, limit: Int, edit budget: Budget) 
 // Narrows the bounds until they agree with each other. Returns false if some breath has no room.
 fn Bounds.settle(edit self, edit budget: Budget) -> Bool {
   claim every starts: List<Ticks> {
-    if (old self).allows(starts) { @allows(starts) and (fails or result) }
+    if (old self).allows(starts) { @allows(starts) }
+  }
+
+  claim if succeeds and not result {
+    every starts: List<Ticks> { not @allows(starts) }
   }
 
   loop {

@@ -3,15 +3,16 @@
 // Everyone starts out breathing as late as they can. Where those breaths clash, no breath can move
 // later, so one of them has to move earlier. The search tries each in turn, and backs up when a
 // clash has no way out.
-part proofs/clashes
+part proofs/backtracking, proofs/clashes
 
 import random
 import ./beats { Ticks }
 import ./bounds { Bounds }
 import ./budget { Budget }
+import ./lean { is_lean_plan }
 import ./limits { is_silent, spare_voices }
 import ./music { Choir, Phrase, Plan, Window }
-import ./rules { breathes_in, keeps_the_rules }
+import ./rules { breathes_in, is_impossible, keeps_the_rules }
 
 // `no_plan` lists singers who would have no plan even if nobody else ever had to breathe.
 pub type Answer = found(Plan) | no_plan(singers: List<Size>)
@@ -51,11 +52,22 @@ const steps_per_look = 16
 
 // Each part has to have at least as many singers as its minimum.
 pub fn search(choir: Choir, phrase: Phrase, edit budget: Budget) -> Answer {
+  claim if succeeds and result is :no_plan(_) { is_impossible(choir, phrase) } by {
+    lean.lean_plans_are_enough(choir, phrase)
+  }
+
   var bounds = List<Bounds>()
   for position, singer in choir.singers {
+    invariant bounds.size == position and every plan: Plan {
+      if is_lean_plan(choir, phrase, plan) {
+        every at: Size { is_within(bounds, plan, at) }
+      }
+    }
+
     bounds.push(Bounds.new(singer, phrase.length, edit budget) else return :no_plan([position]))
   }
 
+  spec widest = bounds
   var state = Search {
     choir,
     phrase,
@@ -67,6 +79,11 @@ pub fn search(choir: Choir, phrase: Phrase, edit budget: Budget) -> Answer {
   // Starting again lets the singers who have caused the most trouble be settled first.
   var patience = first_patience
   loop {
+    invariant state.trail.is_empty()
+      and state.bounds == widest
+      and state.choir == choir
+      and state.phrase == phrase
+
     if state.run(patience, edit budget) is some(answer) { return answer }
     state.undo_to(0)
     patience += patience / 4
@@ -75,8 +92,21 @@ pub fn search(choir: Choir, phrase: Phrase, edit budget: Budget) -> Answer {
 
 // Returns none after `patience` dead ends.
 fn Search.run(edit self, patience: Int, edit budget: Budget) -> Answer? {
+  proved require @trail.is_empty()
+  claim if succeeds { @past()[0] == old @bounds }
+  claim if succeeds and result is some(:no_plan(_)) {
+    every plan: Plan {
+      if keeps_the_rules(@choir, @phrase, plan) {
+        any singer: Size { not is_within(old @bounds, plan, singer) }
+      }
+    }
+  }
+
   var choices = List<Choice>(), dead_ends = 0
   while dead_ends < patience {
+    invariant @past()[0] == old @bounds and @trail.size == depth(choices, choices.size)
+    invariant are_under_way(@choir, @phrase, choices, @past())
+
     clash = @tightest_clash(edit budget) else return :found(@latest_plan())
     untried = @open_moves(clash)
     if untried.is_empty() {
@@ -84,8 +114,11 @@ fn Search.run(edit self, patience: Int, edit budget: Budget) -> Answer? {
       for move in clash { @trouble[move.singer] += 1 }
     }
 
-    choices.push(Choice { clash, untried, trail_size: @trail.size })
-    if @make_next_move(edit choices, edit budget) is some(blamed) {
+    if @make_next_move(
+      Choice { clash, untried, trail_size: @trail.size },
+      edit choices,
+      edit budget,
+    ) is some(blamed) {
       return :no_plan(blamed.keys().sorted())
     }
   }
@@ -95,44 +128,114 @@ fn Search.run(edit self, patience: Int, edit budget: Budget) -> Answer? {
 
 // Makes the next move that hasn't been tried, backing up as far as that takes. If there is none
 // left, returns the singers who are to blame.
-fn Search.make_next_move(edit self, edit choices: List<Choice>, edit budget: Budget) -> Set<Size>? {
-  var defeat: Set<Size>? = none  // Who defeated the last move, if it has been defeated.
-  while choices.pop() is some(last) {
-    var choice = last
-    if defeat.take() is some(blamed) {
-      move = choice.untried.pop() else panic("a move stays listed while it's tried")
-      @undo_to(choice.trail_size)
-      choice.blamed.add_all(blamed)
-
-      // A move that played no part in the defeat can't be improved on, so go further back.
-      if not blamed.has(move.singer) {
-        defeat = choice.blamed
-        continue
-      }
-
-      @remember(move.singer)
-      @bounds[move.singer].start_after(move.breath, move.limit, edit budget)
+fn Search.make_next_move(
+  edit self,
+  take newest: Choice,
+  edit choices: List<Choice>,
+  edit budget: Budget,
+) -> Set<Size>? {
+  proved require @trail.size == depth(choices, choices.size)
+    and are_under_way(@choir, @phrase, choices, @past())
+  proved require newest.is_sound(@choir, @phrase, @bounds, @bounds)
+  claim if succeeds { @past()[0] == (old self).past()[0] }
+  claim if succeeds {
+    match result {
+      some(blamed) => is_defeat(@choir, @phrase, @past()[0], blamed)
+      none => @trail.size == depth(choices, choices.size)
+        and are_under_way(@choir, @phrase, choices, @past())
     }
+  }
 
-    move = copy choice.untried.last() else {
-      choice.blamed.extend(choice.clash.map(each => each.singer))
+  var defeat = try @try_move(newest, edit choices, edit budget)
+  while choices.pop() is some(last) {
+    invariant @past()[0] == (old self).past()[0]
+      and are_under_way(@choir, @phrase, choices, @past())
+    invariant depth(choices, choices.size) <= @trail.size
+    invariant is_defeat(@choir, @phrase, @past()[depth(choices, choices.size)], defeat)
+
+    var choice = last
+    move = choice.untried.pop() else panic("a move stays listed while it's tried")
+    @undo_to(choice.trail_size)
+    choice.blamed.add_all(defeat)
+
+    // A move that played no part in the defeat can't be improved on, so go further back.
+    if not defeat.has(move.singer) {
       defeat = choice.blamed
       continue
     }
 
-    choices.push(Choice { ..choice, trail_size: @trail.size })
-    @remember(move.singer)
-    if @bounds[move.singer].start_by(move.breath, move.limit, edit budget) { return none }
-    defeat = Set.of([move.singer])
+    @rule_out(move, edit budget)
+    defeat = try @try_move(choice, edit choices, edit budget)
   }
 
   defeat
 }
 
+// Makes a choice's last untried move, and keeps the choice. If it has none, or the move is defeated
+// at once, returns the singers who are to blame.
+fn Search.try_move(
+  edit self,
+  take choice: Choice,
+  edit choices: List<Choice>,
+  edit budget: Budget,
+) -> Set<Size>? {
+  proved require depth(choices, choices.size) <= @trail.size
+    and are_under_way(@choir, @phrase, choices, @past())
+  proved require choice.is_sound(@choir, @phrase, @past()[depth(choices, choices.size)], @bounds)
+  claim if succeeds {
+    @past()[0] == (old self).past()[0] and are_under_way(@choir, @phrase, choices, @past())
+  }
+
+  claim if succeeds {
+    match result {
+      some(blamed) => depth(choices, choices.size) <= @trail.size
+        and is_defeat(@choir, @phrase, @past()[depth(choices, choices.size)], blamed)
+      none => depth(choices, choices.size) == @trail.size
+    }
+  }
+
+  move = copy choice.untried.last() else {
+    choice.blamed.extend(choice.clash.map(each => each.singer))
+    return choice.blamed
+  }
+
+  choices.push(Choice { ..choice, trail_size: @trail.size })
+  if @make(move, edit budget) { none } else { Set.of([move.singer]) }
+}
+
+// Returns false if the move leaves its singer no way to sing.
+fn Search.make(edit self, move: Move, edit budget: Budget) -> Bool {
+  claim if succeeds {
+    @past() == (old self).past() + [@bounds] and narrows(old @bounds, @bounds, move, true)
+  }
+
+  claim if succeeds and not result {
+    every plan: Plan { not is_within(@bounds, plan, move.singer) }
+  }
+
+  @remember(move.singer)
+  @bounds[move.singer].start_by(move.breath, move.limit, edit budget)
+}
+
+fn Search.rule_out(edit self, move: Move, edit budget: Budget) {
+  claim if succeeds {
+    @past() == (old self).past() + [@bounds] and narrows(old @bounds, @bounds, move, false)
+  }
+
+  @remember(move.singer)
+  @bounds[move.singer].start_after(move.breath, move.limit, edit budget)
+}
+
 fn Search.remember(edit self, singer: Size) { @trail.push((singer, @bounds[singer])) }
 
 fn Search.undo_to(edit self, trail_size: Size) {
+  proved require trail_size <= @trail.size
+  claim @past() == (old self).past()[..=trail_size]
+
   while @trail.size > trail_size and @trail.pop() is some((singer, bounds)) {
+    invariant trail_size <= @trail.size <= old @trail.size
+      and @past() == (old self).past()[..=@trail.size]
+
     @bounds[singer] = bounds
   }
 }
@@ -146,6 +249,12 @@ fn Search.slack(self, move: Move) -> Int { move.limit - @bounds[move.singer].ear
 
 // Returns the moves that aren't barred, with the most promising one last.
 fn Search.open_moves(edit self, clash: Clash) -> List<Move> {
+  claim every move in clash {
+    result.has(move) or every plan: Plan {
+      not (is_within(@bounds, plan, move.singer) and makes(plan, move))
+    }
+  }
+
   var moves = clash.filter(move => @slack(move) >= 0)
   @rng.shuffle(edit moves)
   moves.sort_by(move => @slack(move))

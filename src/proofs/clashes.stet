@@ -2,7 +2,8 @@
 part of exhaustive
 
 spec fn is_within(bounds: [Bounds], plan: Plan, singer: Size) -> Bool {
-  singer < min(bounds.size, plan.breaths.size) and bounds[singer].allows(plan.breaths[singer])
+  singer >= bounds.size
+    or (singer < plan.breaths.size and bounds[singer].allows(plan.breaths[singer]))
 }
 
 // When one of a singer's breaths starts.
