@@ -3,17 +3,27 @@
 //
 // No phrase becomes impossible. Every rule compares two moments, or their distance with a length
 // that's on the grid, so a plan stays valid if each breath is moved back to the grid.
-import ./beats { Length }
+part proofs/grid
+
+import ./beats { Length, Ticks }
+import ./lean
 import ./music { Choir, Phrase, Plan, Singer, Window }
+import ./rules {
+  breathes_in, is_impossible, is_in_order, keeps_minimum, keeps_the_rules, never_outlasts, voices,
+}
 
 // A choir and a phrase whose times are counted in units of `step` ticks.
 pub data Grid { step: Length, choir: Choir, phrase: Phrase }
 
 pub fn Grid.new(choir: Choir, phrase: Phrase) -> Grid {
-  var step = phrase.length.gcd(beats.ticks_per_beat)
-  for singer in choir.singers { step = step.gcd(singer.capacity).gcd(singer.breath) }
-  for window in phrase.windows { step = step.gcd(window.start).gcd(window.end) }
+  claim if is_impossible(result.choir, result.phrase) { is_impossible(choir, phrase) } by {
+    prove result.scales(choir, phrase)
+    prove every plan: Plan { not keeps_the_rules(choir, phrase, plan) } by {
+      nearest_keeps_the_rules(result, choir, phrase, plan)
+    }
+  }
 
+  step = largest_step(choir, phrase)
   singers = choir.singers.map(singer => {
     Singer { ..singer, capacity: singer.capacity / step, breath: singer.breath / step }
   })
@@ -27,6 +37,20 @@ pub fn Grid.new(choir: Choir, phrase: Phrase) -> Grid {
     choir: Choir { ..choir, singers },
     phrase: Phrase { name: phrase.name, length: phrase.length / step, windows },
   }
+}
+
+fn largest_step(choir: Choir, phrase: Phrase) -> Length {
+  claim result is 1 | 2 | 4 and phrase.length % result == 0
+  claim every singer in choir.singers {
+    singer.capacity % result == 0 and singer.breath % result == 0
+  }
+
+  claim every window in phrase.windows { window.start % result == 0 and window.end % result == 0 }
+
+  var step = phrase.length.gcd(beats.ticks_per_beat)
+  for singer in choir.singers { step = step.gcd(singer.capacity).gcd(singer.breath) }
+  for window in phrase.windows { step = step.gcd(window.start).gcd(window.end) }
+  step
 }
 
 pub fn Grid.to_ticks(self, plan: Plan) -> Plan {

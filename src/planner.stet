@@ -30,6 +30,9 @@ pub const default_steps = 2_000_000_000
 pub fn plan(choir: Choir, phrase: Phrase, steps: Size = default_steps) -> Plan fails NoPlan {
   claim if succeeds { rules.keeps_the_rules(choir, phrase, result) }
   claim if fails NoPlan(failure) { failure.phrase == phrase.name }
+  claim if fails NoPlan(failure) and failure.cause is :impossible(_) {
+    rules.is_impossible(choir, phrase)
+  }
 
   proposed = propose(choir, phrase, steps) catch e {
     cause: Cause = match e {
