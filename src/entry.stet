@@ -1,0 +1,89 @@
+// Reads one line of a director's file, without regard to the others. README.md describes the
+// layout.
+import unicode
+import ./beats { Length, Ticks }
+import ./music { Window }
+
+pub type Entry =
+  | blank  // An empty line or a comment.
+  | part(PartEntry)
+  | singer(SingerEntry)
+  | row(List<Name>)
+  | phrase(PhraseEntry)
+  | protect(Window)
+
+pub data PartEntry { name: Name, minimum: Size }
+pub data SingerEntry { name: Name, part: Name, capacity: Length, breath: Length }
+pub data PhraseEntry { name: Text, length: Length }
+
+// Names are compared by their keys, which ignore case and the way that an accent was typed.
+pub type Name { pub readonly typed: Text, pub readonly key: Text }
+
+pub fn Name.new(text: Str) -> Name {
+  Name { typed: unicode.trim(text), key: unicode.name_key(text) }
+}
+
+pub data Problem { message: Text }
+
+pub fn expected(what: Str) -> Problem { Problem { message: "expected {what}" } }
+
+pub fn parse(typed: Str) -> Entry fails Problem {
+  line = unicode.trim(typed)
+  if line.is_empty() or line.starts_with("#") { return :blank }
+
+  // The last colon counts, so that a phrase's words can have one.
+  (head, some(details)) = line.cut_last(':') else fail expected("a colon")
+  keyword = head.words().first() else ""
+  name = unicode.trim(head.trim_prefix(keyword))
+  match (keyword, name.is_empty()) {
+    ("part", false) => :part(parse_part(name, details))
+    ("singer", false) => :singer(parse_singer(name, details))
+    ("row", true) => :row(details.split(',').map(singer => Name(singer)))
+    ("phrase", false) => :phrase(PhraseEntry { name, length: parse_length(details) })
+    ("protect", true) => :protect(parse_window(details))
+    else => fail expected("part NAME, singer NAME, row, phrase NAME or protect before the colon")
+  }
+}
+
+fn parse_part(name: Str, details: Str) -> PartEntry {
+  ["at", "least", voices] = details.words().list() else fail expected("part NAME: at least VOICES")
+  minimum = parse_count(voices) else fail expected("a number of voices, and not \"{voices}\"")
+  PartEntry { name: Name(name), minimum }
+}
+
+fn parse_singer(name: Str, details: Str) -> SingerEntry {
+  layout = "singer NAME: PART, lasts BEATS, breathes BEATS"
+  [part, lasts, breathes] = details.split(',').list() else fail expected(layout)
+  ["lasts", capacity] = lasts.words().list() else fail expected(layout)
+  ["breathes", breath] = breathes.words().list() else fail expected(layout)
+  SingerEntry {
+    name: Name(name),
+    part: Name(part),
+    capacity: parse_length(capacity),
+    breath: parse_length(breath),
+  }
+}
+
+fn parse_window(details: Str) -> Window {
+  [from, "to", to] = details.words().list() else fail expected("protect: BEAT to BEAT")
+  start = parse_time(from)
+  end = parse_time(to)
+  if start >= end {
+    fail Problem { message: "a window has to end after it starts" }
+  }
+
+  Window { start, end }
+}
+
+fn parse_count(text: Str) -> Size? { Size.of(try text.to_int()) }
+
+fn parse_time(text: Str) -> Ticks {
+  typed = unicode.trim(text)
+  beats.parse(typed) else fail expected(
+    "0 to {beats.max_beats.with_commas()} beats in steps of 0.25, and not \"{typed}\""
+  )
+}
+
+fn parse_length(text: Str) -> Length {
+  Length.of(parse_time(text)) else fail expected("more than 0 beats")
+}
