@@ -28,6 +28,17 @@ pub data Problem { message: Text }
 pub fn expected(what: Str) -> Problem { Problem { message: "expected {what}" } }
 
 pub fn parse(typed: Str) -> Entry fails Problem {
+  // No other line is passed over.
+  claim (succeeds and result is :blank)
+    == (unicode.trim(typed).is_empty() or unicode.trim(typed).starts_with("#"))
+
+  // A row has each name that's between the commas after its colon.
+  claim if succeeds and result is :row(names) {
+    unicode.trim(typed).cut_last(':').1 is some(details)
+      and names.size == details.parts(',').size
+      and every at, name in details.parts(',') { names[at] == Name(name) }
+  }
+
   line = unicode.trim(typed)
   if line.is_empty() or line.starts_with("#") { return :blank }
 

@@ -1,6 +1,10 @@
 // Reads a director's file, by putting its lines together.
 import ./beats
 import ./entry { Entry, Name, PartEntry, Problem, SingerEntry, expected }
+import ./meaning {
+  entries_of, has_neighbors, has_parts, has_phrases, has_singers, is_pair, pairs_of, parts_in,
+  singers_in,
+}
 import ./music { Choir, Neighbors, Part, Phrase, Singer, Window }
 
 pub data Piece { choir: Choir, phrases: List<Phrase> }
@@ -20,9 +24,29 @@ data Reader {
   singer_names: Names = Names { kind: "singer" },
 }
 
+// The reader holds just what these lines say.
+spec fn Reader.has_read(self, lines: [Entry]) -> Bool {
+  has_parts(lines, @parts)
+    and has_singers(lines, @singers)
+    and has_neighbors(lines, @neighbors)
+    and has_phrases(lines, @phrases)
+    and @part_names.lists(parts_in(lines).map(part => part.name))
+    and @singer_names.lists(singers_in(lines).map(singer => singer.name))
+}
+
 pub fn parse(text: Str) -> Piece fails BadLine {
+  claim if succeeds {
+    every line in text.lines() { entry.parse(line) succeeds }
+  }
+
+  claim if succeeds { meaning.says(entries_of(text.lines()), result) }
+
   var reader = Reader {}
-  for index, line in text.trim_prefix("\u{feff}").lines() {
+  lines = text.lines()
+  for index, line in lines {
+    invariant every earlier in lines[..index] { entry.parse(earlier) succeeds }
+    invariant reader.has_read(entries_of(lines[..index]))
+
     reader.add(entry.parse(line)) catch e { fail BadLine { number: index + 1, problem: e.message } }
   }
 
@@ -31,6 +55,14 @@ pub fn parse(text: Str) -> Piece fails BadLine {
 }
 
 fn Reader.add(edit self, line: Entry) {
+  claim every above: List<Entry> {
+    if succeeds and (old self).has_read(above) { @has_read(above + [line]) }
+  } by {
+    prove meaning.pairs_in(above + [line])
+      == meaning.pairs_in(above) + if line is :row(names) { pairs_of(names) } else { [] }
+    prove line is :singer(_) or singers_in(above + [line]) == singers_in(above)
+  }
+
   match line {
     :blank => {}
     :part(part) => @add_part(part)
@@ -57,6 +89,21 @@ fn Reader.add_singer(edit self, singer: SingerEntry) {
 }
 
 fn Reader.add_row(edit self, names: [Name]) {
+  claim if succeeds {
+    @neighbors.size == old @neighbors.size + max(0, names.size - 1)
+  }
+
+  claim @neighbors.size >= old @neighbors.size and every at, pair in @neighbors {
+    place = at - old @neighbors.size
+    if place < 0 {
+      pair == (old @neighbors)[at]
+    } else {
+      place + 1 < names.size
+        and @singer_names.positions.get(names[place].key) == pair.left
+        and @singer_names.positions.get(names[place + 1].key) == pair.right
+    }
+  }
+
   row = names.map(name => @singer_names.find(name))
   for at in 1..row.size {
     left = row[at - 1]
@@ -80,6 +127,12 @@ fn Reader.add_window(edit self, window: Window) {
 
 // Finds the parts or the singers by name.
 data Names { kind: Text, positions: Map<Text, Size> = Map() }
+
+spec fn Names.lists(self, names: [Name]) -> Bool {
+  @positions.size == names.size
+    and (every at, name in names { @positions.get(name.key) == at })
+    and every key, at in @positions { at < names.size and names[at].key == key }
+}
 
 fn Names.add(edit self, name: Name) {
   // Such a name could never be found in a list.

@@ -1,0 +1,93 @@
+// States what the lines of a director's file say, for the claims about reading one. Nothing here
+// runs.
+import ./entry { Entry, Name, PartEntry, PhraseEntry, SingerEntry }
+import ./music { Neighbors, Part, Phrase, Singer, Window }
+import ./piece { Piece }
+
+// The piece has all that the lines list, in their order, and nothing else.
+pub spec fn says(lines: [Entry], music: Piece) -> Bool {
+  has_parts(lines, music.choir.parts)
+    and has_singers(lines, music.choir.singers)
+    and has_neighbors(lines, music.choir.neighbors)
+    and has_phrases(lines, music.phrases)
+}
+
+pub spec fn entries_of(lines: [Str]) -> [Entry] {
+  lines.map(line => entry.parse(line) catch _ { :blank })
+}
+
+pub spec fn parts_in(lines: [Entry]) -> [PartEntry] {
+  lines.flat_map(line => if line is :part(part) { [part] } else { [] })
+}
+
+pub spec fn singers_in(lines: [Entry]) -> [SingerEntry] {
+  lines.flat_map(line => if line is :singer(singer) { [singer] } else { [] })
+}
+
+pub spec fn phrases_in(lines: [Entry]) -> [PhraseEntry] {
+  lines.flat_map(line => if line is :phrase(phrase) { [phrase] } else { [] })
+}
+
+// Each name in a row, with the one after it.
+pub spec fn pairs_of(row: [Name]) -> [(Name, Name)] {
+  range_list(1, row.size).map(at => (row[at - 1], row[at]))
+}
+
+pub spec fn pairs_in(lines: [Entry]) -> [(Name, Name)] {
+  lines.flat_map(line => if line is :row(row) { pairs_of(row) } else { [] })
+}
+
+// The windows that have exactly `count` phrases above them.
+pub spec fn windows_under(lines: [Entry], count: Int) -> [Window] {
+  claim count <= phrases_in(lines).size or result.is_empty()
+
+  last = lines.last() else return []
+  above = lines[..lines.size - 1]
+  windows_under(above, count)
+    + if last is :protect(window) and phrases_in(above).size == count { [window] } else { [] }
+}
+
+pub spec fn has_parts(lines: [Entry], parts: [Part]) -> Bool {
+  listed = parts_in(lines)
+  listed.all_distinct(part => part.name.key)
+    and parts.size == listed.size
+    and every at, part in parts {
+      part.name == listed[at].name.typed and part.minimum == listed[at].minimum
+    }
+}
+
+pub spec fn has_singers(lines: [Entry], singers: [Singer]) -> Bool {
+  listed = singers_in(lines)
+  listed.all_distinct(singer => singer.name.key)
+    and singers.size == listed.size
+    and every at, singer in singers {
+      singer.name == listed[at].name.typed
+        and singer.capacity == listed[at].capacity
+        and singer.breath == listed[at].breath
+        and parts_in(lines).get(singer.part) is some(part)
+        and part.name.key == listed[at].part.key
+    }
+}
+
+pub spec fn is_pair(singers: [SingerEntry], pair: Neighbors, names: (Name, Name)) -> Bool {
+  max(pair.left, pair.right) < singers.size
+    and singers[pair.left].name.key == names.0.key
+    and singers[pair.right].name.key == names.1.key
+}
+
+pub spec fn has_neighbors(lines: [Entry], neighbors: [Neighbors]) -> Bool {
+  listed = pairs_in(lines)
+  neighbors.size == listed.size
+    and every at, pair in neighbors { is_pair(singers_in(lines), pair, listed[at]) }
+}
+
+pub spec fn has_phrases(lines: [Entry], phrases: [Phrase]) -> Bool {
+  listed = phrases_in(lines)
+  windows_under(lines, 0).is_empty()
+    and phrases.size == listed.size
+    and every at, phrase in phrases {
+      phrase.name == listed[at].name
+        and phrase.length == listed[at].length
+        and phrase.windows == windows_under(lines, at + 1)
+    }
+}
