@@ -16,12 +16,23 @@ const hundredths_per_tick = 100 / ticks_per_beat
 // Reads a number of beats, such as "7.5". One that falls between two ticks is refused, because
 // rounding it would either break a rule or make a possible phrase impossible.
 pub fn parse(text: Str) -> Ticks? {
+  claim every time: Ticks {
+    (result == time) == (Beats.read(text) is some(exact) and exact.units * 4 == time * 100)
+  }
+
   hundredths = (try Beats.read(text)).units
   if hundredths % hundredths_per_tick != 0 { return none }
   Ticks.of(hundredths / hundredths_per_tick)
 }
 
+// The whole beats, and then any quarters.
+pub spec fn written(time: Int) -> [u8] {
+  signed_decimal(time / 4) + ["", ".25", ".5", ".75"][time.floor_mod(4)]
+}
+
 pub fn format(time: Ticks) -> Text {
+  claim result == written(time)
+
   Beats.units(time * hundredths_per_tick).text().without_trailing_zeros()
 }
 

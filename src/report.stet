@@ -5,6 +5,15 @@ import ./music { Choir, Plan, Singer }
 
 // Returns a table with a line for each singer.
 pub fn breaths(choir: Choir, plan: Plan) -> Text {
+  // Each singer has a row, with their own breaths.
+  claim last unicode.format_table(rows, _) returned laid_out
+    and result == laid_out
+    and rows.size == choir.singers.size
+    and every at, singer in choir.singers {
+      rows[at]
+        == ["  {singer.name}", choir.parts[singer.part].name, describe(singer, plan.breaths[at])]
+    }
+
   var rows = List<List<Text>>()
   for at, singer in choir.singers {
     rows.push([
@@ -18,6 +27,15 @@ pub fn breaths(choir: Choir, plan: Plan) -> Text {
 }
 
 fn describe(singer: Singer, starts: [Ticks]) -> Text {
+  claim result
+    == if starts.is_empty() {
+      "no breath"
+    } else {
+      starts
+        .map(start => beats.written(start) + " to " + beats.written(start + singer.breath))
+        .join(", ")
+    }
+
   if starts.is_empty() { return "no breath" }
   starts.map(start => "{beats.format(start)} to {beats.format(start + singer.breath)}").join(", ")
 }
