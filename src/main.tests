@@ -1,5 +1,8 @@
 // These tests run the real main on a simulated machine.
+import random
 import server/scenarios { CommandResult, run_command, start_command, write_file }
+import ./director
+import ./model
 
 const duet = """
   part alto: at least 1
@@ -28,6 +31,31 @@ test "each singer's breaths are printed" with scenarios {
     expect run_command("-", input: "{duet}phrase Kyrie: 5\nprotect: 0 to 3") == CommandResult {
       stdout: "Phrase 1, Kyrie (5 beats)\n  Ann  alto  2 to 3\n  Bea  alto  3 to 4\n",
     }
+  })
+}
+
+test "each printed plan keeps the rules that the director meant, or there is none" (seed: u64)
+    with scenarios {
+  var rng = random.new(seed)
+  music = director.small_piece(edit rng)
+  input = director.write(music, edit rng)
+  with_tool(() => {
+    printed = run_command("-", input: input)
+    blocks = printed.stdout.split_text("\n\n").list()
+    expect blocks.size == music.phrases.size
+    for index, phrase in music.phrases {
+      lines = blocks[index].lines()
+      expect lines[0] == "Phrase {index + 1}, Amen ({F64(phrase.length) / 4.0} beats)"
+      has_plan = model.has_plan(music.choir, phrase)
+      expect printed.stderr.contains("Phrase {index + 1}, Amen: impossible") == not has_plan
+      if has_plan {
+        expect model.accepts(music.choir, phrase, director.read_plan(music.choir, lines[1..]))
+      } else {
+        expect lines[1..] == ["  no plan"]
+      }
+    }
+
+    expect printed.exit_code == if printed.stderr.is_empty() { 0 } else { 1 }
   })
 }
 

@@ -1,3 +1,6 @@
+import random
+import ./director
+
 const sample = """
   # Two altos and a bass.
   part alto: at least 1
@@ -33,6 +36,12 @@ test "every kind of line is read" {
       Phrase { name: "Amen", length: 16 },
     ],
   }
+}
+
+test "a piece reads back, however it was laid out" (seed: u64) {
+  var rng = random.new(seed)
+  music = director.small_piece(edit rng)
+  expect parse(director.write(music, edit rng)) == music
 }
 
 test "a file from Windows reads the same" {
