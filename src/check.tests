@@ -1,6 +1,8 @@
 import random
+import ./budget { Budget }
 import ./model
 import ./music { Neighbors, Part, Window }
+import ./negotiation
 
 // Ann and Bea share a part that needs one of them. Cal has a part of his own, and is beside Bea.
 fn is_valid_for_trio(take breaths: List<List<Ticks>>) -> Bool {
@@ -55,4 +57,25 @@ test "the check agrees with the model" (seed: u64) {
 
     expect is_valid(choir, phrase, plan) == model.accepts(choir, phrase, plan)
   }
+}
+
+// The check is proved to match rules.stet, so this also tests the rules that every claim relies on.
+test "the check agrees with the model when one breath of a large, tight plan is moved" {
+  var rng = random.new(each(1, 2, 3))
+  (choir, phrase) = model.planted_case(edit rng, 5, 48)
+  found = negotiation.search(choir, phrase, Budget { steps_left: 100_000_000 })
+  var verdicts = Set<Bool>()
+  for singer, starts in found.breaths {
+    for number, start in starts {
+      for moved in max(0, start - 2)..=start + 2 {
+        var plan = copy found
+        plan.breaths[singer][number] = moved
+        verdict = is_valid(choir, phrase, plan)
+        expect verdict == model.accepts(choir, phrase, plan)
+        if moved != start { _ = verdicts.add(verdict) }
+      }
+    }
+  }
+
+  expect verdicts.size == 2
 }

@@ -66,18 +66,25 @@ test "a shortage of steps never makes a phrase impossible" (seed: u64) {
   }
 }
 
+fn slowed(choir: Choir, phrase: Phrase, factor: Int) -> (Choir, Phrase) {
+  singers = choir.singers.map(singer => {
+    Singer { ..singer, capacity: singer.capacity * factor, breath: singer.breath * factor }
+  })
+
+  windows =
+    phrase.windows.map(window => Window { start: window.start * factor, end: window.end * factor })
+  (
+    Choir { ..choir, singers },
+    Phrase { name: phrase.name, length: phrase.length * factor, windows },
+  )
+}
+
 test "a phrase in whole beats is planned in whole beats, unless no quarter beats would do" (
   seed: u64,
 ) {
   var rng = random.new(seed)
   (choir, phrase) = model.small_case(edit rng)
-  singers = choir.singers.map(singer => {
-    Singer { ..singer, capacity: singer.capacity * 4, breath: singer.breath * 4 }
-  })
-
-  windows = phrase.windows.map(window => Window { start: window.start * 4, end: window.end * 4 })
-  slow_choir = Choir { ..choir, singers }
-  slow_phrase = Phrase { name: "Amen", length: phrase.length * 4, windows }
+  (slow_choir, slow_phrase) = slowed(choir, phrase, 4)
   planned = plan(slow_choir, slow_phrase) catch e {
     expect e.cause is :impossible(_)
     var budget = Budget { steps_left: default_steps }
@@ -88,4 +95,68 @@ test "a phrase in whole beats is planned in whole beats, unless no quarter beats
 
   expect model.accepts(slow_choir, slow_phrase, planned)
   expect planned.breaths.all(starts => starts.all(start => start % 4 == 0))
+}
+
+fn positions_of(choir: Choir, names: [Text]) -> List<Size> {
+  names.map(
+    name => Size(
+      choir.singers.find_where(singer => singer.name == name) else panic("nobody is {name}")
+    )
+  )
+}
+
+fn singers_of(choir: Choir, part: Str) -> List<Size> {
+  positions_of(
+    choir,
+    choir.singers
+      .filter(singer => choir.parts[singer.part].name == part)
+      .map(singer => singer.name),
+  )
+}
+
+test "the part or the singers that a refusal names are really in the way" (seed: u64) {
+  var rng = random.new(seed)
+  for factor in [1, 2, 4, 1, 2, 4] {
+    (choir, phrase) = model.small_case(edit rng)
+    (slow_choir, slow_phrase) = slowed(choir, phrase, factor)
+    _ = plan(slow_choir, slow_phrase) catch e {
+      :impossible(obstacle) = e.cause else panic("a small phrase is always decided")
+      match obstacle {
+        :too_few_singers(name) => expect choir.parts.any(
+          part => part.name == name and singers_of(choir, name).size < part.minimum
+        )
+        :too_few_spare_voices(name, by) => {
+          expect not model.has_plan_for(
+            choir,
+            Phrase { ..phrase, windows: [] },
+            singers_of(choir, name),
+          )
+          expect by <= slow_phrase.length
+        }
+        :window_too_long(names, window) => {
+          [left, right] = positions_of(choir, names) else panic("neighbors are a pair")
+          expect choir.neighbors.has(Neighbors { left, right }) and slow_phrase.windows.has(window)
+          expect [left, right].all(
+            at => slow_choir.singers[at].capacity < window.end - window.start
+          )
+        }
+        :breaths_clash(names) =>
+          expect not model.has_plan_for(choir, phrase, positions_of(choir, names))
+      }
+
+      continue
+    }
+  }
+}
+
+// The claims would all hold of a planner that gave up on these.
+test "a large choir that's known to have a plan gets one, with no needless breath" {
+  var rng = random.new(each(1, 2))
+  (planted_choir, planted_phrase) = model.planted_case(edit rng, each(3, 12), 40)
+  (choir, phrase) = slowed(planted_choir, planted_phrase, each(1, 2, 3, 4))
+  planned = plan(choir, phrase, steps: 200_000_000)
+  expect model.accepts(choir, phrase, planned)
+  for at, singer in choir.singers {
+    expect not model.has_needless_breath(singer, planned.breaths[at], phrase.length)
+  }
 }
