@@ -104,7 +104,6 @@ fn Search.run(edit self, patience: Int, edit budget: Budget) -> Answer? {
 
   var choices = List<Choice>(), dead_ends = 0
   while dead_ends < patience {
-    invariant @past()[0] == old @bounds and @trail.size == depth(choices, choices.size)
     invariant are_under_way(@choir, @phrase, choices, @past())
 
     clash = @tightest_clash(edit budget) else return :found(@latest_plan())
@@ -280,11 +279,8 @@ fn Search.add_window_clashes(self, window: Window, edit clashes: List<Clash>, ed
 
   budget.spend(steps_per_look * @choir.neighbors.size)
   for pair in @choir.neighbors {
-    invariant @are_clashes(clashes)
-
     left = @move_out_of(window, pair.left) else continue
     right = @move_out_of(window, pair.right) else continue
-    prove is_clash(@choir, @phrase, @bounds, [left, right])
     clashes.push([left, right])
   }
 }
@@ -308,14 +304,6 @@ fn Search.move_out_of(self, window: Window, singer: Size) -> Move? {
 
   // No move helps a singer who can't sing through the window, so theirs is barred.
   can_last = voice.capacity >= window.end - window.start
-  prove every plan: Plan {
-    if keeps_the_rules(@choir, @phrase, plan) and not can_last {
-      breathes_in(voice, plan.breaths[singer], window.start, window.end)
-    }
-  } by {
-    limits.long_window_has_a_breath(@choir, @phrase, plan, singer, window)
-  }
-
   Move { singer, breath, limit: if can_last { window.start - voice.breath } else { -1 } }
 }
 

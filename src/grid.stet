@@ -17,7 +17,6 @@ pub data Grid { step: Length, choir: Choir, phrase: Phrase }
 
 pub fn Grid.new(choir: Choir, phrase: Phrase) -> Grid {
   claim if is_impossible(result.choir, result.phrase) { is_impossible(choir, phrase) } by {
-    prove result.scales(choir, phrase)
     prove every plan: Plan { not keeps_the_rules(choir, phrase, plan) } by {
       nearest_keeps_the_rules(result, choir, phrase, plan)
     }

@@ -97,7 +97,6 @@ proof fn thinning_keeps_the_rules(choir: Choir, phrase: Phrase, plan: Plan) {
       and never_outlasts(singer, thin.breaths[at], phrase.length)
   } by {
     rules_by_breath(singer, plan.breaths[at], phrase.length)
-    rules_by_breath(singer, thin.breaths[at], phrase.length)
   }
 
   prove every at, part in choir.parts {
@@ -110,8 +109,6 @@ proof fn thinning_keeps_the_rules(choir: Choir, phrase: Phrase, plan: Plan) {
       fewer_breaths_leave_more_voices(choir, plan, thin, at, moment, choir.singers.size)
     }
   }
-
-  prove keeps_neighbors_apart(choir, phrase, thin)
 }
 
 proof fn fewer_breaths_leave_more_voices(

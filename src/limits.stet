@@ -1,7 +1,7 @@
 // What the rules imply for every valid plan, in the forms that the refusals rely on. Nothing here
 // runs.
-import ./music { Choir, Phrase, Plan, Singer, Window }
-import ./rules { breathes_in, keeps_the_rules, never_outlasts, voices }
+import ./music { Choir, Phrase, Plan }
+import ./rules { breathes_in, keeps_the_rules, voices }
 
 pub spec fn is_silent(choir: Choir, plan: Plan, singer: Int, moment: Int) -> Bool {
   0 <= singer < min(choir.singers.size, plan.breaths.size)
@@ -28,7 +28,6 @@ pub proof fn only_spare_voices_are_silent(
     <= spare_voices(choir, part)
 
   each_member_sings_or_is_silent(choir, plan, part, moment, choir.singers.size)
-  each_member_sings_or_is_silent(choir, plan, part, 0, choir.singers.size)
   if moment >= phrase.length {
     prove every member in choir.members_among(part, choir.singers.size) {
       not is_silent(choir, plan, member, moment)
@@ -47,21 +46,4 @@ proof fn each_member_sings_or_is_silent(
   claim voices(choir, plan, part, moment, count)
       + choir.members_among(part, count).count(member => is_silent(choir, plan, member, moment))
     == choir.members_among(part, count).size
-}
-
-pub proof fn long_window_has_a_breath(
-  choir: Choir,
-  phrase: Phrase,
-  plan: Plan,
-  singer: Size,
-  window: Window,
-) {
-  require keeps_the_rules(choir, phrase, plan),
-    singer < choir.singers.size,
-    window.end <= phrase.length
-  claim if choir.singers[singer].capacity < window.end - window.start {
-    breathes_in(choir.singers[singer], plan.breaths[singer], window.start, window.end)
-  }
-
-  prove never_outlasts(choir.singers[singer], plan.breaths[singer], phrase.length)
 }

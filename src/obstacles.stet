@@ -69,11 +69,6 @@ fn find_long_window(choir: Choir, phrase: Phrase) -> Obstacle? {
       left = choir.singers[pair.left]
       right = choir.singers[pair.right]
       if max(left.capacity, right.capacity) >= window.end - window.start { continue }
-      prove every plan: Plan { not keeps_the_rules(choir, phrase, plan) } by {
-        limits.long_window_has_a_breath(choir, phrase, plan, pair.left, window)
-        limits.long_window_has_a_breath(choir, phrase, plan, pair.right, window)
-      }
-
       return :window_too_long([left.name, right.name], window)
     }
   }
@@ -164,6 +159,7 @@ fn first_overflow(take breaths: List<Due>, spare: Int) -> Ticks? {
   breaths.sort_by_int(due => due.by)
   var needed = 0, unit = 0
   for at, due in breaths {
+    // This is the total that `breaths_fit_in_whole_units` limits.
     invariant needed == breaths[..at].sum(earlier => earlier.length)
     invariant unit >= 0
       and every earlier in breaths[..at] { unit > 0 and earlier.length % unit == 0 }

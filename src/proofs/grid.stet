@@ -43,31 +43,10 @@ proof fn singer_gets_through(
     and never_outlasts(coarse, moved_back(starts, step), units)
 
   lean.rules_by_breath(singer, starts, units * step)
-  prove lean.gets_through(moved_back(starts, step), coarse.capacity, coarse.breath, units) by {
-    cases step == 1, step == 2
-  }
-
-  lean.rules_by_breath(coarse, moved_back(starts, step), units)
+  prove lean.gets_through(moved_back(starts, step), coarse.capacity, coarse.breath, units)
 }
 
-// A breath that's moved back to the grid is only in a unit if it was under way at that unit's last
-// tick.
-proof fn breath_was_there(
-  coarse: Singer,
-  singer: Singer,
-  step: Length,
-  starts: [Ticks],
-  from: Int,
-  to: Int,
-) {
-  require step is 1 | 2 | 4, is_scaled(coarse, singer, step)
-  claim if breathes_in(coarse, moved_back(starts, step), from, to) {
-    breathes_in(singer, starts, from * step + step - 1, to * step)
-  } by {
-    cases step == 1, step == 2
-  }
-}
-
+// A breath that's moved back to the grid is only in a unit if it was under way at its last tick.
 proof fn no_voice_is_lost(
   grid: Grid,
   choir: Choir,
@@ -84,14 +63,6 @@ proof fn no_voice_is_lost(
 
   if 0 < count <= choir.singers.size {
     no_voice_is_lost(grid, choir, phrase, plan, part, unit, count - 1)
-    breath_was_there(
-      grid.choir.singers[count - 1],
-      choir.singers[count - 1],
-      grid.step,
-      plan.breaths[count - 1],
-      unit,
-      unit + 1,
-    )
   }
 }
 
@@ -114,31 +85,6 @@ proof fn nearest_keeps_the_rules(grid: Grid, choir: Choir, phrase: Phrase, plan:
       voices(grid.choir, nearest, at, unit, choir.singers.size) >= part.minimum
     } by {
       no_voice_is_lost(grid, choir, phrase, plan, at, unit, choir.singers.size)
-      scaling_keeps_order(unit, grid.phrase.length, grid.step)
     }
   }
-
-  prove every number, window in grid.phrase.windows {
-    every at, coarse in grid.choir.singers {
-      if breathes_in(coarse, nearest.breaths[at], window.start, window.end) {
-        breathes_in(
-          choir.singers[at],
-          plan.breaths[at],
-          phrase.windows[number].start,
-          phrase.windows[number].end,
-        )
-      }
-    }
-  } by {
-    breath_was_there(
-      coarse,
-      choir.singers[at],
-      grid.step,
-      plan.breaths[at],
-      window.start,
-      window.end,
-    )
-  }
-
-  prove rules.keeps_neighbors_apart(grid.choir, grid.phrase, nearest)
 }

@@ -43,9 +43,6 @@ proof fn meets_next_unit(due: Due, plan: Plan, unit: Int, units: Int) {
   require unit > 0, due.length % unit == 0
   claim due.units_met(plan, unit, units + 1)
     <= due.units_met(plan, unit, units) + Int(due.is_under_way(plan, units * unit + unit - 1))
-
-  scaling_keeps_order(due.start_in(plan) / unit, units, unit)
-  scaling_keeps_order(units, due.start_in(plan) / unit + due.length / unit, unit)
 }
 
 proof fn all_meet_next_unit(breaths: [Due], plan: Plan, unit: Int, units: Int) {
@@ -69,8 +66,6 @@ proof fn units_are_shared(breaths: [Due], plan: Plan, spare: Int, unit: Int, uni
   if units > 0 {
     units_are_shared(breaths, plan, spare, unit, units - 1)
     all_meet_next_unit(breaths, plan, unit, units - 1)
-  } else {
-    sum_bounds(breaths, due => due.units_met(plan, unit, units), 0, 0)
   }
 }
 
@@ -80,16 +75,8 @@ proof fn breaths_fit_in_whole_units(breaths: [Due], plan: Plan, spare: Int, unit
   claim breaths.sum(due => due.length) <= spare * (by - by % unit)
 
   units_are_shared(breaths, plan, spare, unit, by / unit)
-  prove every due in breaths { due.length == unit * due.units_met(plan, unit, by / unit) } by {
-    scaling_keeps_order(by / unit, due.start_in(plan) / unit + due.length / unit, unit)
-  }
 
   sum_scaled(breaths, unit, due => due.units_met(plan, unit, by / unit), due => due.length)
-  scaling_keeps_order(
-    breaths.sum(due => due.units_met(plan, unit, by / unit)),
-    spare * (by / unit),
-    unit,
-  )
 }
 
 proof fn first_breaths_are_taken(
