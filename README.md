@@ -49,19 +49,31 @@ The planner first looks for plain obstacles, such as a part with too few spare v
 
 ## What's proved and what's tested
 
-**Checked on every call, by a check that's proved.** In every plan that the library returns:
+A plan is *valid* if it keeps these rules. src/rules.stet states them for the proofs.
 
 - No singer is asked to outlast their breath.
 - No part drops below its minimum at any moment.
 - Two neighbors never breathe within the same protected window.
 - Each singer's breaths are inside the phrase, and don't overlap each other.
 
-The searches themselves aren't proved. If one proposed a plan that broke a rule, the program would stop with a panic and not return it.
+**Checked on every call, by a check that's proved.** Every plan that the library returns is valid. The searches aren't proved to propose valid plans. If one didn't, the program would stop with a panic and not return it.
 
-**Proved.** When planning fails, the failure has the phrase's name.
+**Proved,** for choirs and phrases of any size:
+
+- A phrase is called impossible only if it has no valid plan in quarter beats. That covers the plain obstacles, the counting of spare voices, the exhaustive search, and planning in whole or half beats. Running out of effort never makes a phrase impossible.
+- When planning fails, the failure has the phrase's name.
+- `check.is_valid` accepts every valid plan and no other. It always ends, and never panics.
+- If a file is accepted, the choir and the phrases are just what its lines list (src/meaning.stet). No part, singer, pair of neighbors, phrase or window is lost or made up. Each singer is in the part that they name, and each window is on the phrase above it. Only empty lines and comments are passed over. This starts from the kind, the names and the numbers that were found on each line, and finding those is only tested.
+- The command prints each of the file's phrases once, in order. Under its heading is either "no plan", or the table of a plan that's valid for that phrase and the file's choir. Each singer has a row, with the exact start and end of each of their breaths. This stops at the table's cells, and lining them up is only tested.
+- If the command plans a file and exits with 0, every phrase got a plan. If it exits with 1, some phrase of the file has no valid plan.
+
+The proofs are about runs that finish, and take the claims of Stet's own libraries as given.
 
 **Only tested.**
 
-- A phrase is called impossible only if it has no plan. Small cases are compared with a model that tries every plan, and larger ones are built around a known plan.
-- The search finds plans, for up to 20,000 singers, and they have no needless breaths.
-- Reading the file and printing the plan. A script checks the printed plans against the rules.
+- The planner decides a phrase, and doesn't give up or panic. Small cases are compared with a model that tries every plan, larger ones are built around a known plan, and a script runs up to 20,000 singers.
+- The part or the singers that a refusal names are the ones in the way. Small cases are compared with the model.
+- Plans have no needless breaths, are spread out, and are in whole beats when the director's numbers are.
+- src/rules.stet says what SPEC.md does. The check is compared with the model, which shares no code with it.
+- A correct file is accepted, each line's words and numbers are read rightly, and names match whatever their case. Generated files are run through the command, and the printed plans are read back and given to the model.
+- The headings, the messages on standard error, and exit codes 2 and 3.
