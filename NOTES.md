@@ -23,5 +23,6 @@ SPEC.md leaves these open. Each has the answer that the program gives today.
 - One singer may breathe more than once in a window. Windows may overlap, and each is protected separately.
 - A part with fewer singers than its minimum makes every phrase impossible. It isn't a mistake in the file.
 - Names of parts and singers ignore case, have to be unique, and can't have a comma or a colon. Phrases may share a name, so the command numbers them.
+- A comment needs a line of its own. The last colon on a line is the one that counts, so `phrase Amen: 16 # bar: 12` is a phrase of 12 beats.
 - A mistake in the file is reported with its line, and no plans are printed. A file with no phrases is a mistake.
 - The same file and effort always give the same answer, on any machine.

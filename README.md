@@ -60,7 +60,7 @@ A plan is *valid* if it keeps these rules. src/rules.stet states them for the pr
 
 **Proved,** for choirs and phrases of any size:
 
-- A phrase is called impossible only if it has no valid plan in quarter beats. That covers the plain obstacles, the counting of spare voices, the exhaustive search, and planning in whole or half beats. Running out of effort never makes a phrase impossible.
+- A phrase is called impossible only if it has no valid plan in quarter beats. That covers the plain obstacles, the counting of spare voices, the exhaustive search, and planning in whole or half beats.
 - When planning fails, the failure has the phrase's name.
 - `check.is_valid` accepts every valid plan and no other. It always ends, and never panics.
 - If a file is accepted, the choir and the phrases are just what its lines list (src/meaning.stet). No part, singer, pair of neighbors, phrase or window is lost or made up. Each singer is in the part that they name, and each window is on the phrase above it. Only empty lines and comments are passed over. This starts from the kind, the names and the numbers that were found on each line, and finding those is only tested.
