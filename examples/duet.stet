@@ -1,7 +1,5 @@
 // Calls the library directly. Its times are in ticks, and there are four to a beat.
-import /src/beats
-import /src/music { Choir, Neighbors, Part, Phrase, Singer, Window }
-import /src/planner
+import breaths { Choir, Neighbors, Part, Phrase, Singer, Window }
 
 fn main() {
   choir = Choir {
@@ -15,11 +13,11 @@ fn main() {
 
   phrase = Phrase { name: "Amen", length: 48, windows: [Window { start: 16, end: 32 }] }
 
-  // This fails with a planner.NoPlan, whose cause is :impossible(obstacle) or :gave_up.
-  plan = planner.plan(choir, phrase)
+  // This fails with a breaths.NoPlan, whose cause is :impossible(obstacle) or :gave_up.
+  plan = breaths.plan(choir, phrase)
   for at, singer in choir.singers {
     for start in plan.breaths[at] {
-      Console.print("{singer.name} breathes {beats.format(start)} beats in")
+      Console.print("{singer.name} breathes {breaths.in_beats(start)} beats in")
     }
   }
 }

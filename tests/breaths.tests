@@ -1,0 +1,52 @@
+// These tests import the library by its name, so they see only what another project would.
+import breaths { BadLine, Choir, Neighbors, NoPlan, Part, Phrase, Piece, Plan, Singer, Window }
+
+const beat = breaths.ticks_per_beat
+
+fn duet() -> Choir {
+  Choir {
+    parts: [Part { name: "alto", minimum: 1 }],
+    singers: [
+      Singer { name: "Ann", part: 0, capacity: 2 * beat, breath: beat },
+      Singer { name: "Bea", part: 0, capacity: 3 * beat, breath: beat },
+    ],
+    neighbors: [Neighbors { left: 0, right: 1 }],
+  }
+}
+
+fn kyrie(protected_beats: Int) -> Phrase {
+  window = Window { start: 0, end: protected_beats * beat }
+  Phrase { name: "Kyrie", length: 5 * beat, windows: [window] }
+}
+
+test "a caller can plan a phrase, and check a plan" {
+  planned = breaths.plan(duet(), kyrie(3))
+  expect planned == Plan { breaths: [[2 * beat], [3 * beat]] }
+  expect breaths.is_valid(duet(), kyrie(3), planned)
+  expect not breaths.is_valid(duet(), kyrie(4), planned)
+}
+
+test "a caller can tell an impossible phrase from a search that gave up" {
+  expect breaths.plan(duet(), kyrie(5)) fails NoPlan {
+    phrase: "Kyrie",
+    cause: :impossible(:window_too_long(["Ann", "Bea"], _)),
+  }
+
+  expect breaths.plan(duet(), kyrie(3), steps: 1) fails NoPlan { phrase: "Kyrie", cause: :gave_up }
+}
+
+test "a caller can read a director's file" {
+  file = """
+    part alto: at least 1
+    singer Ann: alto, lasts 2, breathes 1
+    singer Bea: alto, lasts 3, breathes 1
+    row: Ann, Bea
+    phrase Kyrie: 5
+    protect: 0 to 3
+    """
+
+  expect breaths.parse(file) == Piece { choir: duet(), phrases: [kyrie(3)] }
+  expect breaths.parse("{file}\noops") fails BadLine { number: 7, problem: "expected a colon" }
+}
+
+test "a caller can write a time in beats" { expect breaths.in_beats(6) == "1.5" }
