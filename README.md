@@ -43,7 +43,9 @@ The search gives up after a few seconds on a phrase. `--effort 20000` makes it t
 
 ## The library
 
-`planner.plan(choir, phrase)` returns a `Plan`, or fails with a `NoPlan` that has the phrase's name and the cause. src/music.stet has the types, `piece.parse` reads a director's file, and `check.is_valid` checks a plan from elsewhere. examples/duet.stet is a whole program that calls it.
+In your own project, run `stet add FOLDER choir/breaths` with this project's folder, and write `import choir/breaths`. breaths.stet has all that you can call.
+
+`breaths.plan(choir, phrase)` returns a `Plan`, or fails with a `NoPlan` that has the phrase's name and the cause. src/music.stet describes the types, `breaths.parse` reads a director's file, and `breaths.is_valid` checks a plan from elsewhere. Times are in ticks, four to a beat. examples/duet.stet is a whole program that calls it.
 
 The planner first looks for plain obstacles, such as a part with too few spare voices. It then combines an exhaustive search, which can show that a phrase is impossible, with a negotiation among the singers, which finds plans for large choirs. Last, it spreads the breaths out.
 
@@ -62,7 +64,7 @@ A plan is *valid* if it keeps these rules. src/rules.stet states them for the pr
 
 - A phrase is called impossible only if it has no valid plan in quarter beats. That covers the plain obstacles, the counting of spare voices, the exhaustive search, and planning in whole or half beats.
 - When planning fails, the failure has the phrase's name.
-- `check.is_valid` accepts every valid plan and no other. It always ends, and never panics.
+- `breaths.is_valid` accepts every valid plan and no other. It always ends, and never panics.
 - If a file is accepted, the choir and the phrases are just what its lines list (src/meaning.stet). No part, singer, pair of neighbors, phrase or window is lost or made up. Each singer is in the part that they name, and each window is on the phrase above it. Only empty lines and comments are passed over. This starts from the kind, the names and the numbers that were found on each line, and finding those is only tested.
 - The command prints each of the file's phrases once, in order. Under its heading is either "no plan", or the table of a plan that's valid for that phrase and the file's choir. Each singer has a row, with the exact start and end of each of their breaths. This stops at the table's cells, and lining them up is only tested.
 - If the command plans a file and exits with 0, every phrase got a plan. If it exits with 1, some phrase of the file has no valid plan.

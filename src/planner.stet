@@ -1,4 +1,4 @@
-// The library's entry point, which plans the breaths of one phrase.
+// Plans the breaths of one phrase.
 import ./budget { Budget, OutOfSteps }
 import ./check
 import ./exhaustive
