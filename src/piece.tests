@@ -67,6 +67,10 @@ test "a line that's laid out wrongly is refused" {
   expect problem_with("protect: 1-2") == "expected protect: BEAT to BEAT"
 }
 
+test "a remark after a phrase's length isn't taken for its length" {
+  expect parse("phrase Amen: 16 # was: 8") fails BadLine { number: 1, .. }
+}
+
 test "a name has to stand for one part or singer" {
   expect problem_with("part ALTO: at least 1") == `there is already a part named "ALTO"`
   expect problem_with("singer Zoe\u{308}: alto, lasts 8, breathes 1")
