@@ -71,6 +71,29 @@ test "a remark after a phrase's length isn't taken for its length" {
   expect parse("phrase Amen: 16 # was: 8") fails BadLine { number: 1, .. }
 }
 
+const whole_lines: List<Text> = [
+  "part tenor: at least 1",
+  "singer Di: alto, lasts 8, breathes 1",
+  "row: Cal, Ann Lee",
+  "protect: 1 to 2",
+  "phrase Gloria: 16",
+  "phrase Gloria:.5",
+  "phrase Verse 1: +16",
+  "phrase Psalm 23:4: 16",
+  "phrase No. 3: ...and then :\u{a0}16",
+]
+
+test "whatever follows a whole line is refused, or changes nothing" {
+  line = each(whole_lines)
+  meant = parse("{sample}\n{line}")
+  for gap in [" ", " # ", "#", " // ", ", ", "; ", " (", ":"] {
+    for remark in whole_lines + ["slow", "was: 8", "2: 8", "from 2:30", "see: 1 to 3"] {
+      read = parse("{sample}\n{line}{gap}{remark}") catch _ { continue }
+      expect read == meant
+    }
+  }
+}
+
 test "a name has to stand for one part or singer" {
   expect problem_with("part ALTO: at least 1") == `there is already a part named "ALTO"`
   expect problem_with("singer Zoe\u{308}: alto, lasts 8, breathes 1")
