@@ -50,7 +50,7 @@ pub fn parse(typed: Str) -> Entry fails Problem {
     ("part", false) => :part(parse_part(name, details))
     ("singer", false) => :singer(parse_singer(name, details))
     ("row", true) => :row(details.split(',').map(singer => Name(singer)))
-    ("phrase", false) => :phrase(PhraseEntry { name, length: parse_length(details) })
+    ("phrase", false) => :phrase(parse_phrase(line, name, details))
     ("protect", true) => :protect(parse_window(details))
     else => fail expected("part NAME, singer NAME, row, phrase NAME or protect before the colon")
   }
@@ -74,6 +74,34 @@ fn parse_singer(name: Str, details: Str) -> SingerEntry {
     breath: parse_length(breath),
   }
 }
+
+// A name may have colons, so a line is refused unless only its last could come before a length.
+// Otherwise `phrase Amen: 16 # was: 8` would be planned as 8 beats.
+fn parse_phrase(line: Str, name: Str, details: Str) -> PhraseEntry {
+  length = parse_length(details)
+  last_colon = line.size - details.size - 1
+  for at in 0..last_colon {
+    if is_colon_before_length(line, at) {
+      fail expected("one number after a colon, since either could be the phrase's length")
+    }
+  }
+
+  if not is_colon_before_length(line, last_colon) {
+    fail expected("a space between the colon and the phrase's length")
+  }
+
+  PhraseEntry { name, length }
+}
+
+// A colon between two digits is part of a name, as in "Psalm 23:4".
+fn is_colon_before_length(line: Str, at: Size) -> Bool {
+  if line[at] != ':' { return false }
+  after = line[at + 1..]
+  if is_digit_at(line, at - 1) and is_digit_at(after, 0) { return false }
+  is_digit_at(unicode.trim(after).trim_prefix("+").trim_prefix("."), 0)
+}
+
+fn is_digit_at(text: Str, at: Int) -> Bool { text.get(at) is some(byte) and byte.is_digit() }
 
 fn parse_window(details: Str) -> Window {
   [from, "to", to] = details.words().list() else fail expected("protect: BEAT to BEAT")

@@ -68,7 +68,18 @@ test "a line that's laid out wrongly is refused" {
 }
 
 test "a remark after a phrase's length isn't taken for its length" {
-  expect parse("phrase Amen: 16 # was: 8") fails BadLine { number: 1, .. }
+  expect problem_with("phrase Amen: 16 # was: 8")
+    == "expected one number after a colon, since either could be the phrase's length"
+}
+
+test "a verse's number is part of a phrase's name, and never its length" {
+  expect parse("phrase Psalm 23:4: 16").phrases == [Phrase { name: "Psalm 23:4", length: 64 }]
+  expect problem_with("phrase Psalm 23:4")
+    == "expected a space between the colon and the phrase's length"
+}
+
+fn is_refused_or_read_as(meant: Piece, text: Str) -> Bool {
+  (parse(text) catch _ { return true }) == meant
 }
 
 const whole_lines: List<Text> = [
@@ -88,8 +99,7 @@ test "whatever follows a whole line is refused, or changes nothing" {
   meant = parse("{sample}\n{line}")
   for gap in [" ", " # ", "#", " // ", ", ", "; ", " (", ":"] {
     for remark in whole_lines + ["slow", "was: 8", "2: 8", "from 2:30", "see: 1 to 3"] {
-      read = parse("{sample}\n{line}{gap}{remark}") catch _ { continue }
-      expect read == meant
+      expect is_refused_or_read_as(meant, "{sample}\n{line}{gap}{remark}")
     }
   }
 }
