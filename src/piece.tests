@@ -104,6 +104,10 @@ test "whatever follows a whole line is refused, or changes nothing" {
   }
 }
 
+test "a comment can't hide the window that an editor shows on the next line" {
+  expect parse("phrase Amen: 16\n# exposed\u{2028}protect: 4 to 12") fails BadLine { number: 2, .. }
+}
+
 test "a name has to stand for one part or singer" {
   expect problem_with("part ALTO: at least 1") == `there is already a part named "ALTO"`
   expect problem_with("singer Zoe\u{308}: alto, lasts 8, breathes 1")
