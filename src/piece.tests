@@ -108,6 +108,18 @@ test "a comment can't hide the window that an editor shows on the next line" {
   expect parse("phrase Amen: 16\n# exposed\u{2028}protect: 4 to 12") fails BadLine { number: 2, .. }
 }
 
+// These are the characters that Unicode says end a line.
+test "however one line ends, a file is refused or read as the director sees it" (seed: u64) {
+  var rng = random.new(seed)
+  music = director.small_piece(edit rng)
+  lines = director.write(music, edit rng).lines()
+  for ending in ["\n", "\r\n", "\r", "\u{b}", "\u{c}", "\u{85}", "\u{2028}", "\u{2029}"] {
+    for at in 1..lines.size {
+      expect is_refused_or_read_as(music, lines[..at].join("\n") + ending + lines[at..].join("\n"))
+    }
+  }
+}
+
 test "a name has to stand for one part or singer" {
   expect problem_with("part ALTO: at least 1") == `there is already a part named "ALTO"`
   expect problem_with("singer Zoe\u{308}: alto, lasts 8, breathes 1")
