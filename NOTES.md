@@ -24,6 +24,7 @@ SPEC.md leaves these open. Each has the answer that the program gives today.
 - A part with fewer singers than its minimum makes every phrase impossible. It isn't a mistake in the file.
 - Names of parts and singers ignore case, have to be unique, and can't have a comma or a colon. Phrases may share a name, so the command numbers them.
 - A comment needs a line of its own.
+- Lines end with LF or CR LF. Any other line break between a line's words, such as a lone CR or U+2028, is a mistake, even in a comment.
 - A phrase's name may have colons, but none with a number after it, so `phrase Amen: 16 # was: 8` is refused. A colon right between two digits is always part of the name, so `phrase Psalm 23:4: 16` is accepted, and `phrase Psalm 23:4` is refused.
 - A mistake in the file is reported with its line, and no plans are printed. A file with no phrases is a mistake.
 - The same file and effort always give the same answer, on any machine.

@@ -30,7 +30,8 @@ pub fn expected(what: Str) -> Problem { Problem { message: "expected {what}" } }
 pub fn parse(typed: Str) -> Entry fails Problem {
   // No other line is passed over.
   claim (succeeds and result is :blank)
-    == (unicode.trim(typed).is_empty() or unicode.trim(typed).starts_with("#"))
+    == ((unicode.trim(typed).is_empty() or unicode.trim(typed).starts_with("#"))
+      and not has_line_break(unicode.trim(typed)))
 
   // A row has each name that's between the commas after its colon.
   claim if succeeds and result is :row(names) {
@@ -40,6 +41,10 @@ pub fn parse(typed: Str) -> Entry fails Problem {
   }
 
   line = unicode.trim(typed)
+  if has_line_break(line) {
+    fail expected("lines to end with LF or CR LF, and no other break")
+  }
+
   if line.is_empty() or line.starts_with("#") { return :blank }
 
   // The last colon counts, so that a phrase's words can have one.
@@ -54,6 +59,11 @@ pub fn parse(typed: Str) -> Entry fails Problem {
     ("protect", true) => :protect(parse_window(details))
     else => fail expected("part NAME, singer NAME, row, phrase NAME or protect before the colon")
   }
+}
+
+// Only some editors show these as a new line, so it's unclear where a comment with one ends.
+fn has_line_break(line: Str) -> Bool {
+  line.chars.any(char => char is '\r' | '\u{b}' | '\u{c}' | '\u{85}' | '\u{2028}' | '\u{2029}')
 }
 
 fn parse_part(name: Str, details: Str) -> PartEntry {
