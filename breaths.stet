@@ -3,6 +3,7 @@ pub module
 
 import ./src/beats
 import ./src/check
+import ./src/entry
 import ./src/meaning
 import ./src/music
 import ./src/obstacles
@@ -53,6 +54,10 @@ pub fn is_valid(choir: Choir, phrase: Phrase, proposed: Plan) -> Bool {
 
 // Reads a director's file.
 pub fn parse(text: Str) -> Piece fails BadLine {
+  claim if succeeds {
+    every line in text.lines() { entry.parse(line) succeeds }
+  }
+
   claim if succeeds { meaning.says(meaning.entries_of(text.lines()), result) }
 
   piece.parse(text)
