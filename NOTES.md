@@ -6,6 +6,7 @@ SPEC.md leaves these open. Each has the answer that the program gives today.
 - **Does everyone breathe between phrases?** Yes. Each phrase starts on full lungs, and is planned by itself. Phrases with no rest between them have to be written as one.
 - **Is a breath that only partly overlaps a protected window within it?** Yes, since the gap would be heard. One that ends as the window opens, or starts as it closes, is not.
 - **May a singer rest for longer than a breath, or breathe across the phrase's start or end?** No. A breath takes exactly that singer's breathing time, and lies wholly inside the phrase. "Impossible" means that there is no plan of such breaths.
+- **May a phrase's name have a colon?** Yes, for names such as `Psalm 23:4`. The price is that a line with no length of its own can take one from a remark: `phrase Amen 16 # was: 8` and `phrase Verse 1:16 # was: 8` are phrases of 8 beats, as their headings show.
 
 ## Rules that must always hold
 1. No singer is asked to outlast their breath.

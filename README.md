@@ -38,8 +38,9 @@ A phrase with no plan is named on standard error, and the others are still plann
 | 1 | A phrase is impossible. The message names the part or the singers in the way. |
 | 2 | The file or the command line is wrong. |
 | 3 | The search gave up on a phrase, and none was found impossible. |
+| 101 | The output couldn't be written, or the program panicked. |
 
-The search gives up after a few seconds on a phrase. `--effort 20000` makes it try ten times as long. A large choir that only just has no plan is the likeliest to end this way.
+The search gives up after a few seconds on a phrase. `--effort 20000` makes it try ten times as long. A part that needs nearly all of its spare voices all the time is the likeliest to end this way, even with only a few singers.
 
 ## The library
 
@@ -56,7 +57,7 @@ A plan is *valid* if it keeps these rules. src/rules.stet states them for the pr
 - No singer is asked to outlast their breath.
 - No part drops below its minimum at any moment.
 - Two neighbors never breathe within the same protected window.
-- Each singer's breaths are inside the phrase, and don't overlap each other.
+- Each singer's breaths are inside the phrase, are listed in order, and don't overlap each other.
 
 **Checked on every call, by a check that's proved.** Every plan that the library returns is valid. The searches aren't proved to propose valid plans. If one didn't, the program would stop with a panic and not return it.
 
@@ -73,9 +74,9 @@ The proofs are about runs that finish, and take the claims of Stet's own librari
 
 **Only tested.**
 
-- The planner decides a phrase, and doesn't give up or panic. Small cases are compared with a model that tries every plan, larger ones are built around a known plan, and a script runs up to 20,000 singers.
+- The planner doesn't panic, and usually decides a phrase. Small cases are compared with a model that tries every plan, larger ones are built around a known plan, and a script runs up to 20,000 singers.
 - The part or the singers that a refusal names are the ones in the way. Small cases are compared with the model.
 - Plans have no needless breaths, are spread out, and are in whole beats when the director's numbers are.
 - src/rules.stet says what SPEC.md does. The check is compared with the model, which shares no code with it.
-- A correct file is accepted, each line's words and numbers are read rightly, and names match whatever their case. Generated files are run through the command, and the printed plans are read back and given to the model.
+- A correct file is accepted, each line's words and numbers are read rightly, and names match whatever their case. A remark after a line, or an unusual line break, is refused or changes nothing. Generated files are run through the command, and the printed plans are read back and given to the model.
 - The headings, the messages on standard error, and exit codes 2 and 3.
