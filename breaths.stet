@@ -21,6 +21,7 @@ pub type Singer = music.Singer
 pub type Neighbors = music.Neighbors
 pub type Choir = music.Choir
 pub type Window = music.Window
+pub type Stretch = music.Stretch
 pub type Phrase = music.Phrase
 pub type Plan = music.Plan
 

@@ -18,8 +18,9 @@ test "the bounds cover every way to sing, and the latest starts are one" (
   var budget = Budget { steps_left: 1_000_000 }
   singer = Singer { name: "Ann", part: 0, capacity, breath }
   for length in 1..=10 {
-    ways = model.ways_to_sing(singer, length)
-      .filter(starts => { not model.has_needless_breath(singer, starts, length) })
+    phrase = music.Phrase { name: "Amen", length }
+    ways = model.ways_to_sing(phrase, singer)
+      .filter(starts => { not model.has_needless_breath(phrase, singer, starts) })
 
     bounds = Bounds.new(singer, length, edit budget) else {
       expect ways.is_empty()

@@ -1,10 +1,11 @@
 // Checks a plan against the rules. Nothing proves that the searches find valid plans, so no plan
 // leaves the library without passing this check.
 import ./beats { Ticks }
+import ./course { Course, needs_breath, sung_moments }
 import ./music { Choir, Phrase, Plan, Singer }
 import ./rules {
-  breathes_in, fits, is_in_order, keeps_minimum, keeps_neighbors_apart, keeps_the_rules,
-  never_outlasts, voices,
+  breathes_in, fits, is_in_order, keeps_holds, keeps_minimum, keeps_neighbors_apart,
+  keeps_the_rules, never_outlasts, voices,
 }
 
 pub fn is_valid(choir: Choir, phrase: Phrase, plan: Plan) -> Bool {
@@ -14,7 +15,7 @@ pub fn is_valid(choir: Choir, phrase: Phrase, plan: Plan) -> Bool {
 
   if plan.breaths.size != choir.singers.size { return false }
   for at, singer in choir.singers {
-    if not is_singable(singer, plan.breaths[at], phrase.length) { return false }
+    if not is_singable(phrase, singer, plan.breaths[at]) { return false }
   }
 
   for part in 0..choir.parts.size {
@@ -24,24 +25,30 @@ pub fn is_valid(choir: Choir, phrase: Phrase, plan: Plan) -> Bool {
   are_neighbors_apart(choir, phrase, plan)
 }
 
-fn is_singable(singer: Singer, starts: [Ticks], length: Ticks) -> Bool {
-  claim result == (is_in_order(singer, starts, length) and never_outlasts(singer, starts, length))
+fn is_singable(phrase: Phrase, singer: Singer, starts: [Ticks]) -> Bool {
+  claim result
+    == (is_in_order(singer, starts, phrase.length)
+      and never_outlasts(phrase, singer, starts)
+      and keeps_holds(phrase, singer, starts))
 
+  course = Course.new(phrase, singer)
   var resumed = 0
   for at, start in starts {
-    invariant 0 <= resumed <= length and is_in_order(singer, starts[..at], resumed)
+    invariant 0 <= resumed <= phrase.length and is_in_order(singer, starts[..at], resumed)
+    invariant keeps_holds(phrase, singer, starts[..at])
     invariant every from in 0..resumed {
       breathes_in(singer, starts, from, from + singer.capacity + 1)
+        or not needs_breath(phrase, singer, from)
     }
 
     invariant resumed == if at == 0 { 0 } else { starts[at - 1] + singer.breath }
 
-    if not resumed <= start <= resumed + singer.capacity { return false }
+    if not course.starts.includes(start) { return false }
+    if not resumed <= start <= course.runs_out(resumed) { return false }
     resumed = start + singer.breath
-    if resumed > length { return false }
   }
 
-  length - resumed <= singer.capacity
+  course.runs_out(resumed) == phrase.length
 }
 
 // Returns the first moment, from `from` on, at which the singer is breathing, or else the phrase's
@@ -58,11 +65,12 @@ fn next_silence(singer: Singer, starts: [Ticks], from: Int, length: Ticks) -> In
 
 fn has_enough_voices(choir: Choir, phrase: Phrase, plan: Plan, part: Size) -> Bool {
   proved require part < choir.parts.size and fits(choir, phrase, plan)
-  claim result == keeps_minimum(choir, plan, part, choir.parts[part].minimum, phrase.length)
+  claim result == keeps_minimum(choir, phrase, plan, part, choir.parts[part].minimum)
 
   // The voices that are heard at `from` all last until `to`, so the moments between need no look.
-  var from = 0
-  while from < phrase.length {
+  sung = sung_moments(phrase, part)
+  var checked = 0
+  while sung.first_from(checked) is some(from) {
     var heard = 0, to: Int = phrase.length
     for at, singer in choir.singers {
       invariant every moment in from..to { voices(choir, plan, part, moment, at) >= heard }
@@ -76,7 +84,7 @@ fn has_enough_voices(choir: Choir, phrase: Phrase, plan: Plan, part: Size) -> Bo
     }
 
     if heard < choir.parts[part].minimum { return false }
-    from = to
+    checked = to
   }
 
   true

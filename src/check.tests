@@ -1,7 +1,7 @@
 import random
 import ./budget { Budget }
 import ./model
-import ./music { Neighbors, Part, Window }
+import ./music { Neighbors, Part, Stretch, Window }
 import ./negotiation
 
 // Ann and Bea share a part that needs one of them. Cal has a part of his own, and is beside Bea.
@@ -45,10 +45,57 @@ test "breaths have to be in order and inside the phrase, for every singer" {
   expect not is_valid_for_trio([[12], [6], [16, 19]])
 }
 
+fn stretches(times: [(Ticks, Ticks)]) -> List<Stretch> {
+  times.map(((start, end)) => Stretch { start, end })
+}
+
+// Ann is alone in her part. She lasts 8 of the phrase's 18 ticks, and breathes for 2.
+fn is_valid_for_solo(
+  take starts: List<Ticks>,
+  rests: [(Ticks, Ticks)] = [],
+  holds: [(Ticks, Ticks)] = [],
+  minimum: Size = 0,
+) -> Bool {
+  ann = Singer { name: "Ann", part: 0, capacity: 8, breath: 2 }
+  choir = Choir { parts: [Part { name: "alto", minimum }], singers: [ann], neighbors: [] }
+  phrase = Phrase { name: "Amen", length: 18, rests: stretches(rests), holds: stretches(holds) }
+  is_valid(choir, phrase, Plan { breaths: [starts] })
+}
+
+test "a rest refills a singer only if it's as long as their breath" {
+  expect is_valid_for_solo([], rests: [(8, 10)], holds: [(0, 18)])
+  expect is_valid_for_solo([], rests: [(9, 10), (8, 9)])
+  expect not is_valid_for_solo([], rests: [(5, 6), (7, 8), (9, 10), (11, 12)])
+  expect not is_valid_for_solo([9], rests: [(8, 9)])
+}
+
+test "any rest at either end of the phrase will do" {
+  expect is_valid_for_solo([9], rests: [(0, 1)]) and not is_valid_for_solo([9], rests: [(1, 2)])
+  expect is_valid_for_solo([7], rests: [(17, 18)]) and not is_valid_for_solo([7], rests: [(16, 17)])
+}
+
+test "a minimum applies only outside the part's rests" {
+  expect is_valid_for_solo([8], rests: [(8, 10)], minimum: 1)
+  expect not is_valid_for_solo([8], rests: [(8, 9)], minimum: 1)
+  expect is_valid_for_solo([], rests: [(0, 18)], minimum: 2)
+  expect not is_valid_for_solo([], rests: [(0, 17)], minimum: 2)
+}
+
+test "a breath may touch a hold, and not overlap it" {
+  expect is_valid_for_solo([8], holds: [(0, 8), (10, 18)])
+  expect not is_valid_for_solo([8], holds: [each((0, 9), (9, 18))])
+}
+
 test "the check agrees with the model" (seed: u64) {
   var rng = random.new(seed)
-  (choir, phrase) = model.small_case(edit rng)
-  ways = choir.singers.map(singer => model.ways_to_sing(singer, phrase.length))
+  (choir, plain) = model.small_case(edit rng)
+  for phrase in [plain, model.marked(choir, plain, edit rng)] {
+    compare_plans(choir, phrase, edit rng)
+  }
+}
+
+fn compare_plans(choir: Choir, phrase: Phrase, edit rng: random.Rng) {
+  ways = choir.singers.map(singer => model.ways_to_sing(phrase, singer))
   for _ in 0..20 {
     var plan = Plan { breaths: ways.map(choices => rng.choice(choices) else []) }
     if rng.chance(0.3) {

@@ -6,7 +6,6 @@
 part proofs/grid
 
 import ./beats { Length, Ticks }
-import ./lean
 import ./music { Choir, Phrase, Plan, Singer, Window }
 import ./rules {
   breathes_in, is_impossible, is_in_order, keeps_minimum, keeps_the_rules, never_outlasts, voices,

@@ -43,13 +43,13 @@ pub proof fn lean_plans_are_enough(choir: Choir, phrase: Phrase) {
   }
 }
 
-pub proof fn rules_by_breath(singer: Singer, starts: [Ticks], length: Int) {
-  claim gets_through(starts, singer.capacity, singer.breath, length)
-    == (is_in_order(singer, starts, length) and never_outlasts(singer, starts, length))
+pub proof fn rules_by_breath(phrase: Phrase, singer: Singer, starts: [Ticks]) {
+  claim gets_through(starts, singer.capacity, singer.breath, phrase.length)
+    == (is_in_order(singer, starts, phrase.length) and never_outlasts(phrase, singer, starts))
 
-  if is_in_order(singer, starts, length) and never_outlasts(singer, starts, length) {
+  if is_in_order(singer, starts, phrase.length) and never_outlasts(phrase, singer, starts) {
     prove every at in 0..=starts.size {
-      (starts.get(at) else length) - resumes_at(starts, singer.breath, at) <= singer.capacity
+      (starts.get(at) else phrase.length) - resumes_at(starts, singer.breath, at) <= singer.capacity
     } by {
       from = resumes_at(starts, singer.breath, at)
       prove not breathes_in(singer, starts, from, from + singer.capacity + 1)
@@ -94,14 +94,12 @@ proof fn thinning_keeps_the_rules(choir: Choir, phrase: Phrase, plan: Plan) {
   prove every at, singer in choir.singers {
     is_lean(singer, thin.breaths[at], phrase.length)
       and is_in_order(singer, thin.breaths[at], phrase.length)
-      and never_outlasts(singer, thin.breaths[at], phrase.length)
+      and never_outlasts(phrase, singer, thin.breaths[at])
   } by {
-    rules_by_breath(singer, plan.breaths[at], phrase.length)
+    rules_by_breath(phrase, singer, plan.breaths[at])
   }
 
-  prove every at, part in choir.parts {
-    keeps_minimum(choir, thin, at, part.minimum, phrase.length)
-  } by {
+  prove every at, part in choir.parts { keeps_minimum(choir, phrase, thin, at, part.minimum) } by {
     prove every moment in 0..phrase.length {
       voices(choir, thin, at, moment, choir.singers.size)
         >= voices(choir, plan, at, moment, choir.singers.size)

@@ -1,7 +1,7 @@
 // Small choirs for generated tests, and a slow model of SPEC.md that calls none of the library.
 import random
 import ./beats { Ticks }
-import ./music { Choir, Neighbors, Part, Phrase, Plan, Singer, Window }
+import ./music { Choir, Neighbors, Part, Phrase, Plan, Singer, Stretch, Window }
 
 // Makes a choir and a phrase that are small enough for the model to try every plan.
 pub fn small_case(edit rng: random.Rng) -> (Choir, Phrase) {
@@ -36,20 +36,61 @@ pub fn small_case(edit rng: random.Rng) -> (Choir, Phrase) {
   (Choir { parts, singers, neighbors }, Phrase { name: "Amen", length, windows })
 }
 
-// Marks each tick in which the singer is silent. Returns none if they can't sing the phrase so.
-fn silences(singer: Singer, starts: [Ticks], length: Int) -> List<Bool>? {
+// Makes a small case with a few rests and holds.
+pub fn marked_case(edit rng: random.Rng) -> (Choir, Phrase) {
+  (choir, phrase) = small_case(edit rng)
+  (choir, marked(choir, phrase, edit rng))
+}
+
+pub fn marked(choir: Choir, phrase: Phrase, edit rng: random.Rng) -> Phrase {
+  rests = List.filled_by(rng.below(4), _ => small_stretch(choir, phrase, edit rng))
+  holds = List.filled_by(rng.below(3), _ => small_stretch(choir, phrase, edit rng))
+  Phrase { ..phrase, rests, holds }
+}
+
+fn small_stretch(choir: Choir, phrase: Phrase, edit rng: random.Rng) -> Stretch {
+  parts = List.filled_by(rng.below(3), _ => Size(rng.below(choir.parts.size)))
+  start = rng.below(phrase.length)
+  length = if rng.chance(0.6) { 1 } else { rng.between(2, 4) }
+  Stretch { parts, start, end: min(phrase.length, start + length) }
+}
+
+fn is_in(stretches: [Stretch], part: Size, tick: Int) -> Bool {
+  stretches.any(
+    each => each.start <= tick < each.end and (each.parts == [] or each.parts.has(part))
+  )
+}
+
+pub fn rests_throughout(phrase: Phrase, part: Size) -> Bool {
+  not List.filled_by(phrase.length, tick => is_in(phrase.rests, part, tick)).has(false)
+}
+
+// Whether the tick is in a rest that the singer ends on full lungs, or needn't last through.
+fn is_at_ease(phrase: Phrase, singer: Singer, tick: Int) -> Bool {
+  if not is_in(phrase.rests, singer.part, tick) { return false }
+  var start = tick, end = tick
+  while is_in(phrase.rests, singer.part, start - 1) { start -= 1 }
+  while is_in(phrase.rests, singer.part, end) { end += 1 }
+  start == 0 or end == phrase.length or end - start >= singer.breath
+}
+
+// Marks each tick in which the singer is breathing. Returns none if they can't sing the phrase so.
+fn silences(phrase: Phrase, singer: Singer, starts: [Ticks]) -> List<Bool>? {
   if not starts.is_sorted() { return none }
-  var silent = List.filled(length, false)
+  var silent = List.filled(phrase.length, false)
   for start in starts {
     for tick in start..start + singer.breath {
-      if tick >= length or silent[tick] { return none }
+      if tick >= phrase.length or silent[tick] or is_in(phrase.holds, singer.part, tick) {
+        return none
+      }
+
       silent[tick] = true
     }
   }
 
   var sung = 0
-  for is_silent in silent {
-    sung = if is_silent { 0 } else { sung + 1 }
+  for tick, is_silent in silent {
+    sung = if is_silent or is_at_ease(phrase, singer, tick) { 0 } else { sung + 1 }
     if sung > singer.capacity { return none }
   }
 
@@ -65,7 +106,7 @@ fn sound_right(choir: Choir, phrase: Phrase, silent: [List<Bool>]) -> Bool {
         if singer.part == position and not (at < silent.size and silent[at][tick]) { voices += 1 }
       }
 
-      if voices < part.minimum { return false }
+      if voices < part.minimum and not is_in(phrase.rests, position, tick) { return false }
     }
   }
 
@@ -80,16 +121,16 @@ pub fn accepts(choir: Choir, phrase: Phrase, plan: Plan) -> Bool {
   if plan.breaths.size != choir.singers.size { return false }
   var silent = List<List<Bool>>()
   for at, singer in choir.singers {
-    silent.push(silences(singer, plan.breaths[at], phrase.length) else return false)
+    silent.push(silences(phrase, singer, plan.breaths[at]) else return false)
   }
 
   sound_right(choir, phrase, silent)
 }
 
 // Lists every way in which one singer could get through a phrase.
-pub fn ways_to_sing(singer: Singer, length: Int) -> List<List<Ticks>> {
+pub fn ways_to_sing(phrase: Phrase, singer: Singer) -> List<List<Ticks>> {
   var ways: List<List<Ticks>> = [[]]
-  for start in 0..=length - singer.breath {
+  for start in 0..=phrase.length - singer.breath {
     for at in 0..ways.size {
       if ways[at].all(earlier => earlier + singer.breath <= start) {
         var longer = copy ways[at]
@@ -99,7 +140,7 @@ pub fn ways_to_sing(singer: Singer, length: Int) -> List<List<Ticks>> {
     }
   }
 
-  ways.filter(starts => silences(singer, starts, length) is not none)
+  ways.filter(starts => silences(phrase, singer, starts) is not none)
 }
 
 // Tries every plan in which just these singers have to breathe.
@@ -107,9 +148,9 @@ pub fn has_plan_for(choir: Choir, phrase: Phrase, singers: [Size]) -> Bool {
   patterns = List.filled_by(choir.singers.size, at => {
     if not singers.has(at) { return [List.filled(phrase.length, false)] }
     singer = choir.singers[at]
-    ways_to_sing(singer, phrase.length)
-      .filter(starts => not has_needless_breath(singer, starts, phrase.length))
-      .filter_map(starts => silences(singer, starts, phrase.length))
+    ways_to_sing(phrase, singer)
+      .filter(starts => not has_needless_breath(phrase, singer, starts))
+      .filter_map(starts => silences(phrase, singer, starts))
   })
 
   var silent = List<List<Bool>>()
@@ -120,9 +161,9 @@ pub fn has_plan(choir: Choir, phrase: Phrase) -> Bool {
   has_plan_for(choir, phrase, List.filled_by(choir.singers.size, at => Size(at)))
 }
 
-pub fn has_needless_breath(singer: Singer, starts: [Ticks], length: Int) -> Bool {
+pub fn has_needless_breath(phrase: Phrase, singer: Singer, starts: [Ticks]) -> Bool {
   starts.any(left_out => {
-    silences(singer, starts.filter(start => start != left_out), length) is not none
+    silences(phrase, singer, starts.filter(start => start != left_out)) is not none
   })
 }
 
@@ -149,6 +190,7 @@ pub fn planted_case(edit rng: random.Rng, part_size: Size, length: Int) -> (Choi
     Window { start: at * 8 + rng.below(3), end: at * 8 + rng.between(5, 8) }
   })
 
+  phrase = Phrase { name: "Amen", length, windows }
   var singers = List<Singer>(), silent = List<List<Bool>>()
   for at in 0..4 * part_size {
     singer = Singer {
@@ -166,7 +208,7 @@ pub fn planted_case(edit rng: random.Rng, part_size: Size, length: Int) -> (Choi
       sung = singer.capacity
     }
 
-    silent.push(silences(singer, starts, length) else panic("the planted breaths can be sung"))
+    silent.push(silences(phrase, singer, starts) else panic("the planted breaths can be sung"))
     singers.push(singer)
   }
 
@@ -187,5 +229,5 @@ pub fn planted_case(edit rng: random.Rng, part_size: Size, length: Int) -> (Choi
     }
   }
 
-  (Choir { parts, singers, neighbors }, Phrase { name: "Amen", length, windows })
+  (Choir { parts, singers, neighbors }, phrase)
 }

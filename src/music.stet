@@ -21,8 +21,23 @@ pub data Choir { parts: List<Part>, singers: List<Singer>, neighbors: List<Neigh
 // A protected window. It includes its start, and not its end.
 pub data Window { start: Ticks, end: Ticks } where start < end
 
-pub data Phrase { name: Text, length: Length, windows: List<Window> = [] }
-  where every window in windows { window.end <= length }
+// A rest or a hold. It includes its start, and not its end.
+pub data Stretch {
+  parts: List<Size> = [],  // Positions in the choir's parts. With none, it's for every part.
+  start: Ticks,
+  end: Ticks,
+} where start < end
+
+pub data Phrase {
+  name: Text,
+  length: Length,
+  windows: List<Window> = [],
+  rests: List<Stretch> = [],  // Where parts are silent. Those that touch or overlap are one rest.
+  holds: List<Stretch> = [],  // Where parts may not breathe.
+}
+  where every window in windows { window.end <= length },
+    every rest in rests { rest.end <= length },
+    every hold in holds { hold.end <= length }
 
 // For each of the choir's singers, the moments at which their breaths start, in order.
 pub data Plan { breaths: List<List<Ticks>> }

@@ -49,7 +49,7 @@ test "a small phrase is planned if it can be, and is otherwise called impossible
       planned = plan(choir, phrase)
       expect model.accepts(choir, phrase, planned)
       for at, singer in choir.singers {
-        expect not model.has_needless_breath(singer, planned.breaths[at], phrase.length)
+        expect not model.has_needless_breath(phrase, singer, planned.breaths[at])
       }
     } else {
       expect plan(choir, phrase) fails NoPlan { phrase: "Amen", cause: :impossible(_) }
@@ -157,6 +157,6 @@ test "a large choir that's known to have a plan gets one, with no needless breat
   planned = plan(choir, phrase, steps: 200_000_000)
   expect model.accepts(choir, phrase, planned)
   for at, singer in choir.singers {
-    expect not model.has_needless_breath(singer, planned.breaths[at], phrase.length)
+    expect not model.has_needless_breath(phrase, singer, planned.breaths[at])
   }
 }

@@ -19,7 +19,8 @@ test "no way to sing is cheaper" (seed: u64) {
   length = rng.between(1, 10)
   costs =
     List.filled_by(length, _ => Cost { clashes: rng.below(2), breaths: 1, blemishes: rng.below(9) })
-  ways = model.ways_to_sing(singer, length)
+  phrase = music.Phrase { name: "Amen", length }
+  ways = model.ways_to_sing(phrase, singer)
   starts = cheapest(singer, length, at => costs[at]) else {
     expect ways.is_empty()
     return

@@ -1,6 +1,6 @@
 // States the rules that a plan has to keep, for the claims in other modules. Nothing here runs.
 import ./beats { Ticks }
-import ./music { Choir, Phrase, Plan, Singer }
+import ./music { Choir, Phrase, Plan, Singer, Stretch }
 
 // Whether the singer is taking a breath at any moment from `from` up to `to`.
 pub spec fn breathes_in(singer: Singer, starts: [Ticks], from: Int, to: Int) -> Bool {
@@ -14,10 +14,47 @@ pub spec fn is_in_order(singer: Singer, starts: [Ticks], length: Int) -> Bool {
   }
 }
 
-// Every stretch of the phrase that's too long for the singer has a breath in it.
-pub spec fn never_outlasts(singer: Singer, starts: [Ticks], length: Int) -> Bool {
-  every from in 0..length - singer.capacity {
+pub spec fn is_for(stretch: Stretch, part: Int) -> Bool {
+  stretch.parts.is_empty() or any named in stretch.parts { named == part }
+}
+
+// Whether one of the part's rests, or one of its holds, has a moment from `from` up to `to`.
+pub spec fn is_marked(stretches: [Stretch], part: Int, from: Int, to: Int) -> Bool {
+  any stretch in stretches {
+    is_for(stretch, part) and stretch.start < to and from < stretch.end
+  }
+}
+
+pub spec fn is_resting(phrase: Phrase, part: Int, moment: Int) -> Bool {
+  is_marked(phrase.rests, part, moment, moment + 1)
+}
+
+// This goes by moments, so rests that touch or overlap are one rest.
+pub spec fn rests_through(phrase: Phrase, part: Int, from: Int, to: Int) -> Bool {
+  every moment in from..to { is_resting(phrase, part, moment) }
+}
+
+// Whether the time from `from` up to `to` meets a rest that opens the phrase, one that closes it,
+// or one that's as long as the singer's breathing time.
+pub spec fn has_relief(phrase: Phrase, singer: Singer, from: Int, to: Int) -> Bool {
+  rests_through(phrase, singer.part, 0, from + 1)
+    or rests_through(phrase, singer.part, to - 1, phrase.length)
+    or any start in from - singer.breath + 1..to {
+      rests_through(phrase, singer.part, start, start + singer.breath)
+    }
+}
+
+// Every stretch of the phrase that's too long for the singer has a breath in it, or such a rest.
+pub spec fn never_outlasts(phrase: Phrase, singer: Singer, starts: [Ticks]) -> Bool {
+  every from in 0..phrase.length - singer.capacity {
     breathes_in(singer, starts, from, from + singer.capacity + 1)
+      or has_relief(phrase, singer, from, from + singer.capacity + 1)
+  }
+}
+
+pub spec fn keeps_holds(phrase: Phrase, singer: Singer, starts: [Ticks]) -> Bool {
+  every start in starts {
+    not is_marked(phrase.holds, singer.part, start, start + singer.breath)
   }
 }
 
@@ -30,9 +67,16 @@ pub spec fn voices(choir: Choir, plan: Plan, part: Int, moment: Int, count: Int)
   voices(choir, plan, part, moment, count - 1) + if sings { 1 } else { 0 }
 }
 
-pub spec fn keeps_minimum(choir: Choir, plan: Plan, part: Int, minimum: Int, length: Int) -> Bool {
-  every moment in 0..length {
-    voices(choir, plan, part, moment, choir.singers.size) >= minimum
+pub spec fn keeps_minimum(
+  choir: Choir,
+  phrase: Phrase,
+  plan: Plan,
+  part: Int,
+  minimum: Int,
+) -> Bool {
+  every moment in 0..phrase.length {
+    is_resting(phrase, part, moment)
+      or voices(choir, plan, part, moment, choir.singers.size) >= minimum
   }
 }
 
@@ -58,11 +102,10 @@ pub spec fn keeps_neighbors_apart(choir: Choir, phrase: Phrase, plan: Plan) -> B
 pub spec fn keeps_the_rules(choir: Choir, phrase: Phrase, plan: Plan) -> Bool {
   fits(choir, phrase, plan)
     and (every at, singer in choir.singers {
-      never_outlasts(singer, plan.breaths[at], phrase.length)
+      never_outlasts(phrase, singer, plan.breaths[at])
+        and keeps_holds(phrase, singer, plan.breaths[at])
     })
-    and (every at, part in choir.parts {
-      keeps_minimum(choir, plan, at, part.minimum, phrase.length)
-    })
+    and (every at, part in choir.parts { keeps_minimum(choir, phrase, plan, at, part.minimum) })
     and keeps_neighbors_apart(choir, phrase, plan)
 }
 

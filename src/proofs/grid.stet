@@ -30,20 +30,10 @@ spec fn Grid.nearest(self, plan: Plan) -> Plan {
   Plan { breaths: plan.breaths.map(starts => moved_back(starts, @step)) }
 }
 
-proof fn singer_gets_through(
-  coarse: Singer,
-  singer: Singer,
-  step: Length,
-  starts: [Ticks],
-  units: Int,
-) {
-  require step is 1 | 2 | 4, is_scaled(coarse, singer, step)
-  require is_in_order(singer, starts, units * step), never_outlasts(singer, starts, units * step)
-  claim is_in_order(coarse, moved_back(starts, step), units)
-    and never_outlasts(coarse, moved_back(starts, step), units)
-
-  lean.rules_by_breath(singer, starts, units * step)
-  prove lean.gets_through(moved_back(starts, step), coarse.capacity, coarse.breath, units)
+proof fn singer_gets_through(grid: Grid, choir: Choir, phrase: Phrase, at: Size, starts: [Ticks]) {
+  require grid.scales(choir, phrase), at < choir.singers.size
+  require never_outlasts(phrase, choir.singers[at], starts)
+  claim never_outlasts(grid.phrase, grid.choir.singers[at], moved_back(starts, grid.step))
 }
 
 // A breath that's moved back to the grid is only in a unit if it was under way at its last tick.
@@ -73,13 +63,13 @@ proof fn nearest_keeps_the_rules(grid: Grid, choir: Choir, phrase: Phrase, plan:
   nearest = grid.nearest(plan)
   prove every at, coarse in grid.choir.singers {
     is_in_order(coarse, nearest.breaths[at], grid.phrase.length)
-      and never_outlasts(coarse, nearest.breaths[at], grid.phrase.length)
+      and never_outlasts(grid.phrase, coarse, nearest.breaths[at])
   } by {
-    singer_gets_through(coarse, choir.singers[at], grid.step, plan.breaths[at], grid.phrase.length)
+    singer_gets_through(grid, choir, phrase, at, plan.breaths[at])
   }
 
   prove every at, part in choir.parts {
-    keeps_minimum(grid.choir, nearest, at, part.minimum, grid.phrase.length)
+    keeps_minimum(grid.choir, grid.phrase, nearest, at, part.minimum)
   } by {
     prove every unit in 0..grid.phrase.length {
       voices(grid.choir, nearest, at, unit, choir.singers.size) >= part.minimum
