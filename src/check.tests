@@ -109,7 +109,7 @@ fn compare_plans(choir: Choir, phrase: Phrase, edit rng: random.Rng) {
 // The check is proved to match rules.stet, so this also tests the rules that every claim relies on.
 test "the check agrees with the model when one breath of a large, tight plan is moved" {
   var rng = random.new(each(1, 2, 3))
-  (choir, phrase) = model.planted_case(edit rng, 5, 48)
+  (choir, phrase) = model.planted_case(edit rng, 5, 48, is_marked: each(false, true))
   found = negotiation.search(choir, phrase, Budget { steps_left: 100_000_000 })
   var verdicts = Set<Bool>()
   for singer, starts in found.breaths {

@@ -1,6 +1,7 @@
 // Works out what a phrase's rests and holds mean for one singer: where they may breathe, and how
 // far each breath takes them.
 import ./beats { Ticks }
+import ./budget { Budget }
 import ./moments { Moments, meets }
 import ./music { Phrase, Singer, Stretch, Window }
 import ./rules { has_relief, is_marked, is_resting, rests_through }
@@ -35,6 +36,14 @@ pub fn Course.new(phrase: Phrase, singer: Singer) -> Course {
 
   starts = Moments.clear_of(spans_for(phrase.holds, singer.part), singer.breath, 0, phrase.length)
   Course { phrase, singer, starts, needs: needs_of(phrase, singer) }
+}
+
+// The steps that are charged for each rest or hold that a singer looks at, and for its memory.
+const steps_per_stretch = 32
+
+// Call this before working out a course.
+pub fn charge_for_course(phrase: Phrase, edit budget: Budget) {
+  budget.spend(steps_per_stretch * (phrase.rests.size + phrase.holds.size))
 }
 
 fn needs_of(phrase: Phrase, singer: Singer) -> Moments {

@@ -185,12 +185,18 @@ fn can_finish(
 
 // Makes a choir of four parts around a plan that's chosen first, so that it's known to have one.
 // Each singer can only just last that plan, and each part only just keeps its minimum.
-pub fn planted_case(edit rng: random.Rng, part_size: Size, length: Int) -> (Choir, Phrase) {
+pub fn planted_case(
+  edit rng: random.Rng,
+  part_size: Size,
+  length: Int,
+  is_marked: Bool = false,
+) -> (Choir, Phrase) {
   windows = List.filled_by(length / 8, at => {
     Window { start: at * 8 + rng.below(3), end: at * 8 + rng.between(5, 8) }
   })
 
-  phrase = Phrase { name: "Amen", length, windows }
+  var phrase = Phrase { name: "Amen", length, windows }
+  if is_marked { add_entries_and_chords(edit phrase, edit rng) }
   var singers = List<Singer>(), silent = List<List<Bool>>()
   for at in 0..4 * part_size {
     singer = Singer {
@@ -201,8 +207,12 @@ pub fn planted_case(edit rng: random.Rng, part_size: Size, length: Int) -> (Choi
     }
 
     var starts = List<Ticks>(), resumed = 0, sung = rng.below(singer.capacity)
-    while resumed + singer.capacity < length {
-      start = min(resumed + sung, length - singer.breath)
+    while sings_until(phrase, singer, resumed, singer.capacity) < length {
+      var start = min(sings_until(phrase, singer, resumed, sung), length - singer.breath)
+      while [start, start + singer.breath - 1].any(tick => is_in(phrase.holds, singer.part, tick)) {
+        start -= 1
+      }
+
       starts.push(start)
       resumed = start + singer.breath
       sung = singer.capacity
@@ -214,7 +224,10 @@ pub fn planted_case(edit rng: random.Rng, part_size: Size, length: Int) -> (Choi
 
   parts = List.filled_by(4, part => {
     members = silent[part * part_size..(part + 1) * part_size]
-    voices = List.filled_by(length, tick => members.count(member => not member[tick]))
+    voices = List.filled_by(length, tick => {
+      members.count(member => not member[tick] or is_in(phrase.rests, part, tick))
+    })
+
     Part { name: "part {part}", minimum: voices.min() else panic("the phrase isn't empty") }
   })
 
@@ -230,4 +243,30 @@ pub fn planted_case(edit rng: random.Rng, part_size: Size, length: Int) -> (Choi
   }
 
   (Choir { parts, singers, neighbors }, phrase)
+}
+
+// Each of four parts enters late and rests twice more, and has a hold inside and at the end.
+fn add_entries_and_chords(edit phrase: Phrase, edit rng: random.Rng) {
+  phrase.holds.push(Stretch { start: phrase.length - 2, end: phrase.length })
+  for part in 0..4 {
+    phrase.rests.push(Stretch { parts: [part], start: 0, end: 1 + part * 2 })
+    for length in [1, rng.between(1, 4)] {
+      start = rng.below(phrase.length - length)
+      phrase.rests.push(Stretch { parts: [part], start, end: start + length })
+    }
+
+    held = rng.between(4, phrase.length - 8)
+    phrase.holds.push(Stretch { parts: [part], start: held, end: held + rng.between(1, 3) })
+  }
+}
+
+// Where the singer has been on the same breath for `ticks`, or else the phrase's end.
+fn sings_until(phrase: Phrase, singer: Singer, resumed: Int, ticks: Int) -> Int {
+  var sung = 0
+  for tick in resumed..phrase.length {
+    sung = if is_at_ease(phrase, singer, tick) { 0 } else { sung + 1 }
+    if sung > ticks { return tick }
+  }
+
+  phrase.length
 }

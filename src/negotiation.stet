@@ -6,11 +6,14 @@
 import random
 import ./beats { Ticks }
 import ./budget { Budget, OutOfSteps }
+import ./course { Course, charge_for_course, sung_moments }
 import ./music { Choir, Phrase, Plan, Singer, Window }
 import ./route { Cost }
 
-// One part at one moment.
-data Slot { silent: Int = 0, price: Int = 1 }
+// One part at one moment. Its price is 0 while the part rests, since no minimum applies there.
+data Slot { silent: Int = 0, price: Int = 0 }
+
+fn Slot.is_sung(self) -> Bool { @price > 0 }
 
 // A neighbor, and the position of the pair in the choir's list.
 data Beside { singer: Size, pair: Size }
@@ -71,7 +74,11 @@ pub fn smooth(choir: Choir, phrase: Phrase, take plan: Plan, allowance: Budget) 
 
 // Nobody has any breaths at first.
 fn Negotiation.new(choir: Choir, phrase: Phrase, edit budget: Budget) -> Negotiation {
-  for _ in choir.parts { budget.spend(steps_per_new_slot * phrase.length) }
+  for _ in choir.parts {
+    budget.spend(steps_per_new_slot * phrase.length)
+    charge_for_course(phrase, edit budget)
+  }
+
   var beside = List.filled(choir.singers.size, List<Beside>())
   for pair, neighbors in choir.neighbors {
     budget.spend(steps_per_look * phrase.windows.size)
@@ -85,15 +92,25 @@ fn Negotiation.new(choir: Choir, phrase: Phrase, edit budget: Budget) -> Negotia
     spare: List.filled_by(choir.parts.size, at => choir.members(at).size - choir.parts[at].minimum),
     beside,
     breaths: List.filled(choir.singers.size, List<Ticks>()),
-    slots: List.filled_by(choir.parts.size, _ => List.filled(phrase.length, Slot {})),
+    slots: List.filled_by(choir.parts.size, part => empty_slots(phrase, part)),
     window_prices: List.filled_by(choir.neighbors.size, _ => List.filled(phrase.windows.size, 1)),
   }
+}
+
+fn empty_slots(phrase: Phrase, part: Size) -> List<Slot> {
+  var slots = List.filled(phrase.length, Slot {})
+  for span in sung_moments(phrase, part).spans {
+    for edit slot in slots[span.start..span.end] { slot.price = 1 }
+  }
+
+  slots
 }
 
 fn Negotiation.take_turn(edit self, singer: Size, aim: Aim, edit budget: Budget) {
   voice = @choir.singers[singer]
   budget.spend(steps_per_look * (@phrase.length + @phrase.windows.size * @beside[singer].size))
   for window in @phrase.windows { budget.spend(window.end - window.start + voice.breath) }
+  charge_for_course(@phrase, edit budget)
 
   @count_silences(singer, -1)
   var costs = @breath_costs(singer)
@@ -103,7 +120,7 @@ fn Negotiation.take_turn(edit self, singer: Size, aim: Aim, edit budget: Budget)
     :smoothness => @add_blemishes(voice, edit costs)
   }
 
-  @breaths[singer] = route.cheapest(voice, @phrase.length, start => costs[start])
+  @breaths[singer] = route.cheapest(Course.new(@phrase, voice), start => costs[start])
     else panic("each singer can sing the phrase alone")
   @count_silences(singer, 1)
 }
@@ -183,7 +200,7 @@ fn Negotiation.raise_prices_of_clashes(edit self) -> Bool {
   var has_clash = false
   for part, spare in @spare {
     for edit slot in @slots[part] {
-      if slot.silent <= spare { continue }
+      if slot.silent <= spare or not slot.is_sung() { continue }
       slot.price += 1
       has_clash = true
     }

@@ -3,7 +3,7 @@ import ./model
 
 test "a small phrase is planned if it can be, and otherwise the steps run out" (seed: u64) {
   var rng = random.new(seed)
-  (choir, phrase) = model.small_case(edit rng)
+  (choir, phrase) = each(model.small_case(edit rng), model.marked_case(edit rng))
   if choir.singers.any(singer => model.ways_to_sing(phrase, singer).is_empty()) { return }
   if model.has_plan(choir, phrase) {
     expect model.accepts(choir, phrase, search(choir, phrase, Budget { steps_left: 10_000_000 }))
@@ -14,7 +14,7 @@ test "a small phrase is planned if it can be, and otherwise the steps run out" (
 
 test "a large choir that's known to have a plan gets one" {
   var rng = random.new(each(1, 2, 3, 4, 5))
-  (choir, phrase) = model.planted_case(edit rng, each(4, 15, 50), 48)
+  (choir, phrase) = model.planted_case(edit rng, each(4, 15, 50), 48, is_marked: each(false, true))
   expect model.accepts(choir, phrase, search(choir, phrase, Budget { steps_left: 100_000_000 }))
 }
 
@@ -42,7 +42,7 @@ test "singers keep out of a window when they can" {
 
 test "a plan is still valid wherever smoothing runs out of steps" {
   var rng = random.new(1)
-  (choir, phrase) = model.planted_case(edit rng, 4, 32)
+  (choir, phrase) = model.planted_case(edit rng, 4, 32, is_marked: each(false, true))
   found = search(choir, phrase, Budget { steps_left: 100_000_000 })
   for steps_left in 0..50_000 by 500 {
     expect model.accepts(choir, phrase, smooth(choir, phrase, found, Budget { steps_left }))

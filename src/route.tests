@@ -1,5 +1,6 @@
 import random
 import ./model
+import ./music { Choir, Part, Phrase, Singer }
 
 fn total(starts: [Ticks], costs: [Cost]) -> (Int, Int, Int) {
   (starts.sum(at => costs[at].clashes), starts.size, starts.sum(at => costs[at].blemishes))
@@ -7,10 +8,10 @@ fn total(starts: [Ticks], costs: [Cost]) -> (Int, Int, Int) {
 
 test "an extra breath is taken to avoid a clash, but not to avoid a blemish" {
   singer = Singer { name: "Ann", part: 0, capacity: 4, breath: 1 }
-  expect cheapest(singer, 9, at => Cost { breaths: 1, blemishes: if at == 4 { 99 } else { 0 } })
-    == [4]
-  expect cheapest(singer, 9, at => Cost { breaths: 1, clashes: if at == 4 { 1 } else { 0 } })
-    == [3, 8]
+  phrase = Phrase { name: "Amen", length: 9 }
+  course = Course.new(phrase, singer)
+  expect cheapest(course, at => Cost { breaths: 1, blemishes: if at == 4 { 99 } else { 0 } }) == [4]
+  expect cheapest(course, at => Cost { breaths: 1, clashes: if at == 4 { 1 } else { 0 } }) == [3, 8]
 }
 
 test "no way to sing is cheaper" (seed: u64) {
@@ -19,9 +20,11 @@ test "no way to sing is cheaper" (seed: u64) {
   length = rng.between(1, 10)
   costs =
     List.filled_by(length, _ => Cost { clashes: rng.below(2), breaths: 1, blemishes: rng.below(9) })
-  phrase = music.Phrase { name: "Amen", length }
+  plain = Phrase { name: "Amen", length }
+  choir = Choir { parts: [Part { name: "alto", minimum: 0 }], singers: [singer], neighbors: [] }
+  phrase = each(plain, model.marked(choir, plain, edit rng))
   ways = model.ways_to_sing(phrase, singer)
-  starts = cheapest(singer, length, at => costs[at]) else {
+  starts = cheapest(Course.new(phrase, singer), at => costs[at]) else {
     expect ways.is_empty()
     return
   }
