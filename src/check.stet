@@ -1,7 +1,8 @@
 // Checks a plan against the rules. Nothing proves that the searches find valid plans, so no plan
 // leaves the library without passing this check.
 import ./beats { Ticks }
-import ./course { Course, needs_breath, sung_moments }
+import ./course { Course, needs_breath }
+import ./marks { Marks }
 import ./music { Choir, Phrase, Plan, Singer }
 import ./rules {
   breathes_in, fits, is_in_order, keeps_holds, keeps_minimum, keeps_neighbors_apart,
@@ -14,24 +15,27 @@ pub fn is_valid(choir: Choir, phrase: Phrase, plan: Plan) -> Bool {
   claim never panics
 
   if plan.breaths.size != choir.singers.size { return false }
+  by_part = List.filled_by(choir.parts.size, part => Marks.new(phrase, part))
   for at, singer in choir.singers {
-    if not is_singable(phrase, singer, plan.breaths[at]) { return false }
+    if not is_singable(by_part[singer.part], singer, plan.breaths[at]) { return false }
   }
 
-  for part in 0..choir.parts.size {
-    if not has_enough_voices(choir, phrase, plan, part) { return false }
+  for own in by_part {
+    if not has_enough_voices(choir, phrase, plan, own) { return false }
   }
 
   are_neighbors_apart(choir, phrase, plan)
 }
 
-fn is_singable(phrase: Phrase, singer: Singer, starts: [Ticks]) -> Bool {
+fn is_singable(own: Marks, singer: Singer, starts: [Ticks]) -> Bool {
+  proved require singer.part == own.part
   claim result
-    == (is_in_order(singer, starts, phrase.length)
-      and never_outlasts(phrase, singer, starts)
-      and keeps_holds(phrase, singer, starts))
+    == (is_in_order(singer, starts, own.phrase.length)
+      and never_outlasts(own.phrase, singer, starts)
+      and keeps_holds(own.phrase, singer, starts))
 
-  course = Course.new(phrase, singer)
+  phrase = own.phrase
+  course = Course.new(own, singer)
   var resumed = 0
   for at, start in starts {
     invariant 0 <= resumed <= phrase.length and is_in_order(singer, starts[..at], resumed)
@@ -63,14 +67,14 @@ fn next_silence(singer: Singer, starts: [Ticks], from: Int, length: Ticks) -> In
   if next < starts.size { max(starts[next], from) } else { length }
 }
 
-fn has_enough_voices(choir: Choir, phrase: Phrase, plan: Plan, part: Size) -> Bool {
-  proved require part < choir.parts.size and fits(choir, phrase, plan)
-  claim result == keeps_minimum(choir, phrase, plan, part, choir.parts[part].minimum)
+fn has_enough_voices(choir: Choir, phrase: Phrase, plan: Plan, own: Marks) -> Bool {
+  proved require own.part < choir.parts.size and own.phrase == phrase and fits(choir, phrase, plan)
+  claim result == keeps_minimum(choir, phrase, plan, own.part, choir.parts[own.part].minimum)
 
   // The voices that are heard at `from` all last until `to`, so the moments between need no look.
-  sung = sung_moments(phrase, part)
+  part = own.part
   var checked = 0
-  while sung.first_from(checked) is some(from) {
+  while own.sung.first_from(checked) is some(from) {
     var heard = 0, to: Int = phrase.length
     for at, singer in choir.singers {
       invariant every moment in from..to { voices(choir, plan, part, moment, at) >= heard }

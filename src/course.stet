@@ -1,9 +1,9 @@
 // Works out what a phrase's rests and holds mean for one singer: where they may breathe, and how
 // far each breath takes them.
 import ./beats { Ticks }
-import ./budget { Budget }
+import ./marks { Marks }
 import ./moments { Moments, meets }
-import ./music { Phrase, Singer, Stretch, Window }
+import ./music { Phrase, Singer, Window }
 import ./rules { has_relief, is_marked, is_resting, rests_through }
 
 // The stretch that starts at `from`, and is one tick too long for the singer, needs a breath in it.
@@ -31,49 +31,27 @@ pub type Course {
   claim every start: Int { @starts.has(start) == may_start(@phrase, @singer, start) }
   claim every from: Int { @needs.has(from) == needs_breath(@phrase, @singer, from) }
 
-pub fn Course.new(phrase: Phrase, singer: Singer) -> Course {
-  claim result.phrase == phrase and result.singer == singer
+pub fn Course.new(marks: Marks, singer: Singer) -> Course {
+  require singer.part == marks.part
+  claim result.phrase == marks.phrase and result.singer == singer
 
-  starts = Moments.clear_of(spans_for(phrase.holds, singer.part), singer.breath, 0, phrase.length)
-  Course { phrase, singer, starts, needs: needs_of(phrase, singer) }
+  starts = Moments.clear_of(marks.held.spans, singer.breath, 0, marks.phrase.length)
+  Course { phrase: marks.phrase, singer, starts, needs: needs_of(marks, singer) }
 }
 
-// The steps that are charged for each rest or hold that a singer looks at, and for its memory.
-const steps_per_stretch = 32
+fn needs_of(marks: Marks, singer: Singer) -> Moments {
+  proved require singer.part == marks.part
+  claim every from: Int { result.has(from) == needs_breath(marks.phrase, singer, from) }
 
-// Call this before working out a course.
-pub fn charge_for_course(phrase: Phrase, edit budget: Budget) {
-  budget.spend(steps_per_stretch * (phrase.rests.size + phrase.holds.size))
-}
-
-fn needs_of(phrase: Phrase, singer: Singer) -> Moments {
-  claim every from: Int { result.has(from) == needs_breath(phrase, singer, from) }
-
-  sung = sung_moments(phrase, singer.part)
-  entry = sung.first_from(0) else phrase.length
-  ending = if sung.last_before(phrase.length) is some(last) { last + 1 } else { 0 }
-  Moments.clear_of(long_rests(phrase, singer, sung), singer.capacity + 1, entry, ending)
+  entry = marks.sung.first_from(0) else marks.phrase.length
+  ending = if marks.sung.last_before(marks.phrase.length) is some(last) { last + 1 } else { 0 }
+  Moments.clear_of(long_rests(marks, singer), singer.capacity + 1, entry, ending)
 }
 
 // Returns the rests that have room for a whole breath.
-fn long_rests(phrase: Phrase, singer: Singer, sung: Moments) -> List<Window> {
-  Moments.clear_of(sung.spans, singer.breath, 0, phrase.length).spans
+fn long_rests(marks: Marks, singer: Singer) -> List<Window> {
+  Moments.clear_of(marks.sung.spans, singer.breath, 0, marks.phrase.length).spans
     .map(starts => Window { start: starts.start, end: starts.end - 1 + singer.breath })
-}
-
-// Returns the moments that are outside the part's rests.
-pub fn sung_moments(phrase: Phrase, part: Size) -> Moments {
-  claim every moment: Int {
-    result.has(moment) == (0 <= moment < phrase.length and not is_resting(phrase, part, moment))
-  }
-
-  Moments.clear_of(spans_for(phrase.rests, part), 1, 0, phrase.length)
-}
-
-fn spans_for(stretches: [Stretch], part: Size) -> List<Window> {
-  stretches
-    .filter(stretch => stretch.parts.is_empty() or stretch.parts.has(part))
-    .map(stretch => Window { start: stretch.start, end: stretch.end })
 }
 
 // Returns how far the singer can go on lungs that are full at `resumed`, up to the phrase's end.

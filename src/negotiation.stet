@@ -6,7 +6,8 @@
 import random
 import ./beats { Ticks }
 import ./budget { Budget, OutOfSteps }
-import ./course { Course, charge_for_course, sung_moments }
+import ./course { Course }
+import ./marks { Marks }
 import ./music { Choir, Phrase, Plan, Singer, Window }
 import ./route { Cost }
 
@@ -29,6 +30,7 @@ data Negotiation {
   breaths: List<List<Ticks>>,      // For each singer.
   slots: List<List<Slot>>,         // For each part and moment.
   window_prices: List<List<Int>>,  // For each pair of neighbors and window.
+  marks: List<Marks>,              // For each part.
   rng: random.Rng = random.new(1),
 }
 
@@ -74,11 +76,8 @@ pub fn smooth(choir: Choir, phrase: Phrase, take plan: Plan, allowance: Budget) 
 
 // Nobody has any breaths at first.
 fn Negotiation.new(choir: Choir, phrase: Phrase, edit budget: Budget) -> Negotiation {
-  for _ in choir.parts {
-    budget.spend(steps_per_new_slot * phrase.length)
-    charge_for_course(phrase, edit budget)
-  }
-
+  for _ in choir.parts { budget.spend(steps_per_new_slot * phrase.length) }
+  by_part = marks.for_each_part(choir, phrase, edit budget)
   var beside = List.filled(choir.singers.size, List<Beside>())
   for pair, neighbors in choir.neighbors {
     budget.spend(steps_per_look * phrase.windows.size)
@@ -92,14 +91,15 @@ fn Negotiation.new(choir: Choir, phrase: Phrase, edit budget: Budget) -> Negotia
     spare: List.filled_by(choir.parts.size, at => choir.members(at).size - choir.parts[at].minimum),
     beside,
     breaths: List.filled(choir.singers.size, List<Ticks>()),
-    slots: List.filled_by(choir.parts.size, part => empty_slots(phrase, part)),
+    slots: by_part.map(own => empty_slots(own)),
     window_prices: List.filled_by(choir.neighbors.size, _ => List.filled(phrase.windows.size, 1)),
+    marks: by_part,
   }
 }
 
-fn empty_slots(phrase: Phrase, part: Size) -> List<Slot> {
-  var slots = List.filled(phrase.length, Slot {})
-  for span in sung_moments(phrase, part).spans {
+fn empty_slots(own: Marks) -> List<Slot> {
+  var slots = List.filled(own.phrase.length, Slot {})
+  for span in own.sung.spans {
     for edit slot in slots[span.start..span.end] { slot.price = 1 }
   }
 
@@ -110,7 +110,7 @@ fn Negotiation.take_turn(edit self, singer: Size, aim: Aim, edit budget: Budget)
   voice = @choir.singers[singer]
   budget.spend(steps_per_look * (@phrase.length + @phrase.windows.size * @beside[singer].size))
   for window in @phrase.windows { budget.spend(window.end - window.start + voice.breath) }
-  charge_for_course(@phrase, edit budget)
+  budget.spend(@marks[voice.part].steps())
 
   @count_silences(singer, -1)
   var costs = @breath_costs(singer)
@@ -120,7 +120,7 @@ fn Negotiation.take_turn(edit self, singer: Size, aim: Aim, edit budget: Budget)
     :smoothness => @add_blemishes(voice, edit costs)
   }
 
-  @breaths[singer] = route.cheapest(Course.new(@phrase, voice), start => costs[start])
+  @breaths[singer] = route.cheapest(Course.new(@marks[voice.part], voice), start => costs[start])
     else panic("each singer can sing the phrase alone")
   @count_silences(singer, 1)
 }

@@ -1,4 +1,5 @@
 import random
+import ./marks { Marks }
 import ./model
 import ./music { Choir, Part, Phrase, Singer }
 
@@ -9,7 +10,8 @@ fn total(starts: [Ticks], costs: [Cost]) -> (Int, Int, Int) {
 test "an extra breath is taken to avoid a clash, but not to avoid a blemish" {
   singer = Singer { name: "Ann", part: 0, capacity: 4, breath: 1 }
   phrase = Phrase { name: "Amen", length: 9 }
-  course = Course.new(phrase, singer)
+  own = Marks.new(phrase, 0)
+  course = Course.new(own, singer)
   expect cheapest(course, at => Cost { breaths: 1, blemishes: if at == 4 { 99 } else { 0 } }) == [4]
   expect cheapest(course, at => Cost { breaths: 1, clashes: if at == 4 { 1 } else { 0 } }) == [3, 8]
 }
@@ -24,7 +26,7 @@ test "no way to sing is cheaper" (seed: u64) {
   choir = Choir { parts: [Part { name: "alto", minimum: 0 }], singers: [singer], neighbors: [] }
   phrase = each(plain, model.marked(choir, plain, edit rng))
   ways = model.ways_to_sing(phrase, singer)
-  starts = cheapest(Course.new(phrase, singer), at => costs[at]) else {
+  starts = cheapest(Course.new(Marks.new(phrase, 0), singer), at => costs[at]) else {
     expect ways.is_empty()
     return
   }
