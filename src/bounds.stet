@@ -4,15 +4,14 @@
 // breath out of a plan breaks no rule.
 import ./beats { Ticks }
 import ./budget { Budget }
-import ./lean { gets_through, is_lean, needs_each }
-import ./music { Singer }
+import ./course { Course }
+import ./lean { is_lean }
 
 // The lists have an item for each breath that the singer is sure to need. Breathing at the latest
 // moments always gets them through the phrase. Moving a breath earlier may make another necessary.
+// Breaths are numbered through the whole phrase, so one may move to the other side of a rest.
 pub type Bounds {
-  capacity: Int,
-  breath: Int,
-  length: Int,
+  course: read Course,
   pub readonly earliest: List<Int> = [],
   pub readonly latest: List<Int> = [],
 }
@@ -20,8 +19,7 @@ pub type Bounds {
 
 // Whether this is a way to sing, with no needless breath, that's within the bounds.
 pub spec fn Bounds.allows(self, starts: [Ticks]) -> Bool {
-  gets_through(starts, @capacity, @breath, @length)
-    and needs_each(starts, @capacity, @breath)
+  is_lean(@course.phrase, @course.singer, starts)
     and @latest.size <= starts.size
     and every at in 0..@latest.size { @earliest[at] <= starts[at] <= @latest[at] }
 }
@@ -33,14 +31,16 @@ const steps_per_breath = 16
 const steps_per_new_breath = 256
 
 // Returns none if the singer couldn't get through the phrase even alone.
-pub fn Bounds.new(singer: Singer, length: Ticks, edit budget: Budget) -> Bounds? {
+pub fn Bounds.new(course: Course, edit budget: Budget) -> Bounds? {
   claim if succeeds {
     every starts: List<Ticks> {
-      if is_lean(singer, starts, length) { result is some(bounds) and bounds.allows(starts) }
+      if is_lean(course.phrase, course.singer, starts) {
+        result is some(bounds) and bounds.allows(starts)
+      }
     }
   }
 
-  var bounds = Bounds { capacity: singer.capacity, breath: singer.breath, length }
+  var bounds = Bounds { course }
   if bounds.settle(edit budget) { bounds } else { none }
 }
 
@@ -56,7 +56,7 @@ pub fn Bounds.start_by(edit self, at: Size, limit: Int, edit budget: Budget) -> 
     every starts: List<Ticks> { not @allows(starts) }
   }
 
-  @latest[at] = min(@latest[at], limit)
+  @lower_latest(at, limit)
   @settle(edit budget)
 }
 
@@ -67,7 +67,7 @@ pub fn Bounds.start_after(edit self, at: Size, limit: Int, edit budget: Budget) 
     if (old self).allows(starts) and starts[at] > limit { @allows(starts) }
   }
 
-  @earliest[at] = max(@earliest[at], limit + 1)
+  @raise_earliest(at, limit + 1)
   if not @settle(edit budget) { panic("the latest starts are still allowed") }
 }
 
@@ -82,31 +82,40 @@ fn Bounds.settle(edit self, edit budget: Budget) -> Bool {
   }
 
   loop {
-    before = copy self
+    earliest = copy @earliest
+    latest = copy @latest
     budget.spend(steps_per_breath * (@latest.size + 1))
-    @add_needed_breaths(edit budget)
+    if not @add_needed_breaths(edit budget) { return false }
     for at in 1..@latest.size { @fit_to_earlier_breaths(at) }
     for at in reverse 1..@latest.size { @fit_to_earlier_breaths(at) }
 
-    for at, latest in @latest {
-      if latest < @earliest[at] { return false }
+    for at, start in @latest {
+      if start < @earliest[at] { return false }
     }
 
-    if self == before { return true }
+    if @earliest == earliest and @latest == latest { return true }
   }
 }
 
-fn Bounds.add_needed_breaths(edit self, edit budget: Budget) {
+// Returns false if the singer needs a breath where they may not take one.
+fn Bounds.add_needed_breaths(edit self, edit budget: Budget) -> Bool {
   claim every starts: List<Ticks> {
     if (old self).allows(starts) { @allows(starts) }
   }
 
+  claim if succeeds and not result {
+    every starts: List<Ticks> { not @allows(starts) }
+  }
+
   loop {
-    resumes = if @latest.last() is some(start) { start + @breath } else { 0 }
-    if resumes + @capacity >= @length { return }
+    resumes = if @latest.last() is some(start) { start + @course.singer.breath } else { 0 }
+    runs_out = @course.runs_out(resumes)
+    if runs_out == @course.phrase.length { return true }
     budget.spend(steps_per_new_breath)
-    @earliest.push(0)
-    @latest.push(min(resumes + @capacity, @length - @breath))
+    latest = @course.starts.last_before(runs_out + 1) else return false
+    if latest < @course.first_useful_start(resumes) { return false }
+    @earliest.push(@course.starts.first_from(@course.first_useful_start(0)) else return false)
+    @latest.push(latest)
   }
 }
 
@@ -115,16 +124,30 @@ fn Bounds.fit_to_earlier_breaths(edit self, at: Size) {
     if (old self).allows(starts) { @allows(starts) }
   }
 
-  @keep_gap(at - 1, at, @breath)
-  @keep_gap(at, at - 1, -(@breath + @capacity))
+  // This breath comes after the one before it, and before the singer runs out.
+  breath = @course.singer.breath
+  @lower_latest(at - 1, @latest[at] - breath)
+  @raise_earliest(at, @earliest[at - 1] + breath)
+  @lower_latest(at, @course.runs_out(@latest[at - 1] + breath))
+  @raise_earliest(at - 1, @course.lasts_from(@earliest[at]) - breath)
 
   // If this breath could be reached without the one before it, that one would be needless.
-  if at == 1 { @earliest[at] = max(@earliest[at], @capacity + 1) }
-  if at >= 2 { @keep_gap(at - 2, at, @breath + @capacity + 1) }
+  resumes = if at >= 2 { @earliest[at - 2] + breath } else { 0 }
+  @raise_earliest(at, @course.runs_out(resumes) + 1)
+  if at >= 2 {
+    @lower_latest(at - 2, @course.lasts_from(@latest[at]) - breath - 1)
+  }
+
+  @raise_earliest(at, @course.first_useful_start(@earliest[at - 1] + breath))
 }
 
-// Has the second breath start at least `gap` after the first. The gap may be negative.
-fn Bounds.keep_gap(edit self, first: Size, second: Size, gap: Int) {
-  @latest[first] = min(@latest[first], @latest[second] - gap)
-  @earliest[second] = max(@earliest[second], @earliest[first] + gap)
+// These two move a bound on past any holds, and out of the phrase if no start is left.
+fn Bounds.lower_latest(edit self, at: Size, limit: Int) {
+  if limit < @latest[at] { @latest[at] = @course.starts.last_before(limit + 1) else -1 }
+}
+
+fn Bounds.raise_earliest(edit self, at: Size, limit: Int) {
+  if limit > @earliest[at] {
+    @earliest[at] = @course.starts.first_from(limit) else @course.phrase.length
+  }
 }

@@ -1,9 +1,10 @@
 // Works out what a phrase's rests and holds mean for one singer: where they may breathe, and how
 // far each breath takes them.
 import ./beats { Ticks }
-import ./marks { Marks }
+import ./budget { Budget }
+import ./marks { Marks, are_for_each_part }
 import ./moments { Moments, meets }
-import ./music { Phrase, Singer, Window }
+import ./music { Choir, Phrase, Singer, Window }
 import ./rules { has_relief, is_marked, is_resting, rests_through }
 
 // The stretch that starts at `from`, and is one tick too long for the singer, needs a breath in it.
@@ -60,4 +61,41 @@ pub fn Course.runs_out(self, resumed: Int) -> Ticks {
     and every to in 0..=@phrase.length { lasts(@phrase, @singer, resumed, to) == (to <= result) }
 
   if @needs.first_from(resumed) is some(from) { from + @singer.capacity } else { @phrase.length }
+}
+
+// Returns the first moment from which full lungs would last until `to`.
+pub fn Course.lasts_from(self, to: Int) -> Ticks {
+  claim every from: Size { lasts(@phrase, @singer, from, to) == (from >= result) }
+
+  if @needs.last_before(to - @singer.capacity) is some(from) { from + 1 } else { 0 }
+}
+
+// A breath that starts before this takes the singer no further than full lungs at `resumed` do.
+pub fn Course.first_useful_start(self, resumed: Int) -> Int {
+  claim every from: Int {
+    if resumed <= from < result + @singer.breath - 1 { not needs_breath(@phrase, @singer, from) }
+  }
+
+  (@needs.first_from(resumed) else @phrase.length) + 1 - @singer.breath
+}
+
+pub spec fn are_for_each_singer(courses: [Course], choir: Choir, phrase: Phrase) -> Bool {
+  courses.size == choir.singers.size
+    and every at, own in courses { own.phrase == phrase and own.singer == choir.singers[at] }
+}
+
+pub fn for_each_singer(
+  choir: Choir,
+  phrase: Phrase,
+  by_part: [Marks],
+  edit budget: Budget,
+) -> List<Course> {
+  proved require are_for_each_part(by_part, choir, phrase)
+  claim if succeeds { are_for_each_singer(result, choir, phrase) }
+
+  for singer in choir.singers { budget.spend(by_part[singer.part].steps()) }
+  List.filled_by(
+    choir.singers.size,
+    at => Course.new(by_part[choir.singers[at].part], choir.singers[at]),
+  )
 }

@@ -9,8 +9,10 @@ import random
 import ./beats { Ticks }
 import ./bounds { Bounds }
 import ./budget { Budget }
+import ./course { Course, are_for_each_singer }
 import ./lean { is_lean_plan }
 import ./limits { is_silent, spare_voices }
+import ./marks { Marks, are_for_each_part }
 import ./music { Choir, Phrase, Plan, Window }
 import ./rules { breathes_in, is_impossible, keeps_the_rules }
 
@@ -34,6 +36,8 @@ data Choice {
 type Search {
   choir: read Choir,
   phrase: read Phrase,
+  marks: [Marks],                    // For each part.
+  courses: [Course],                 // For each singer.
   members: List<List<Size>>,         // For each part.
   bounds: List<Bounds>,              // For each singer.
   trouble: List<Int>,                // For each singer, how many dead ends they have been in.
@@ -41,6 +45,8 @@ type Search {
   rng: random.Rng = random.new(1),
 }
   claim @bounds.size == @choir.singers.size and @members.size == @choir.parts.size
+  claim are_for_each_part(@marks, @choir, @phrase)
+    and are_for_each_singer(@courses, @choir, @phrase)
   claim every part, members in @members {
     members == @choir.members_among(part, @choir.singers.size)
   }
@@ -50,27 +56,31 @@ const first_patience = 50
 // The steps that are charged for each breath or pair of neighbors that's looked at.
 const steps_per_look = 16
 
-// Each part has to have at least as many singers as its minimum.
+// Each part that sings at all has to have at least as many singers as its minimum.
 pub fn search(choir: Choir, phrase: Phrase, edit budget: Budget) -> Answer {
   claim if succeeds and result is :no_plan(_) { is_impossible(choir, phrase) } by {
     lean.lean_plans_are_enough(choir, phrase)
   }
 
+  by_part = marks.for_each_part(choir, phrase, edit budget)
+  courses = course.for_each_singer(choir, phrase, by_part, edit budget)
   var bounds = List<Bounds>()
-  for position, singer in choir.singers {
+  for position, own in courses {
     invariant bounds.size == position and every plan: Plan {
       if is_lean_plan(choir, phrase, plan) {
         every at: Size { is_within(bounds, plan, at) }
       }
     }
 
-    bounds.push(Bounds.new(singer, phrase.length, edit budget) else return :no_plan([position]))
+    bounds.push(Bounds.new(own, edit budget) else return :no_plan([position]))
   }
 
   spec widest = bounds
   var state = Search {
     choir,
     phrase,
+    marks: by_part,
+    courses,
     members: List.filled_by(choir.parts.size, part => choir.members(part)),
     bounds,
     trouble: List.filled(choir.singers.size, 1),
@@ -303,11 +313,11 @@ fn Search.move_out_of(self, window: Window, singer: Size) -> Move? {
   if (try starts.get(breath)) >= window.end { return none }
 
   // No move helps a singer who can't sing through the window, so theirs is barred.
-  can_last = voice.capacity >= window.end - window.start
+  can_last = @courses[singer].runs_out(window.start) >= window.end
   Move { singer, breath, limit: if can_last { window.start - voice.breath } else { -1 } }
 }
 
-// Adds a clash for each breath that starts when the part has no voice to spare.
+// Adds a clash for each breath that's first heard when the part has no voice to spare.
 fn Search.add_part_clashes(self, part: Size, edit clashes: List<Clash>, edit budget: Budget) {
   proved require part < @choir.parts.size and @are_clashes(clashes)
   claim @are_clashes(clashes)
@@ -319,7 +329,7 @@ fn Search.add_part_clashes(self, part: Size, edit clashes: List<Clash>, edit bud
     invariant @are_clashes(clashes) and are_latest(@choir, @bounds, part, together)
     invariant every other in together { breaths[..at].has(other) }
 
-    together.retain(other => other.end > breath.start)
+    together.retain(other => other.end > breath.heard)
     prove are_latest(@choir, @bounds, part, together)
     prove every other in together { breaths[..at].has(other) }
     together.push(breath)
@@ -359,26 +369,29 @@ fn Search.latest_breaths(self, part: Size, spare: Int, edit budget: Budget) -> L
 
       invariant breaths.all_distinct(breath => (breath.singer, breath.number))
 
-      breaths.push(Breath { singer, number, start, end: start + @choir.singers[singer].breath })
+      length = @choir.singers[singer].breath
+      heard = @marks[part].sung.first_from(start) else panic("a closing rest needs no breath")
+      breaths.push(Breath { singer, number, length, heard, end: start + length })
     }
   }
 
-  breaths.sort_by_int(breath => breath.start)
+  breaths.sort_by_int(breath => breath.heard)
   breaths
 }
 
-data Breath { singer: Size, number: Size, start: Int, end: Int }
+// A breath is first heard as it starts, or else as the rest that it starts in ends.
+data Breath { singer: Size, number: Size, length: Int, heard: Int, end: Int }
 
-// These breaths, which are in order of their starts, can't all overlap. So one of them has to end
-// by the time that the last of the others starts.
+// These breaths, which are in order, can't all be heard at once. So one of them has to end by the
+// time that the last of the others is first heard.
 fn clash_of(breaths: [Breath]) -> Clash {
-  claim if breaths.sorted((a, b) => a.start < b.start) { separates(result, breaths) }
+  claim if breaths.sorted((a, b) => a.heard < b.heard) { separates(result, breaths) }
 
   last = breaths.size - 1
   List.filled_by(breaths.size, at => {
     breath = breaths[at]
     rival = breaths.get(if at == last { last - 1 } else { last })
-    limit = if rival is some(other) { other.start - (breath.end - breath.start) } else { -1 }
+    limit = if rival is some(other) { other.heard - breath.length } else { -1 }
     Move { singer: breath.singer, breath: breath.number, limit }
   })
 }

@@ -30,8 +30,9 @@ test "three neighbors can't share two windows, and the other singers aren't blam
 
 test "every plan is right, and so is every refusal" (seed: u64) {
   var rng = random.new(seed)
+  is_marked = each(false, true)
   for _ in 0..10 {
-    (choir, phrase) = model.small_case(edit rng)
+    (choir, phrase) = model.small_case(edit rng, is_marked)
     if not model.has_plan_for(choir, phrase, []) { continue }  // A part is too small.
     match answer(choir, phrase) {
       :found(plan) => expect model.accepts(choir, phrase, plan)
@@ -43,7 +44,8 @@ test "every plan is right, and so is every refusal" (seed: u64) {
 // These are large enough for the search to back up a long way, and to start again.
 test "a tight phrase that's known to have a plan is never refused" (seed: u64) {
   var rng = random.new(seed), budget = Budget { steps_left: 2_000_000 }
-  (choir, phrase) = model.planted_case(edit rng, rng.between(3, 6), 32)
+  is_marked = each(false, true)
+  (choir, phrase) = model.planted_case(edit rng, rng.between(3, 6), 32, is_marked)
   answered = search(choir, phrase, edit budget) catch OutOfSteps(_) { return }
   expect answered is :found(plan) and model.accepts(choir, phrase, plan)
 }

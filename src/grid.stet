@@ -6,7 +6,7 @@
 part proofs/grid
 
 import ./beats { Length, Ticks }
-import ./music { Choir, Phrase, Plan, Singer, Window }
+import ./music { Choir, Phrase, Plan, Singer, Stretch, Window }
 import ./rules {
   breathes_in, is_impossible, is_in_order, keeps_minimum, keeps_the_rules, never_outlasts, voices,
 }
@@ -33,8 +33,22 @@ pub fn Grid.new(choir: Choir, phrase: Phrase) -> Grid {
   Grid {
     step,
     choir: Choir { ..choir, singers },
-    phrase: Phrase { name: phrase.name, length: phrase.length / step, windows },
+    phrase: Phrase {
+      name: phrase.name,
+      length: phrase.length / step,
+      windows,
+      rests: in_units(phrase.rests, step),
+      holds: in_units(phrase.holds, step),
+    },
   }
+}
+
+fn in_units(stretches: [Stretch], step: Length) -> List<Stretch> {
+  stretches.map(stretch => Stretch {
+    ..stretch,
+    start: stretch.start / step,
+    end: stretch.end / step,
+  })
 }
 
 fn largest_step(choir: Choir, phrase: Phrase) -> Length {
@@ -44,10 +58,14 @@ fn largest_step(choir: Choir, phrase: Phrase) -> Length {
   }
 
   claim every window in phrase.windows { window.start % result == 0 and window.end % result == 0 }
+  claim every rest in phrase.rests { rest.start % result == 0 and rest.end % result == 0 }
+  claim every hold in phrase.holds { hold.start % result == 0 and hold.end % result == 0 }
 
   var step = phrase.length.gcd(beats.ticks_per_beat)
   for singer in choir.singers { step = step.gcd(singer.capacity).gcd(singer.breath) }
   for window in phrase.windows { step = step.gcd(window.start).gcd(window.end) }
+  for rest in phrase.rests { step = step.gcd(rest.start).gcd(rest.end) }
+  for hold in phrase.holds { step = step.gcd(hold.start).gcd(hold.end) }
   step
 }
 

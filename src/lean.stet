@@ -1,10 +1,11 @@
 // Proves that a phrase with a plan has a lean one, in which no breath is needless. So a search only
 // has to rule those out. Nothing here runs.
 import ./beats { Ticks }
+import ./course { lasts, may_start }
 import ./music { Choir, Phrase, Plan, Singer }
 import ./rules {
-  breathes_in, is_in_order, is_impossible, keeps_minimum, keeps_neighbors_apart, keeps_the_rules,
-  never_outlasts, voices,
+  breathes_in, is_in_order, is_impossible, keeps_holds, keeps_minimum, keeps_neighbors_apart,
+  keeps_the_rules, never_outlasts, voices,
 }
 
 // When the singer resumes after their first `count` breaths.
@@ -13,25 +14,28 @@ pub spec fn resumes_at(starts: [Ticks], breath: Int, count: Int) -> Int {
 }
 
 // The rules for one singer, stated from each breath to the next.
-pub spec fn gets_through(starts: [Ticks], capacity: Int, breath: Int, length: Int) -> Bool {
+pub spec fn gets_through(phrase: Phrase, singer: Singer, starts: [Ticks]) -> Bool {
   (every at, start in starts {
-    0 <= start - resumes_at(starts, breath, at) <= capacity and start + breath <= length
-  }) and length - resumes_at(starts, breath, starts.size) <= capacity
+    resumes_at(starts, singer.breath, at) <= start
+      and lasts(phrase, singer, resumes_at(starts, singer.breath, at), start)
+      and may_start(phrase, singer, start)
+  }) and lasts(phrase, singer, resumes_at(starts, singer.breath, starts.size), phrase.length)
 }
 
-// No breath could be reached without the one before it.
-pub spec fn needs_each(starts: [Ticks], capacity: Int, breath: Int) -> Bool {
-  every at in 1..starts.size { starts[at] - resumes_at(starts, breath, at - 1) > capacity }
+// Without this breath, the singer couldn't reach the next one, or the phrase's end.
+pub spec fn is_needed(phrase: Phrase, singer: Singer, starts: [Ticks], at: Int) -> Bool {
+  next = starts.get(at + 1) else phrase.length
+  not lasts(phrase, singer, resumes_at(starts, singer.breath, at), next)
 }
 
-pub spec fn is_lean(singer: Singer, starts: [Ticks], length: Int) -> Bool {
-  gets_through(starts, singer.capacity, singer.breath, length)
-    and needs_each(starts, singer.capacity, singer.breath)
+pub spec fn is_lean(phrase: Phrase, singer: Singer, starts: [Ticks]) -> Bool {
+  gets_through(phrase, singer, starts)
+    and every at in 0..starts.size { is_needed(phrase, singer, starts, at) }
 }
 
 pub spec fn is_lean_plan(choir: Choir, phrase: Phrase, plan: Plan) -> Bool {
   keeps_the_rules(choir, phrase, plan)
-    and every at, singer in choir.singers { is_lean(singer, plan.breaths[at], phrase.length) }
+    and every at, singer in choir.singers { is_lean(phrase, singer, plan.breaths[at]) }
 }
 
 pub proof fn lean_plans_are_enough(choir: Choir, phrase: Phrase) {
@@ -43,56 +47,44 @@ pub proof fn lean_plans_are_enough(choir: Choir, phrase: Phrase) {
   }
 }
 
-pub proof fn rules_by_breath(phrase: Phrase, singer: Singer, starts: [Ticks]) {
-  claim gets_through(starts, singer.capacity, singer.breath, phrase.length)
-    == (is_in_order(singer, starts, phrase.length) and never_outlasts(phrase, singer, starts))
-
-  if is_in_order(singer, starts, phrase.length) and never_outlasts(phrase, singer, starts) {
-    prove every at in 0..=starts.size {
-      (starts.get(at) else phrase.length) - resumes_at(starts, singer.breath, at) <= singer.capacity
-    } by {
-      from = resumes_at(starts, singer.breath, at)
-      prove not breathes_in(singer, starts, from, from + singer.capacity + 1)
-    }
-  }
+proof fn rules_by_breath(phrase: Phrase, singer: Singer, starts: [Ticks]) {
+  claim gets_through(phrase, singer, starts)
+    == (is_in_order(singer, starts, phrase.length)
+      and never_outlasts(phrase, singer, starts)
+      and keeps_holds(phrase, singer, starts))
 }
 
 // Leaves out needless breaths until there are none.
-spec fn thinned(singer: Singer, starts: [Ticks]) -> [Ticks] {
+spec fn thinned(phrase: Phrase, singer: Singer, starts: [Ticks]) -> [Ticks] {
   decreases starts.size
-  claim needs_each(result, singer.capacity, singer.breath)
   claim result.size <= starts.size and every start in result { starts.has(start) }
-  claim every length: Int {
-    if gets_through(starts, singer.capacity, singer.breath, length) {
-      gets_through(result, singer.capacity, singer.breath, length)
-    }
-  }
+  claim if gets_through(phrase, singer, starts) { is_lean(phrase, singer, result) }
 
-  for at in 1..starts.size {
-    if starts[at] - resumes_at(starts, singer.breath, at - 1) <= singer.capacity {
-      return thinned(singer, starts.without(at - 1))
+  for at in 0..starts.size {
+    if not is_needed(phrase, singer, starts, at) {
+      return thinned(phrase, singer, starts.without(at))
     }
   }
 
   starts
 }
 
-spec fn thinned_plan(choir: Choir, plan: Plan) -> Plan {
+spec fn thinned_plan(choir: Choir, phrase: Phrase, plan: Plan) -> Plan {
   require plan.breaths.size == choir.singers.size
 
   Plan {
     breaths: range_list(0, choir.singers.size)
-      .map(at => thinned(choir.singers[at], plan.breaths[at])),
+      .map(at => thinned(phrase, choir.singers[at], plan.breaths[at])),
   }
 }
 
 proof fn thinning_keeps_the_rules(choir: Choir, phrase: Phrase, plan: Plan) {
   require keeps_the_rules(choir, phrase, plan)
-  claim is_lean_plan(choir, phrase, thinned_plan(choir, plan))
+  claim is_lean_plan(choir, phrase, thinned_plan(choir, phrase, plan))
 
-  thin = thinned_plan(choir, plan)
+  thin = thinned_plan(choir, phrase, plan)
   prove every at, singer in choir.singers {
-    is_lean(singer, thin.breaths[at], phrase.length)
+    is_lean(phrase, singer, thin.breaths[at])
       and is_in_order(singer, thin.breaths[at], phrase.length)
       and never_outlasts(phrase, singer, thin.breaths[at])
   } by {

@@ -4,7 +4,7 @@ import ./beats { Ticks }
 import ./music { Choir, Neighbors, Part, Phrase, Plan, Singer, Stretch, Window }
 
 // Makes a choir and a phrase that are small enough for the model to try every plan.
-pub fn small_case(edit rng: random.Rng) -> (Choir, Phrase) {
+pub fn small_case(edit rng: random.Rng, is_marked: Bool = false) -> (Choir, Phrase) {
   part_count = rng.between(1, 2)
   length = rng.between(1, 10)
   var singers = List<Singer>(), neighbors = List<Neighbors>(), windows = List<Window>()
@@ -33,15 +33,12 @@ pub fn small_case(edit rng: random.Rng) -> (Choir, Phrase) {
     parts.push(Part { name: "part {part}", minimum: max(0, size - spare) })
   }
 
-  (Choir { parts, singers, neighbors }, Phrase { name: "Amen", length, windows })
+  choir = Choir { parts, singers, neighbors }
+  phrase = Phrase { name: "Amen", length, windows }
+  (choir, if is_marked { marked(choir, phrase, edit rng) } else { phrase })
 }
 
-// Makes a small case with a few rests and holds.
-pub fn marked_case(edit rng: random.Rng) -> (Choir, Phrase) {
-  (choir, phrase) = small_case(edit rng)
-  (choir, marked(choir, phrase, edit rng))
-}
-
+// Adds a few rests and holds.
 pub fn marked(choir: Choir, phrase: Phrase, edit rng: random.Rng) -> Phrase {
   rests = List.filled_by(rng.below(4), _ => small_stretch(choir, phrase, edit rng))
   holds = List.filled_by(rng.below(3), _ => small_stretch(choir, phrase, edit rng))

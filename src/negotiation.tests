@@ -3,7 +3,7 @@ import ./model
 
 test "a small phrase is planned if it can be, and otherwise the steps run out" (seed: u64) {
   var rng = random.new(seed)
-  (choir, phrase) = each(model.small_case(edit rng), model.marked_case(edit rng))
+  (choir, phrase) = model.small_case(edit rng, is_marked: each(false, true))
   if choir.singers.any(singer => model.ways_to_sing(phrase, singer).is_empty()) { return }
   if model.has_plan(choir, phrase) {
     expect model.accepts(choir, phrase, search(choir, phrase, Budget { steps_left: 10_000_000 }))

@@ -4,8 +4,10 @@ part proofs/obstacles
 import ./beats { Length, Ticks }
 import ./bounds { Bounds }
 import ./budget { Budget }
+import ./course { Course, are_for_each_singer }
 import ./lean { is_lean_plan }
 import ./limits { is_silent, spare_voices }
+import ./marks { Marks, are_for_each_part }
 import ./music { Choir, Phrase, Plan, Window }
 import ./rules { is_impossible, keeps_the_rules }
 
@@ -37,22 +39,26 @@ fn listed(names: [Text]) -> Text {
 pub fn find(choir: Choir, phrase: Phrase, edit budget: Budget) -> Obstacle? {
   claim if succeeds { result is none or is_impossible(choir, phrase) }
 
-  if find_small_part(choir) is some(obstacle) { return obstacle }
-  if find_long_window(choir, phrase) is some(obstacle) { return obstacle }
-  for part in 0..choir.parts.size {
-    if count_breaths(choir, part, phrase, edit budget) is some(obstacle) { return obstacle }
+  by_part = marks.for_each_part(choir, phrase, edit budget)
+  if find_small_part(choir, phrase, by_part) is some(obstacle) { return obstacle }
+  courses = course.for_each_singer(choir, phrase, by_part, edit budget)
+  if find_long_window(choir, phrase, courses) is some(obstacle) { return obstacle }
+  for own in by_part {
+    if count_breaths(choir, phrase, own, courses, edit budget) is some(obstacle) { return obstacle }
   }
 
   none
 }
 
-fn find_small_part(choir: Choir) -> Obstacle? {
-  claim result is none or every phrase: Phrase { is_impossible(choir, phrase) }
+fn find_small_part(choir: Choir, phrase: Phrase, by_part: [Marks]) -> Obstacle? {
+  proved require are_for_each_part(by_part, choir, phrase)
+  claim result is none or is_impossible(choir, phrase)
 
   for position, part in choir.parts {
     if choir.members(position).size >= part.minimum { continue }
-    prove every phrase: Phrase, plan: Plan { not keeps_the_rules(choir, phrase, plan) } by {
-      limits.only_spare_voices_are_silent(choir, phrase, plan, position, 0)
+    _entry = by_part[position].sung.first_from(0) else continue
+    prove every plan: Plan { not keeps_the_rules(choir, phrase, plan) } by {
+      limits.only_spare_voices_are_silent(choir, phrase, plan, position, _entry)
     }
 
     return :too_few_singers(part.name)
@@ -61,15 +67,19 @@ fn find_small_part(choir: Choir) -> Obstacle? {
   none
 }
 
-fn find_long_window(choir: Choir, phrase: Phrase) -> Obstacle? {
+fn find_long_window(choir: Choir, phrase: Phrase, courses: [Course]) -> Obstacle? {
+  proved require are_for_each_singer(courses, choir, phrase)
   claim result is none or is_impossible(choir, phrase)
 
   for window in phrase.windows {
     for pair in choir.neighbors {
-      left = choir.singers[pair.left]
-      right = choir.singers[pair.right]
-      if max(left.capacity, right.capacity) >= window.end - window.start { continue }
-      return :window_too_long([left.name, right.name], window)
+      left = courses[pair.left]
+      right = courses[pair.right]
+      if left.runs_out(window.start) >= window.end or right.runs_out(window.start) >= window.end {
+        continue
+      }
+
+      return :window_too_long([left.singer.name, right.singer.name], window)
     }
   }
 
@@ -80,13 +90,22 @@ fn find_long_window(choir: Choir, phrase: Phrase) -> Obstacle? {
 data Due { by: Ticks, length: Length, singer: ProofOnly<Size>, number: ProofOnly<Size> }
 
 // Each spare voice makes room for one breath at a time. This tests that the breaths that are due by
-// each moment fit in that room.
-fn count_breaths(choir: Choir, part: Size, phrase: Phrase, edit budget: Budget) -> Obstacle? {
-  proved require part < choir.parts.size
+// each moment fit in that room, as far as the part's first rest.
+fn count_breaths(
+  choir: Choir,
+  phrase: Phrase,
+  own: Marks,
+  courses: [Course],
+  edit budget: Budget,
+) -> Obstacle? {
+  proved require own.part < choir.parts.size
+    and own.phrase == phrase
+    and are_for_each_singer(courses, choir, phrase)
   claim if succeeds and result is not none { is_impossible(choir, phrase) } by {
     lean.lean_plans_are_enough(choir, phrase)
   }
 
+  part = own.part
   members = choir.members(part)
   var breaths = List<Due>()
   for done, member in members {
@@ -100,8 +119,7 @@ fn count_breaths(choir: Choir, part: Size, phrase: Phrase, edit budget: Budget) 
     }
 
     singer = choir.singers[member]
-    bounds =
-      Bounds.new(singer, phrase.length, edit budget) else return :breaths_clash([singer.name])
+    bounds = Bounds.new(courses[member], edit budget) else return :breaths_clash([singer.name])
     add_due_breaths(choir, member, bounds, edit breaths)
   }
 
@@ -114,7 +132,10 @@ fn count_breaths(choir: Choir, part: Size, phrase: Phrase, edit budget: Budget) 
     }
   }
 
-  :too_few_spare_voices(choir.parts[part].name, try first_overflow(breaths, spare))
+  by = try first_overflow(breaths, spare)
+  opening = try own.sung.span_from(0)
+  if opening.start > 0 or opening.end < by { return none }
+  :too_few_spare_voices(choir.parts[part].name, by)
 }
 
 fn add_due_breaths(choir: Choir, member: Size, bounds: Bounds, edit breaths: List<Due>) {

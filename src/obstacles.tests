@@ -39,8 +39,9 @@ test "neighbors who can't last a window are named" {
 
 test "a phrase with an obstacle has no plan" (seed: u64) {
   var rng = random.new(seed), budget = Budget { steps_left: 10_000_000 }
+  is_marked = each(false, true)
   for _ in 0..10 {
-    (choir, phrase) = model.small_case(edit rng)
+    (choir, phrase) = model.small_case(edit rng, is_marked)
     if find(choir, phrase, edit budget) is not none { expect not model.has_plan(choir, phrase) }
   }
 }

@@ -1,6 +1,6 @@
 import random
 import ./model
-import ./music { Neighbors, Part, Singer, Window }
+import ./music { Neighbors, Part, Singer, Stretch, Window }
 
 fn duet(minimum: Size) -> Choir {
   Choir {
@@ -43,8 +43,9 @@ test "a search that runs out of steps says that it gave up" {
 
 test "a small phrase is planned if it can be, and is otherwise called impossible" (seed: u64) {
   var rng = random.new(seed)
+  is_marked = each(false, true)
   for _ in 0..10 {
-    (choir, phrase) = model.small_case(edit rng)
+    (choir, phrase) = model.small_case(edit rng, is_marked)
     if model.has_plan(choir, phrase) {
       planned = plan(choir, phrase)
       expect model.accepts(choir, phrase, planned)
@@ -59,11 +60,16 @@ test "a small phrase is planned if it can be, and is otherwise called impossible
 
 test "a shortage of steps never makes a phrase impossible" (seed: u64) {
   var rng = random.new(seed)
-  (choir, phrase) = model.small_case(edit rng)
+  is_marked = each(false, true)
+  (choir, phrase) = model.small_case(edit rng, is_marked)
   if not model.has_plan(choir, phrase) { return }
   for steps in 0..20_000 by 250 {
     _ = plan(choir, phrase, steps) catch e { expect e.cause == :gave_up }
   }
+}
+
+fn longer(stretches: [Stretch], factor: Int) -> List<Stretch> {
+  stretches.map(each => Stretch { ..each, start: each.start * factor, end: each.end * factor })
 }
 
 fn slowed(choir: Choir, phrase: Phrase, factor: Int) -> (Choir, Phrase) {
@@ -75,7 +81,13 @@ fn slowed(choir: Choir, phrase: Phrase, factor: Int) -> (Choir, Phrase) {
     phrase.windows.map(window => Window { start: window.start * factor, end: window.end * factor })
   (
     Choir { ..choir, singers },
-    Phrase { name: phrase.name, length: phrase.length * factor, windows },
+    Phrase {
+      name: phrase.name,
+      length: phrase.length * factor,
+      windows,
+      rests: longer(phrase.rests, factor),
+      holds: longer(phrase.holds, factor),
+    },
   )
 }
 
@@ -83,7 +95,8 @@ test "a phrase in whole beats is planned in whole beats, unless no quarter beats
   seed: u64,
 ) {
   var rng = random.new(seed)
-  (choir, phrase) = model.small_case(edit rng)
+  is_marked = each(false, true)
+  (choir, phrase) = model.small_case(edit rng, is_marked)
   (slow_choir, slow_phrase) = slowed(choir, phrase, 4)
   planned = plan(slow_choir, slow_phrase) catch e {
     expect e.cause is :impossible(_)
@@ -116,8 +129,9 @@ fn singers_of(choir: Choir, part: Str) -> List<Size> {
 
 test "the part or the singers that a refusal names are really in the way" (seed: u64) {
   var rng = random.new(seed)
+  is_marked = each(false, true)
   for factor in [1, 2, 4, 1, 2, 4] {
-    (choir, phrase) = model.small_case(edit rng)
+    (choir, phrase) = model.small_case(edit rng, is_marked)
     (slow_choir, slow_phrase) = slowed(choir, phrase, factor)
     _ = plan(slow_choir, slow_phrase) catch e {
       :impossible(obstacle) = e.cause else panic("a small phrase is always decided")
@@ -139,6 +153,7 @@ test "the part or the singers that a refusal names are really in the way" (seed:
           expect [left, right].all(
             at => slow_choir.singers[at].capacity < window.end - window.start
           )
+          expect not model.has_plan_for(choir, phrase, [left, right])
         }
         :breaths_clash(names) =>
           expect not model.has_plan_for(choir, phrase, positions_of(choir, names))
@@ -152,7 +167,8 @@ test "the part or the singers that a refusal names are really in the way" (seed:
 // The claims would all hold of a planner that gave up on these.
 test "a large choir that's known to have a plan gets one, with no needless breath" {
   var rng = random.new(each(1, 2))
-  (planted_choir, planted_phrase) = model.planted_case(edit rng, each(3, 12), 40)
+  (planted_choir, planted_phrase) =
+    model.planted_case(edit rng, each(3, 12), 40, is_marked: each(false, true))
   (choir, phrase) = slowed(planted_choir, planted_phrase, each(1, 2, 3, 4))
   planned = plan(choir, phrase, steps: 200_000_000)
   expect model.accepts(choir, phrase, planned)

@@ -50,15 +50,15 @@ spec fn is_latest(choir: Choir, bounds: [Bounds], part: Size, breath: Breath) ->
   breath.singer < choir.singers.size
     and choir.singers[breath.singer].part == part
     and has_breath(bounds, breath.singer, breath.number)
-    and breath.start == bounds[breath.singer].latest[breath.number]
-    and breath.end == breath.start + choir.singers[breath.singer].breath
+    and breath.length == choir.singers[breath.singer].breath
+    and breath.end == bounds[breath.singer].latest[breath.number] + breath.length
 }
 
 // These are different breaths of one part, in order of their latest starts.
 spec fn are_latest(choir: Choir, bounds: [Bounds], part: Size, breaths: [Breath]) -> Bool {
   (every breath in breaths { is_latest(choir, bounds, part, breath) })
     and breaths.all_distinct(breath => (breath.singer, breath.number))
-    and breaths.sorted((a, b) => a.start < b.start)
+    and breaths.sorted((a, b) => a.heard < b.heard)
 }
 
 // The moves are those of `clash_of`. If one isn't made, its breath ends after each other's latest
@@ -68,7 +68,7 @@ spec fn separates(clash: [Move], breaths: [Breath]) -> Bool {
     move.singer == breaths[at].singer
       and move.breath == breaths[at].number
       and every other, rival in breaths {
-        other == at or rival.start <= move.limit + breaths[at].end - breaths[at].start
+        other == at or rival.heard <= move.limit + breaths[at].length
       }
   }
 }
@@ -119,7 +119,7 @@ proof fn crowd_makes_a_move(
       is_within(bounds, plan, breath.singer)
         and not makes(plan, clash[at])
         and breath.number < plan.breaths[breath.singer].size
-        and start_of(plan, breath.singer, breath.number) <= breath.start
+        and start_of(plan, breath.singer, breath.number) <= breath.heard
     }
 
     prove every at, breath in breaths {
