@@ -3,13 +3,16 @@
 import random
 import ./beats { Ticks }
 import ./model
-import ./music { Choir, Neighbors, Phrase, Plan, Singer, Window }
+import ./music { Choir, Neighbors, Phrase, Plan, Singer, Stretch, Window }
 import ./piece { Piece }
 
 // Makes a choir that's small enough for the model, with a few phrases for it.
 pub fn small_piece(edit rng: random.Rng) -> Piece {
   (choir, _) = model.small_case(edit rng)
-  phrases = List.filled_by(rng.between(1, 4), _ => model.small_case(edit rng).1)
+  phrases = List.filled_by(rng.between(1, 4), _ => {
+    (_, phrase) = model.small_case(edit rng)
+    if rng.chance(0.5) { model.marked(choir, phrase, edit rng) } else { phrase }
+  })
 
   // A walk among the singers makes a row of several.
   var neighbors = copy choir.neighbors, left = 0
@@ -22,15 +25,20 @@ pub fn small_piece(edit rng: random.Rng) -> Piece {
   Piece { choir: Choir { ..choir, neighbors }, phrases }
 }
 
-// The choir's lines and the phrases' lines are mixed, though each keep their order.
+// The choir's lines and the phrases' lines are mixed, though each keep their order. No part is
+// named before it's listed.
 pub fn write(music: Piece, edit rng: random.Rng) -> Text {
   var stacks = [
     choir_lines(music.choir, edit rng).reversed(),
-    phrase_lines(music.phrases, edit rng).reversed(),
+    phrase_lines(music, edit rng).reversed(),
   ]
   var text = ""
   while stacks.any(stack => not stack.is_empty()) {
-    line = stacks[rng.below(2)].pop() else one_of(["", "# protect: 0 to 1", "#row: a, b"], edit rng)
+    names_part =
+      stacks[1].last() is some(next) and (next.starts_with("rest ") or next.starts_with("hold "))
+    waits = names_part and stacks[0].any(each => each.starts_with("part "))
+    line = stacks[if waits { 0 } else { rng.below(2) }].pop()
+      else one_of(["", "# protect: 0 to 1", "#row: a, b"], edit rng)
     text.add(one_of(["", "  ", "\t"], edit rng) + line + one_of(["\n", " \n", "\r\n"], edit rng))
   }
 
@@ -59,16 +67,32 @@ fn choir_lines(choir: Choir, edit rng: random.Rng) -> List<Text> {
   lines
 }
 
-fn phrase_lines(phrases: [Phrase], edit rng: random.Rng) -> List<Text> {
+fn phrase_lines(music: Piece, edit rng: random.Rng) -> List<Text> {
   var lines = List<Text>()
-  for phrase in phrases {
+  for phrase in music.phrases {
     lines.push("phrase {phrase.name}: {in_beats(phrase.length, edit rng)}")
-    for window in phrase.windows {
-      lines.push("protect: {in_beats(window.start, edit rng)} to {in_beats(window.end, edit rng)}")
+    var kinds = [
+      phrase.windows
+        .map(window => "protect: {from_to(window.start, window.end, edit rng)}")
+        .reversed(),
+      phrase.rests.map(rest => "rest{after_keyword(music.choir, rest, edit rng)}").reversed(),
+      phrase.holds.map(hold => "hold{after_keyword(music.choir, hold, edit rng)}").reversed(),
+    ]
+    while kinds.any(kind => not kind.is_empty()) {
+      if kinds[rng.below(3)].pop() is some(line) { lines.push(line) }
     }
   }
 
   lines
+}
+
+fn after_keyword(choir: Choir, stretch: Stretch, edit rng: random.Rng) -> Text {
+  names = stretch.parts.map(part => " " + mention(choir.parts[part].name, edit rng))
+  "{names.join(",")}: {from_to(stretch.start, stretch.end, edit rng)}"
+}
+
+fn from_to(start: Ticks, end: Ticks, edit rng: random.Rng) -> Text {
+  "{in_beats(start, edit rng)} to {in_beats(end, edit rng)}"
 }
 
 fn one_of(choices: [Text], edit rng: random.Rng) -> Text { choices[rng.below(choices.size)] }
@@ -83,7 +107,7 @@ fn in_beats(time: Ticks, edit rng: random.Rng) -> Text {
 }
 
 // Reads the lines that were printed under a phrase's heading.
-pub fn read_plan(choir: Choir, lines: [Str]) -> Plan {
+pub fn read_plan(choir: Choir, phrase: Phrase, lines: [Str]) -> Plan {
   expect lines.size == choir.singers.size
   Plan {
     breaths: List.filled_by(lines.size, at => {
@@ -93,13 +117,14 @@ pub fn read_plan(choir: Choir, lines: [Str]) -> Plan {
       expect cells.size == 3
         and cells[0] == singer.name
         and cells[1] == choir.parts[singer.part].name
+      expect (cells[2] == "rests") == model.rests_throughout(phrase, singer.part)
       read_breaths(singer, cells[2])
     }),
   }
 }
 
 fn read_breaths(singer: Singer, cell: Str) -> List<Ticks> {
-  if cell == "no breath" { return [] }
+  if cell == "no breath" or cell == "rests" { return [] }
   cell.split(',').map(breath => {
     [from, "to", to] = breath.words().list() else panic("a breath has a start and an end")
     expect read_time(to) - read_time(from) == singer.breath

@@ -11,10 +11,13 @@ pub type Entry =
   | row(List<Name>)
   | phrase(PhraseEntry)
   | protect(Window)
+  | rest(StretchEntry)
+  | hold(StretchEntry)
 
 pub data PartEntry { name: Name, minimum: Size }
 pub data SingerEntry { name: Name, part: Name, capacity: Length, breath: Length }
 pub data PhraseEntry { name: Text, length: Length }
+pub data StretchEntry { parts: List<Name>, time: Window }
 
 // Names are compared by their keys, which ignore case and the way that an accent was typed.
 pub type Name { pub readonly typed: Text, pub readonly key: Text }
@@ -56,8 +59,12 @@ pub fn parse(typed: Str) -> Entry fails Problem {
     ("singer", false) => :singer(parse_singer(name, details))
     ("row", true) => :row(details.split(',').map(singer => Name(singer)))
     ("phrase", false) => :phrase(parse_phrase(line, name, details))
-    ("protect", true) => :protect(parse_window(details))
-    else => fail expected("part NAME, singer NAME, row, phrase NAME or protect before the colon")
+    ("protect", true) => :protect(parse_window(details, "window", "protect"))
+    ("rest", _) => :rest(parse_stretch(keyword, name, details))
+    ("hold", _) => :hold(parse_stretch(keyword, name, details))
+    else => fail expected(
+      "part NAME, singer NAME, row, phrase NAME, protect, rest or hold before the colon"
+    )
   }
 }
 
@@ -113,12 +120,18 @@ fn is_colon_before_length(line: Str, at: Size) -> Bool {
 
 fn is_digit_at(text: Str, at: Int) -> Bool { text.get(at) is some(byte) and byte.is_digit() }
 
-fn parse_window(details: Str) -> Window {
-  [from, "to", to] = details.words().list() else fail expected("protect: BEAT to BEAT")
+fn parse_stretch(keyword: Str, names: Str, details: Str) -> StretchEntry {
+  time = parse_window(details, keyword, "{keyword} PARTS")
+  if names.is_empty() { return StretchEntry { parts: [], time } }
+  StretchEntry { parts: names.split(',').map(part => Name(part)), time }
+}
+
+fn parse_window(details: Str, kind: Str, head: Str) -> Window {
+  [from, "to", to] = details.words().list() else fail expected("{head}: BEAT to BEAT")
   start = parse_time(from)
   end = parse_time(to)
   if start >= end {
-    fail Problem { message: "a window has to end after it starts" }
+    fail Problem { message: "a {kind} has to end after it starts" }
   }
 
   Window { start, end }

@@ -80,7 +80,8 @@ fn print_phrase(index: Int, choir: Choir, phrase: Phrase, effort: Effort) -> Out
   claim if result is :planned {
     any planner.plan(_, _, _) returned plan {
       keeps_the_rules(choir, phrase, plan)
-        and io.printed() == "{heading(index, phrase)}\n" + as_lines(report.breaths(choir, plan))
+        and io.printed()
+          == "{heading(index, phrase)}\n" + as_lines(report.breaths(choir, phrase, plan))
     }
   } else {
     io.printed() == "{heading(index, phrase)}\n  no plan\n"
@@ -93,7 +94,7 @@ fn print_phrase(index: Int, choir: Choir, phrase: Phrase, effort: Effort) -> Out
     return if failure.cause is :impossible(_) { :impossible } else { :gave_up }
   }
 
-  print_lines(report.breaths(choir, plan))
+  print_lines(report.breaths(choir, phrase, plan))
   :planned
 }
 

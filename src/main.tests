@@ -49,7 +49,11 @@ test "each printed plan keeps the rules that the director meant, or there is non
       has_plan = model.has_plan(music.choir, phrase)
       expect printed.stderr.contains("Phrase {index + 1}, Amen: impossible") == not has_plan
       if has_plan {
-        expect model.accepts(music.choir, phrase, director.read_plan(music.choir, lines[1..]))
+        expect model.accepts(
+          music.choir,
+          phrase,
+          director.read_plan(music.choir, phrase, lines[1..]),
+        )
       } else {
         expect lines[1..] == ["  no plan"]
       }

@@ -1,7 +1,7 @@
 // States what the lines of a director's file say, for the claims about reading one. Nothing here
 // runs.
-import ./entry { Entry, Name, PartEntry, PhraseEntry, SingerEntry }
-import ./music { Neighbors, Part, Phrase, Singer, Window }
+import ./entry { Entry, Name, PartEntry, PhraseEntry, SingerEntry, StretchEntry }
+import ./music { Neighbors, Part, Phrase, Singer, Stretch, Window }
 import ./piece { Piece }
 
 // The piece has all that the lines list, in their order, and nothing else.
@@ -10,6 +10,8 @@ pub spec fn says(lines: [Entry], music: Piece) -> Bool {
     and has_singers(lines, music.choir.singers)
     and has_neighbors(lines, music.choir.neighbors)
     and has_phrases(lines, music.phrases)
+    and has_rests(lines, music.phrases)
+    and has_holds(lines, music.phrases)
 }
 
 pub spec fn entries_of(lines: [Str]) -> [Entry] {
@@ -45,6 +47,26 @@ pub spec fn windows_under(lines: [Entry], count: Int) -> [Window] {
   above = lines[..lines.size - 1]
   windows_under(above, count)
     + if last is :protect(window) and phrases_in(above).size == count { [window] } else { [] }
+}
+
+// The rests that have exactly `count` phrases above them.
+pub spec fn rests_under(lines: [Entry], count: Int) -> [StretchEntry] {
+  claim count <= phrases_in(lines).size or result.is_empty()
+
+  last = lines.last() else return []
+  above = lines[..lines.size - 1]
+  rests_under(above, count)
+    + if last is :rest(rest) and phrases_in(above).size == count { [rest] } else { [] }
+}
+
+// The holds that have exactly `count` phrases above them.
+pub spec fn holds_under(lines: [Entry], count: Int) -> [StretchEntry] {
+  claim count <= phrases_in(lines).size or result.is_empty()
+
+  last = lines.last() else return []
+  above = lines[..lines.size - 1]
+  holds_under(above, count)
+    + if last is :hold(hold) and phrases_in(above).size == count { [hold] } else { [] }
 }
 
 pub spec fn has_parts(lines: [Entry], parts: [Part]) -> Bool {
@@ -90,4 +112,35 @@ pub spec fn has_phrases(lines: [Entry], phrases: [Phrase]) -> Bool {
         and phrase.length == listed[at].length
         and phrase.windows == windows_under(lines, at + 1)
     }
+}
+
+// The stretch has the line's times, and is for just the parts that it names.
+pub spec fn is_stretch(parts: [PartEntry], stretch: Stretch, line: StretchEntry) -> Bool {
+  stretch.start == line.time.start
+    and stretch.end == line.time.end
+    and stretch.parts.size == line.parts.size
+    and every at, part in stretch.parts {
+      part < parts.size and parts[part].name.key == line.parts[at].key
+    }
+}
+
+pub spec fn are_stretches(
+  parts: [PartEntry],
+  stretches: [Stretch],
+  listed: [StretchEntry],
+) -> Bool {
+  stretches.size == listed.size
+    and every at, stretch in stretches { is_stretch(parts, stretch, listed[at]) }
+}
+
+pub spec fn has_rests(lines: [Entry], phrases: [Phrase]) -> Bool {
+  rests_under(lines, 0).is_empty() and every at, phrase in phrases {
+    are_stretches(parts_in(lines), phrase.rests, rests_under(lines, at + 1))
+  }
+}
+
+pub spec fn has_holds(lines: [Entry], phrases: [Phrase]) -> Bool {
+  holds_under(lines, 0).is_empty() and every at, phrase in phrases {
+    are_stretches(parts_in(lines), phrase.holds, holds_under(lines, at + 1))
+  }
 }

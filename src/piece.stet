@@ -1,11 +1,11 @@
 // Reads a director's file, by putting its lines together.
 import ./beats
-import ./entry { Entry, Name, PartEntry, Problem, SingerEntry, expected }
+import ./entry { Entry, Name, PartEntry, Problem, SingerEntry, StretchEntry, expected }
 import ./meaning {
-  entries_of, has_neighbors, has_parts, has_phrases, has_singers, is_pair, pairs_of, parts_in,
-  singers_in,
+  entries_of, has_holds, has_neighbors, has_parts, has_phrases, has_rests, has_singers, is_pair,
+  pairs_of, parts_in, singers_in,
 }
-import ./music { Choir, Neighbors, Part, Phrase, Singer, Window }
+import ./music { Choir, Neighbors, Part, Phrase, Singer, Stretch, Window }
 
 pub data Piece { choir: Choir, phrases: List<Phrase> }
 
@@ -30,6 +30,8 @@ spec fn Reader.has_read(self, lines: [Entry]) -> Bool {
     and has_singers(lines, @singers)
     and has_neighbors(lines, @neighbors)
     and has_phrases(lines, @phrases)
+    and has_rests(lines, @phrases)
+    and has_holds(lines, @phrases)
     and @part_names.lists(parts_in(lines).map(part => part.name))
     and @singer_names.lists(singers_in(lines).map(singer => singer.name))
 }
@@ -70,6 +72,8 @@ fn Reader.add(edit self, line: Entry) {
     :row(names) => @add_row(names)
     :phrase(phrase) => @phrases.push(Phrase { name: phrase.name, length: phrase.length })
     :protect(window) => @add_window(window)
+    :rest(rest) => @add_rest(rest)
+    :hold(hold) => @add_hold(hold)
   }
 }
 
@@ -117,12 +121,33 @@ fn Reader.add_row(edit self, names: [Name]) {
 }
 
 fn Reader.add_window(edit self, window: Window) {
-  edit phrase = @phrases.last() else fail expected("a phrase above this window")
-  if window.end > phrase.length {
+  at = @phrase_around(window, "window")
+  @phrases[at].windows.push(window)
+}
+
+fn Reader.add_rest(edit self, rest: StretchEntry) {
+  at = @phrase_around(rest.time, "rest")
+  @phrases[at].rests.push(@stretch_of(rest))
+}
+
+fn Reader.add_hold(edit self, hold: StretchEntry) {
+  at = @phrase_around(hold.time, "hold")
+  @phrases[at].holds.push(@stretch_of(hold))
+}
+
+// Returns the position of the phrase above, which has to have room for this time.
+fn Reader.phrase_around(self, time: Window, kind: Str) -> Size {
+  phrase = @phrases.last() else fail expected("a phrase above this {kind}")
+  if time.end > phrase.length {
     fail Problem { message: "the phrase ends at {beats.format(phrase.length)}, before this does" }
   }
 
-  phrase.windows.push(window)
+  @phrases.size - 1
+}
+
+fn Reader.stretch_of(self, line: StretchEntry) -> Stretch {
+  parts = line.parts.map(name => @part_names.find(name))
+  Stretch { parts, start: line.time.start, end: line.time.end }
 }
 
 // Finds the parts or the singers by name.

@@ -60,7 +60,7 @@ fn problem_with(line: Str) -> Text {
 test "a line that's laid out wrongly is refused" {
   expect problem_with("phrase Amen 4") == "expected a colon"
   expect problem_with(each("prase Amen: 4", "phrase: 4", ": 4", "row Cal: Zoë"))
-    == "expected part NAME, singer NAME, row, phrase NAME or protect before the colon"
+    == "expected part NAME, singer NAME, row, phrase NAME, protect, rest or hold before the colon"
   expect problem_with("part tenor: 2") == "expected part NAME: at least VOICES"
   expect problem_with(each("singer Di: alto", "singer Di: alto, breathes 1, lasts 8"))
     == "expected singer NAME: PART, lasts BEATS, breathes BEATS"
@@ -87,6 +87,8 @@ const whole_lines: List<Text> = [
   "singer Di: alto, lasts 8, breathes 1",
   "row: Cal, Ann Lee",
   "protect: 1 to 2",
+  "rest: 1 to 2",
+  "hold alto, low bass: 1 to 2",
   "phrase Gloria: 16",
   "phrase Gloria:.5",
   "phrase Verse 1: +16",
@@ -147,6 +149,26 @@ test "a window has to be inside a phrase" {
     number: 1,
     problem: "expected a phrase above this window",
   }
+}
+
+test "a rest or a hold is for the parts that it names, on the phrase above it" {
+  expect parse("{sample}\nhold Low Bass,alto: 0.5 to 4\nrest: 1 to 2").phrases[1] == Phrase {
+    name: "Amen",
+    length: 16,
+    rests: [Stretch { start: 4, end: 8 }],
+    holds: [Stretch { parts: [1, 0], start: 2, end: 16 }],
+  }
+}
+
+test "a rest or a hold has to be for listed parts, and inside a phrase" {
+  kind = each("rest", "hold")
+  expect problem_with("{kind} alto, Cal: 0 to 1") == `no part named "Cal" is listed above`
+  expect problem_with("{kind} alto,: 0 to 1") == `no part named "" is listed above`
+  expect problem_with("{kind} alto: 1-2") == "expected {kind} PARTS: BEAT to BEAT"
+  expect problem_with("{kind}: 2 to {each(1, 2)}") == "a {kind} has to end after it starts"
+  expect problem_with("{kind}: 2 to 4.25") == "the phrase ends at 4, before this does"
+  expect parse("{kind}: 0 to 1") fails BadLine(bad)
+    and bad == BadLine { number: 1, problem: "expected a phrase above this {kind}" }
 }
 
 test "a damaged file is read or refused, with no panic" (position: u16, new_byte: u8?) {

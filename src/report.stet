@@ -1,42 +1,51 @@
 // Writes a plan for people to read.
 import unicode
 import ./beats { Ticks }
-import ./music { Choir, Plan, Singer }
+import ./marks { Marks }
+import ./music { Choir, Phrase, Plan, Singer }
+import ./rules { rests_through }
 
 // Returns a table with a line for each singer.
-pub fn breaths(choir: Choir, plan: Plan) -> Text {
+pub fn breaths(choir: Choir, phrase: Phrase, plan: Plan) -> Text {
   // Each singer has a row, with their own breaths.
   claim last unicode.format_table(rows, _) returned laid_out
     and result == laid_out
     and rows.size == choir.singers.size
     and every at, singer in choir.singers {
-      rows[at]
-        == ["  {singer.name}", choir.parts[singer.part].name, describe(singer, plan.breaths[at])]
+      rows[at] == [
+        "  {singer.name}",
+        choir.parts[singer.part].name,
+        describe(singer, plan.breaths[at], rests_through(phrase, singer.part, 0, phrase.length)),
+      ]
     }
 
+  is_silent = List.filled_by(choir.parts.size, part => Marks.new(phrase, part).rests_throughout())
   var rows = List<List<Text>>()
   for at, singer in choir.singers {
     rows.push([
       "  {singer.name}",
       choir.parts[singer.part].name,
-      describe(singer, plan.breaths[at]),
+      describe(singer, plan.breaths[at], is_silent[singer.part]),
     ])
   }
 
   unicode.format_table(rows, [])
 }
 
-fn describe(singer: Singer, starts: [Ticks]) -> Text {
+fn describe(singer: Singer, starts: [Ticks], rests_throughout: Bool) -> Text {
   claim result
     == if starts.is_empty() {
-      "no breath"
+      if rests_throughout { "rests" } else { "no breath" }
     } else {
       starts
         .map(start => beats.written(start) + " to " + beats.written(start + singer.breath))
         .join(", ")
     }
 
-  if starts.is_empty() { return "no breath" }
+  if starts.is_empty() {
+    return if rests_throughout { "rests" } else { "no breath" }
+  }
+
   starts.map(start => "{beats.format(start)} to {beats.format(start + singer.breath)}").join(", ")
 }
 
@@ -47,6 +56,6 @@ test "each singer's breaths are listed in beats" {
     neighbors: [],
   }
 
-  expect breaths(choir, Plan { breaths: [[8, 33], []] })
+  expect breaths(choir, Phrase { name: "Amen", length: 40 }, Plan { breaths: [[8, 33], []] })
     == "  Ann Lee  alto  2 to 2.75, 8.25 to 9\n  Bea      alto  no breath\n"
 }
