@@ -1,5 +1,7 @@
 // These tests import the library by its name, so they see only what another project would.
-import breaths { BadLine, Choir, Neighbors, NoPlan, Part, Phrase, Piece, Plan, Singer, Window }
+import breaths {
+  BadLine, Choir, Neighbors, NoPlan, Part, Phrase, Piece, Plan, Singer, Stretch, Window,
+}
 
 const beat = breaths.ticks_per_beat
 
@@ -47,6 +49,16 @@ test "a caller can read a director's file" {
 
   expect breaths.parse(file) == Piece { choir: duet(), phrases: [kyrie(3)] }
   expect breaths.parse("{file}\noops") fails BadLine { number: 7, problem: "expected a colon" }
+}
+
+test "a caller can read, plan and check rests and holds" {
+  rest = Stretch { parts: [0], start: 2 * beat, end: 3 * beat }
+  phrase = Phrase { ..kyrie(5), rests: [rest], holds: [Stretch { start: 0, end: 5 * beat }] }
+  file = "part alto: at least 1\nphrase Kyrie: 5\nprotect: 0 to 5\nrest alto: 2 to 3\nhold: 0 to 5"
+  expect breaths.parse(file).phrases == [phrase]
+  expect breaths.plan(duet(), phrase) == Plan { breaths: [[], []] }
+  expect not breaths.is_valid(duet(), Phrase { ..phrase, rests: [] }, Plan { breaths: [[], []] })
+  expect not breaths.is_valid(duet(), phrase, Plan { breaths: [[2 * beat], []] })
 }
 
 test "a caller can write a time in beats" { expect breaths.in_beats(6) == "1.5" }
