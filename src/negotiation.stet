@@ -8,6 +8,7 @@ import ./beats { Ticks }
 import ./budget { Budget, OutOfSteps }
 import ./course { Course }
 import ./marks { Marks }
+import ./moments { Moments }
 import ./music { Choir, Phrase, Plan, Singer, Window }
 import ./route { Cost }
 
@@ -165,24 +166,57 @@ fn add_inside(window: Window, voice: Singer, extra: Cost, edit costs: [Cost]) {
 }
 
 // What a listener would notice, for each moment of a breath. By comparison, it costs 1 for each
-// moment by which a breath is too close to the phrase's start or end.
+// moment by which a breath is too close to one of the part's entries or endings.
 const blemish_for_each_other_silent_voice = 16
 const blemish_in_window = 12
 
 fn Negotiation.add_blemishes(self, voice: Singer, edit costs: [Cost]) {
   slots = @slots[voice.part]
-  var others_silent = slots.first_items(voice.breath - 1).sum(slot => slot.silent)
+  sung = @marks[voice.part].sung
+  var others_silent = slots.first_items(voice.breath - 1).sum(slot => slot.missed_voices())
   for start, edit cost in costs {
     end = start + voice.breath
-    others_silent += slots[end - 1].silent
-    too_close = max(0, voice.capacity / 2 - min(start, @phrase.length - end))
+    others_silent += slots[end - 1].missed_voices()
+    too_close = max(0, voice.capacity / 2 - clearance(sung, start, end))
     cost.blemishes += blemish_for_each_other_silent_voice * others_silent + too_close
-    others_silent -= slots[start].silent
+    others_silent -= slots[start].missed_voices()
   }
 
+  if sung.spans.size > 1 { add_exposure(sung, voice, edit costs) }
   for window in @phrase.windows {
     add_inside(window, voice, Cost { blemishes: blemish_in_window * voice.breath }, edit costs)
   }
+}
+
+// Returns how far a breath is from the part's nearest entry or ending. One that runs over an entry
+// is the closest of all, since coming in late is easier to hear than leaving early.
+fn clearance(sung: Moments, start: Int, end: Int) -> Int {
+  passage = sung.span_from(end - 1) else return 0
+  if end <= passage.start { return 0 }
+  if start < passage.start { return -1 }
+  min(start - passage.start, passage.end - end)
+}
+
+// Only a short rest counts as hiding a breath. To overlap any other would spoil an entry or an
+// ending, for air that the rest gives anyway.
+fn add_exposure(sung: Moments, voice: Singer, edit costs: [Cost]) {
+  var hidden = List.filled(costs.size + voice.breath, false)
+  for at in 1..sung.spans.size {
+    start = sung.spans[at - 1].end
+    end = sung.spans[at].start
+    if end - start >= voice.breath { continue }
+    for edit is_hidden in hidden[start..end] { is_hidden = true }
+  }
+
+  var exposed = hidden[..voice.breath].count(is_hidden => not is_hidden)
+  for start, edit cost in costs {
+    cost.exposed = exposed
+    exposed += Int(hidden[start]) - Int(hidden[start + voice.breath])
+  }
+}
+
+fn Slot.missed_voices(self) -> Int {
+  if @is_sung() { @silent } else { 0 }
 }
 
 fn Slot.price_of_silence(self, spare: Int) -> Int {

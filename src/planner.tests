@@ -1,6 +1,7 @@
 import random
 import ./model
 import ./music { Neighbors, Part, Singer, Stretch, Window }
+import ./beats { Ticks }
 
 fn duet(minimum: Size) -> Choir {
   Choir {
@@ -175,4 +176,39 @@ test "a large choir that's known to have a plan gets one, with no needless breat
   for at, singer in choir.singers {
     expect not model.has_needless_breath(phrase, singer, planned.breaths[at])
   }
+}
+
+// Plans for altos who last 32 ticks and breathe for 4, of whom one at a time may be missed.
+fn starts_with_rests(count: Size, length: Ticks, rests: [(Ticks, Ticks)]) -> List<Ticks> {
+  choir = Choir {
+    parts: [Part { name: "alto", minimum: count - 1 }],
+    singers: List.filled(count, Singer { name: "Ann", part: 0, capacity: 32, breath: 4 }),
+    neighbors: [],
+  }
+
+  phrase = Phrase {
+    name: "Amen",
+    length,
+    rests: rests.map(((start, end)) => Stretch { start, end }),
+  }
+
+  plan(choir, phrase).breaths.flat_map(each => each).sorted()
+}
+
+test "a singer leaves early to use a short rest, and the next comes in late" {
+  start = each(6, 16, 30)
+  expect starts_with_rests(1, 40, [(start, start + 2)]) == [start - 2]
+  expect starts_with_rests(2, 40, [(start, start + 2)]) == [start - 2, start]
+}
+
+test "a singer uses the short rest that hides the most, unless it would take another breath" {
+  expect starts_with_rests(1, 40, [(9, 12), (20, 21)]) == [8]
+  expect starts_with_rests(1, 60, [(9, 12)]) == [32]
+}
+
+test "breaths keep away from a part's entries and endings, however short an opening rest is" {
+  expect starts_with_rests(1, 60, [(0, 20)]) == [40]
+  expect starts_with_rests(1, 60, [(36, 60)]) == [16]
+  expect starts_with_rests(1, 38, [(0, 1), (37, 38)]) == [17]
+  expect starts_with_rests(1, 80, [(36, 44)]) == [16, 60]
 }

@@ -3,7 +3,12 @@ import ./beats { Ticks }
 import ./course { Course }
 
 // Costs are compared field by field, so any number of blemishes is better than one more breath.
-pub data Cost { clashes: Int = 0, breaths: Int = 0, blemishes: Int = 0 }
+pub data Cost {
+  clashes: Int = 0,
+  breaths: Int = 0,
+  exposed: Int = 0,  // The time in those breaths that no short rest hides.
+  blemishes: Int = 0,
+}
 
 pub Cost is Ordered
 
@@ -11,6 +16,7 @@ pub fn Cost.plus(self, other: Cost) -> Cost {
   Cost {
     clashes: @clashes + other.clashes,
     breaths: @breaths + other.breaths,
+    exposed: @exposed + other.exposed,
     blemishes: @blemishes + other.blemishes,
   }
 }

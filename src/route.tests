@@ -3,8 +3,13 @@ import ./marks { Marks }
 import ./model
 import ./music { Choir, Part, Phrase, Singer }
 
-fn total(starts: [Ticks], costs: [Cost]) -> (Int, Int, Int) {
-  (starts.sum(at => costs[at].clashes), starts.size, starts.sum(at => costs[at].blemishes))
+fn total(starts: [Ticks], costs: [Cost]) -> (Int, Int, Int, Int) {
+  (
+    starts.sum(at => costs[at].clashes),
+    starts.size,
+    starts.sum(at => costs[at].exposed),
+    starts.sum(at => costs[at].blemishes),
+  )
 }
 
 test "an extra breath is taken to avoid a clash, but not to avoid a blemish" {
@@ -20,8 +25,13 @@ test "no way to sing is cheaper" (seed: u64) {
   var rng = random.new(seed)
   singer = Singer { name: "Ann", part: 0, capacity: rng.between(1, 5), breath: rng.between(1, 5) }
   length = rng.between(1, 10)
-  costs =
-    List.filled_by(length, _ => Cost { clashes: rng.below(2), breaths: 1, blemishes: rng.below(9) })
+  costs = List.filled_by(length, _ => Cost {
+    clashes: rng.below(2),
+    breaths: 1,
+    exposed: rng.below(2),
+    blemishes: rng.below(9),
+  })
+
   plain = Phrase { name: "Amen", length }
   choir = Choir { parts: [Part { name: "alto", minimum: 0 }], singers: [singer], neighbors: [] }
   phrase = each(plain, model.marked(choir, plain, edit rng))
