@@ -240,7 +240,8 @@ test "a short rest gives no air, except at the phrase's ends" with scenarios {
     input,
     1,
     output,
-    "breaths: Phrase 1, Inside: impossible: there is no way to fit in the breaths of Ann\n",
+    "breaths: Phrase 1, Inside: impossible: "
+      + "the alto part has too few spare voices for the breaths it needs by beat 8.5\n",
   )
 }
 

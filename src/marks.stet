@@ -38,6 +38,11 @@ fn outside(stretches: [Stretch], part: Size, phrase: Phrase) -> Moments {
   Moments.clear_of(spans, 1, 0, phrase.length)
 }
 
+// Whether the part has no rests and no holds.
+pub fn Marks.is_empty(self) -> Bool {
+  @held.spans.is_empty() and @sung.spans == [Window { start: 0, end: @phrase.length }]
+}
+
 pub fn Marks.rests_throughout(self) -> Bool {
   claim result == rules.rests_through(@phrase, @part, 0, @phrase.length)
 

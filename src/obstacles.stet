@@ -3,8 +3,9 @@ part proofs/obstacles
 
 import ./beats { Length, Ticks }
 import ./bounds { Bounds }
-import ./budget { Budget }
+import ./budget { Budget, OutOfSteps }
 import ./course { Course, are_for_each_singer }
+import ./crowding
 import ./lean { is_lean_plan }
 import ./limits { is_silent, spare_voices }
 import ./marks { Marks, are_for_each_part }
@@ -45,6 +46,14 @@ pub fn find(choir: Choir, phrase: Phrase, edit budget: Budget) -> Obstacle? {
   if find_long_window(choir, phrase, courses) is some(obstacle) { return obstacle }
   for own in by_part {
     if count_breaths(choir, phrase, own, courses, edit budget) is some(obstacle) { return obstacle }
+  }
+
+  // The searches may well settle a phrase that's too long for this, so it has its own steps.
+  var allowance = budget.share(percent: 10)
+  for own in by_part {
+    if own.is_empty() { continue }
+    found = crowding.find(choir, own, courses, edit allowance) catch OutOfSteps(_) { return none }
+    if found is some(by) { return :too_few_spare_voices(choir.parts[own.part].name, by) }
   }
 
   none

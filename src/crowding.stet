@@ -1,0 +1,112 @@
+// Looks for a time in which a part's singers have to breathe for longer than its spare voices
+// allow.
+//
+// Without rests or holds, the tightest time starts with the phrase, and obstacles.stet counts that.
+// With them it can be anywhere, as when everyone has to breathe just before a long last chord.
+import ./beats { Ticks }
+import ./budget { Budget }
+import ./course { Course, are_for_each_singer }
+import ./marks { Marks }
+import ./music { Choir }
+import ./rules { is_impossible }
+
+// One part's singers. Each of their breathing times is a multiple of `unit`.
+type Section {
+  choir: read Choir,
+  marks: read Marks,
+  courses: [Course],
+  members: List<Size>,
+  unit: Int,
+}
+  claim @marks.part < @choir.parts.size and are_for_each_singer(@courses, @choir, @marks.phrase)
+  claim @members == @choir.members_among(@marks.part, @choir.singers.size)
+  claim @unit > 0 and every member in @members { @choir.singers[member].breath % @unit == 0 }
+
+type Direction = forward | back
+
+// The steps that are charged for each singer or breath that's looked at.
+const steps_per_look = 16
+
+// Returns the end of such a time.
+pub fn find(choir: Choir, marks: Marks, courses: [Course], edit budget: Budget) -> Ticks? {
+  proved require marks.part < choir.parts.size and are_for_each_singer(courses, choir, marks.phrase)
+  claim if succeeds and result is not none { is_impossible(choir, marks.phrase) }
+
+  members = choir.members(marks.part)
+  var unit = 0
+  for member in members { unit = unit.gcd(choir.singers[member].breath) }
+  if unit == 0 { return none }
+
+  // A time is tightest when it starts or ends where the singers' freedom to breathe does.
+  section = Section { choir, marks, courses, members, unit }
+  for passage in marks.sung.spans {
+    if section.widen(passage.start, :forward, edit budget) is some(end) { return end }
+    if section.widen(passage.end, :back, edit budget) is some(end) { return end }
+  }
+
+  for hold in marks.held.spans {
+    if section.widen(hold.end, :forward, edit budget) is some(end) { return end }
+    if section.widen(hold.start, :back, edit budget) is some(end) { return end }
+  }
+
+  none
+}
+
+// Tries longer and longer times that start or end at `edge`. It looks at one moment in each unit,
+// since a breath of n units is under way at n of those, wherever it starts.
+fn Section.widen(self, edge: Ticks, direction: Direction, edit budget: Budget) -> Ticks? {
+  claim if succeeds and result is not none { is_impossible(@choir, @marks.phrase) }
+
+  one_breath_each = @members.sum(member => @choir.singers[member].breath / @unit)
+  var first = if direction is :forward { edge + @unit - 1 } else { edge }
+  var count = 0, room = 0
+  loop {
+    if direction is :back { first -= @unit }
+    moment = if direction is :back { first } else { first + count * @unit }
+    if not 0 <= moment < @marks.phrase.length { return none }
+    count += 1
+    room += @room_at(moment)
+
+    to = first + count * @unit
+    needed = @units_needed(first - @unit + 1, to, edit budget)
+    if needed > room { return min(to, @marks.phrase.length) }
+
+    // With this much to spare, a longer time would be tighter without the part that's been tried.
+    if room - needed >= 2 * one_breath_each { return none }
+  }
+}
+
+// Returns how many of the singers can be taking a breath at a moment.
+fn Section.room_at(self, moment: Int) -> Int {
+  if @marks.held.includes(moment) { return 0 }
+  spare = @members.size - @choir.parts[@marks.part].minimum
+
+  // A breath that's needed in a rest is heard just before the rest or just after it.
+  if @marks.sung.includes(moment) { spare } else { 2 * spare }
+}
+
+fn Section.units_needed(self, from: Int, to: Int, edit budget: Budget) -> Int {
+  var needed = 0
+  for member in @members {
+    course = @courses[member]
+    needed += fewest_breaths(course, from, to, edit budget) * (course.singer.breath / @unit)
+  }
+
+  needed
+}
+
+// Returns how many breaths the singer has to take wholly between `from` and `to`. They do best to
+// start one as late as they may before that time, and one as early as they may to end after it.
+fn fewest_breaths(course: Course, from: Int, to: Int, edit budget: Budget) -> Int {
+  breath = course.singer.breath
+  next = course.starts.first_from(to - breath + 1) else course.phrase.length
+  var resumed = if course.starts.last_before(from) is some(start) { start + breath } else { 0 }
+  var count = 0
+  loop {
+    budget.spend(steps_per_look)
+    runs_out = course.runs_out(resumed)
+    if runs_out >= next { return count }
+    count += 1
+    resumed = runs_out + breath
+  }
+}
