@@ -121,28 +121,29 @@ fn Reader.add_row(edit self, names: [Name]) {
 }
 
 fn Reader.add_window(edit self, window: Window) {
-  at = @phrase_around(window, "window")
-  @phrases[at].windows.push(window)
+  edit phrase = @phrases.last() else fail expected("a phrase above this window")
+  if window.end > phrase.length { fail past_the_end(phrase) }
+  phrase.windows.push(window)
 }
 
-fn Reader.add_rest(edit self, rest: StretchEntry) {
-  at = @phrase_around(rest.time, "rest")
-  @phrases[at].rests.push(@stretch_of(rest))
+fn Reader.add_rest(edit self, line: StretchEntry) {
+  if @phrases.is_empty() { fail expected("a phrase above this rest") }
+  rest = @stretch_of(line)
+  edit phrase = @phrases[@phrases.size - 1]
+  if rest.end > phrase.length { fail past_the_end(phrase) }
+  phrase.rests.push(rest)
 }
 
-fn Reader.add_hold(edit self, hold: StretchEntry) {
-  at = @phrase_around(hold.time, "hold")
-  @phrases[at].holds.push(@stretch_of(hold))
+fn Reader.add_hold(edit self, line: StretchEntry) {
+  if @phrases.is_empty() { fail expected("a phrase above this hold") }
+  hold = @stretch_of(line)
+  edit phrase = @phrases[@phrases.size - 1]
+  if hold.end > phrase.length { fail past_the_end(phrase) }
+  phrase.holds.push(hold)
 }
 
-// Returns the position of the phrase above, which has to have room for this time.
-fn Reader.phrase_around(self, time: Window, kind: Str) -> Size {
-  phrase = @phrases.last() else fail expected("a phrase above this {kind}")
-  if time.end > phrase.length {
-    fail Problem { message: "the phrase ends at {beats.format(phrase.length)}, before this does" }
-  }
-
-  @phrases.size - 1
+fn past_the_end(phrase: Phrase) -> Problem {
+  Problem { message: "the phrase ends at {beats.format(phrase.length)}, before this does" }
 }
 
 fn Reader.stretch_of(self, line: StretchEntry) -> Stretch {
