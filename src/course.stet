@@ -63,6 +63,11 @@ pub fn Course.runs_out(self, resumed: Int) -> Ticks {
   if @needs.first_from(resumed) is some(from) { from + @singer.capacity } else { @phrase.length }
 }
 
+// Whether full lungs at `from` last until `to`, which is in the phrase.
+pub fn Course.reaches(self, from: Int, to: Int) -> Bool {
+  to - from <= @singer.capacity or to <= @runs_out(from)
+}
+
 // Returns the first moment from which full lungs would last until `to`.
 pub fn Course.lasts_from(self, to: Int) -> Ticks {
   claim every from: Size { lasts(@phrase, @singer, from, to) == (from >= result) }

@@ -58,6 +58,8 @@ pub fn Moments.span_from(self, moment: Int) -> Window? {
     none => every other: Int { other < moment or not @has(other) }
   }
 
+  // With no rests or holds there is just one span, and the searches ask very often.
+  if @spans.first() is some(first) and moment < first.end { return first }
   @spans.get(@spans.partition_point(span => span.end <= moment))
 }
 
@@ -76,6 +78,7 @@ pub fn Moments.last_before(self, moment: Int) -> Ticks? {
     if other < moment and @has(other) { result is some(last) and other <= last }
   }
 
+  if @spans.last() is some(last) and last.start < moment { return min(moment, last.end) - 1 }
   span = try @spans.get(@spans.partition_point(each => each.start < moment) - 1)
   min(moment, span.end) - 1
 }

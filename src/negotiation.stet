@@ -139,6 +139,7 @@ fn Negotiation.breath_costs(self, singer: Size) -> List<Cost> {
   slots = @slots[voice.part]
   spare = @spare[voice.part]
   var costs = List<Cost>(), clashes = 0
+  costs.reserve(slots.size)
   for moment, slot in slots {
     clashes += slot.price_of_silence(spare)
     start = moment + 1 - voice.breath
@@ -174,10 +175,12 @@ fn Negotiation.add_blemishes(self, voice: Singer, edit costs: [Cost]) {
   slots = @slots[voice.part]
   sung = @marks[voice.part].sung
   var others_silent = slots.first_items(voice.breath - 1).sum(slot => slot.missed_voices())
+  var passage = sung.span_from(0)
   for start, edit cost in costs {
     end = start + voice.breath
     others_silent += slots[end - 1].missed_voices()
-    too_close = max(0, voice.capacity / 2 - clearance(sung, start, end))
+    if passage is some(span) and span.end < end { passage = sung.span_from(end - 1) }
+    too_close = max(0, voice.capacity / 2 - clearance(passage, start, end))
     cost.blemishes += blemish_for_each_other_silent_voice * others_silent + too_close
     others_silent -= slots[start].missed_voices()
   }
@@ -188,10 +191,11 @@ fn Negotiation.add_blemishes(self, voice: Singer, edit costs: [Cost]) {
   }
 }
 
-// Returns how far a breath is from the part's nearest entry or ending. One that runs over an entry
+// Returns how far a breath is from the part's nearest entry or ending, given the passage that it
+// ends in or before. One that runs over an entry
 // is the closest of all, since coming in late is easier to hear than leaving early.
-fn clearance(sung: Moments, start: Int, end: Int) -> Int {
-  passage = sung.span_from(end - 1) else return 0
+fn clearance(next_passage: Window?, start: Int, end: Int) -> Int {
+  passage = next_passage else return 0
   if end <= passage.start { return 0 }
   if start < passage.start { return -1 }
   min(start - passage.start, passage.end - end)

@@ -21,46 +21,49 @@ pub fn Cost.plus(self, other: Cost) -> Cost {
   }
 }
 
-// The cheapest way to reach a moment, and the start of the breath before that moment, if any.
-data Arrival { cost: Cost, previous: Ticks? }
-
-// A way to full lungs, and how far they would last.
-data Reach { arrival: Arrival, until: Ticks }
+// The cheapest way to reach a moment, and when the breath before that moment ended, or else 0.
+data Arrival { cost: Cost, resumed: Int }
 
 // Returns the starts of the singer's breaths, or none if they can't get through the phrase.
 pub fn cheapest(course: Course, cost_at: fn(Ticks) -> Cost) -> List<Ticks>? {
+  breath = course.singer.breath
+  length = course.phrase.length
+
   // For each moment at which a breath could start, with the cost of that breath included.
-  var arrivals = List<Arrival?>.filled(course.phrase.length, none)
+  var arrivals = List<Arrival?>.filled(length, none)
 
-  // The breaths that the singer could last from, with the earliest and cheapest at the front.
-  var in_reach = Deque<Reach>()
-  in_reach.push_back(Reach {
-    arrival: Arrival { cost: Cost {}, previous: none },
-    until: course.runs_out(0),
-  })
-
-  for moment in 0..=course.phrase.length {
-    just_ended = moment - course.singer.breath
-    if just_ended >= 0 and arrivals[just_ended] is some(reached) {
-      arrival = Arrival { cost: reached.cost, previous: just_ended }
-      while in_reach.last() is some(last) and last.arrival.cost >= arrival.cost {
-        _ = in_reach.pop_back()
+  // From `front` on, the breaths that the singer could last from, earliest and cheapest first.
+  var in_reach = List<Arrival>(), front = 0
+  in_reach.reserve(length + 1)
+  in_reach.push(Arrival { cost: Cost {}, resumed: 0 })
+  var allowed = course.starts.span_from(0)
+  for moment in 0..=length {
+    if moment >= breath and arrivals[moment - breath] is some(arrival) {
+      while in_reach.size > front and in_reach[in_reach.size - 1].cost >= arrival.cost {
+        _ = in_reach.pop()
       }
 
-      in_reach.push_back(Reach { arrival, until: course.runs_out(moment) })
+      in_reach.push(Arrival { cost: arrival.cost, resumed: moment })
     }
 
-    while in_reach.first() is some(first) and moment > first.until { _ = in_reach.pop_front() }
-    if course.starts.includes(moment) and in_reach.first() is some(nearest) {
-      best = nearest.arrival
-      arrivals[moment] = Arrival { cost: best.cost.plus(cost_at(moment)), previous: best.previous }
+    while front < in_reach.size and not course.reaches(in_reach[front].resumed, moment) {
+      front += 1
+    }
+
+    if allowed is some(span) and moment >= span.start {
+      if in_reach.get(front) is some(best) {
+        arrivals[moment] = Arrival { cost: best.cost.plus(cost_at(moment)), resumed: best.resumed }
+      }
+
+      if moment + 1 == span.end { allowed = course.starts.span_from(span.end) }
     }
   }
 
-  var starts = List<Ticks>(), previous = (try in_reach.first()).arrival.previous
-  while previous is some(start) {
+  var starts = List<Ticks>(), resumed = (try in_reach.get(front)).resumed
+  while resumed > 0 {
+    start = resumed - breath
     starts.push(start)
-    previous = (arrivals[start] else panic("only a breath that was reached is linked to")).previous
+    resumed = (arrivals[start] else panic("only a breath that was reached is linked to")).resumed
   }
 
   starts.reversed()
