@@ -80,9 +80,12 @@ fn Section.widen(self, edge: Ticks, direction: Direction, edit budget: Budget) -
 fn Section.room_at(self, moment: Int) -> Int {
   if @marks.held.includes(moment) { return 0 }
   spare = @members.size - @choir.parts[@marks.part].minimum
+  if @marks.sung.includes(moment) { return spare }
 
   // A breath that's needed in a rest is heard just before the rest or just after it.
-  if @marks.sung.includes(moment) { spare } else { 2 * spare }
+  before = @marks.sung.last_before(moment)
+  after = @marks.sung.first_from(moment)
+  (if before is none { 0 } else { spare }) + if after is none { 0 } else { spare }
 }
 
 fn Section.units_needed(self, from: Int, to: Int, edit budget: Budget) -> Int {

@@ -311,6 +311,12 @@ test "a mistake in a rest or a hold is reported with its line" with scenarios {
   expect_run("{amen}  {line}\n", 2, "", "breaths: line 6: {problem}\n")
 }
 
+test "a hold inside a rest doesn't make a small part impossible" with scenarios {
+  input = "part bass: at least 2\nsinger Gus: bass, lasts 1, breathes 1\n"
+    + "phrase Tacet: 4\nrest: 0 to 4\nhold: 1 to 2"
+  expect_run(input, 0, "Phrase 1, Tacet (4 beats)\n  Gus  bass  rests\n")
+}
+
 test "a rest for every part covers one that's listed later, and is too small" with scenarios {
   input =
     "phrase Tacet: 4\nrest: 0 to 4\npart bass: at least 2\nsinger Gus: bass, lasts 1, breathes 8"
