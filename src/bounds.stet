@@ -112,8 +112,23 @@ fn Bounds.add_needed_breaths(edit self, edit budget: Budget) -> Bool {
     runs_out = @course.runs_out(resumes)
     if runs_out == @course.phrase.length { return true }
     budget.spend(steps_per_new_breath)
+    prove every starts: List<Ticks> {
+      if @allows(starts) {
+        starts.size > @latest.size
+          and @course.starts.has(starts[@latest.size])
+          and starts[@latest.size] <= runs_out
+      }
+    }
+
     latest = @course.starts.last_before(runs_out + 1) else return false
-    if latest < @course.first_useful_start(resumes) { return false }
+    if latest < @course.first_useful_start(resumes) {
+      prove every starts: List<Ticks> { not @allows(starts) } by {
+        lean.need_is_met(@course.phrase, @course.singer, starts, runs_out - @course.singer.capacity)
+      }
+
+      return false
+    }
+
     @earliest.push(@course.starts.first_from(@course.first_useful_start(0)) else return false)
     @latest.push(latest)
   }

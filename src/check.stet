@@ -5,7 +5,7 @@ import ./course { Course, needs_breath }
 import ./marks { Marks }
 import ./music { Choir, Phrase, Plan, Singer }
 import ./rules {
-  breathes_in, fits, is_in_order, keeps_holds, keeps_minimum, keeps_neighbors_apart,
+  breathes_in, fits, is_in_order, is_resting, keeps_holds, keeps_minimum, keeps_neighbors_apart,
   keeps_the_rules, never_outlasts, voices,
 }
 
@@ -75,6 +75,12 @@ fn has_enough_voices(choir: Choir, phrase: Phrase, plan: Plan, own: Marks) -> Bo
   part = own.part
   var checked = 0
   while own.sung.first_from(checked) is some(from) {
+    decreases phrase.length - checked
+    invariant 0 <= checked <= phrase.length and every moment in 0..checked {
+      is_resting(phrase, part, moment)
+        or voices(choir, plan, part, moment, choir.singers.size) >= choir.parts[part].minimum
+    }
+
     var heard = 0, to: Int = phrase.length
     for at, singer in choir.singers {
       invariant every moment in from..to { voices(choir, plan, part, moment, at) >= heard }
@@ -88,9 +94,11 @@ fn has_enough_voices(choir: Choir, phrase: Phrase, plan: Plan, own: Marks) -> Bo
     }
 
     if heard < choir.parts[part].minimum { return false }
+    prove every moment in checked..from { not own.sung.has(moment) }
     checked = to
   }
 
+  prove every moment in checked..phrase.length { not own.sung.has(moment) }
   true
 }
 

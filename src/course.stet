@@ -1,6 +1,8 @@
 // Works out what a phrase's rests and holds mean for one singer: where they may breathe, and how
 // far each breath takes them.
-import ./beats { Ticks }
+part proofs/course
+
+import ./beats { Length, Ticks }
 import ./budget { Budget }
 import ./marks { Marks, are_for_each_part }
 import ./moments { Moments, meets }
@@ -36,29 +38,94 @@ pub fn Course.new(marks: Marks, singer: Singer) -> Course {
   require singer.part == marks.part
   claim result.phrase == marks.phrase and result.singer == singer
 
-  starts = Moments.clear_of(marks.held.spans, singer.breath, 0, marks.phrase.length)
-  Course { phrase: marks.phrase, singer, starts, needs: needs_of(marks, singer) }
+  Course {
+    phrase: marks.phrase,
+    singer,
+    starts: starts_of(marks, singer),
+    needs: needs_of(marks, singer),
+  }
+}
+
+fn starts_of(marks: Marks, singer: Singer) -> Moments {
+  proved require singer.part == marks.part
+  claim every start: Int { result.has(start) == may_start(marks.phrase, singer, start) } by {
+    if 0 <= start < marks.phrase.length { meets_a_hold(marks, start, start + singer.breath) }
+  }
+
+  Moments.clear_of(marks.held.spans, singer.breath, 0, marks.phrase.length)
 }
 
 fn needs_of(marks: Marks, singer: Singer) -> Moments {
   proved require singer.part == marks.part
   claim every from: Int { result.has(from) == needs_breath(marks.phrase, singer, from) }
 
-  entry = marks.sung.first_from(0) else marks.phrase.length
-  ending = if marks.sung.last_before(marks.phrase.length) is some(last) { last + 1 } else { 0 }
-  Moments.clear_of(long_rests(marks, singer), singer.capacity + 1, entry, ending)
+  phrase = marks.phrase
+  entry = marks.sung.first_from(0) else phrase.length
+  ending = if marks.sung.last_before(phrase.length) is some(last) { last + 1 } else { 0 }
+  prove every moment in 0..phrase.length {
+    is_resting(phrase, marks.part, moment) != marks.sung.has(moment)
+  }
+
+  prove every from in 0..phrase.length {
+    rests_through(phrase, marks.part, 0, from + 1) == (from < entry)
+  }
+
+  prove every last in 0..phrase.length {
+    rests_through(phrase, marks.part, last, phrase.length) == (last >= ending)
+  }
+
+  rests = long_rests(marks, singer.breath)
+  prove every from in 0..phrase.length - singer.capacity {
+    meets(rests, from, from + singer.capacity + 1)
+      == meets_long_rest(phrase, marks.part, singer.breath, from, from + singer.capacity + 1)
+  }
+
+  prove every from in 0..phrase.length - singer.capacity {
+    has_relief(phrase, singer, from, from + singer.capacity + 1)
+      == (from < entry
+        or from + singer.capacity >= ending
+        or meets(rests, from, from + singer.capacity + 1))
+  }
+
+  Moments.clear_of(rests, singer.capacity + 1, entry, ending)
 }
 
 // Returns the rests that have room for a whole breath.
-fn long_rests(marks: Marks, singer: Singer) -> List<Window> {
-  Moments.clear_of(marks.sung.spans, singer.breath, 0, marks.phrase.length).spans
-    .map(starts => Window { start: starts.start, end: starts.end - 1 + singer.breath })
+fn long_rests(marks: Marks, breath: Length) -> List<Window> {
+  claim every from: Ticks, to: Ticks {
+    if from < to {
+      meets(result, from, to) == meets_long_rest(marks.phrase, marks.part, breath, from, to)
+    }
+  }
+
+  unheard = Moments.clear_of(marks.sung.spans, breath, 0, marks.phrase.length)
+  prove every start: Int {
+    unheard.has(start) == rests_through(marks.phrase, marks.part, start, start + breath)
+  } by {
+    meets_no_passage(marks, start, start + breath)
+  }
+
+  prove every span in unheard.spans { unheard.has(span.end - 1) }
+  rests = unheard.spans.map(starts => Window { start: starts.start, end: starts.end - 1 + breath })
+  prove every from: Ticks, to: Ticks {
+    if from < to {
+      meets(rests, from, to) == meets_long_rest(marks.phrase, marks.part, breath, from, to)
+    }
+  } by {
+    meets_lengthened(marks, breath, unheard, rests, from, to)
+  }
+
+  rests
 }
 
 // Returns how far the singer can go on lungs that are full at `resumed`, up to the phrase's end.
 pub fn Course.runs_out(self, resumed: Int) -> Ticks {
   claim result <= @phrase.length
     and every to in 0..=@phrase.length { lasts(@phrase, @singer, resumed, to) == (to <= result) }
+
+  claim result == @phrase.length
+    or (resumed + @singer.capacity <= result
+      and needs_breath(@phrase, @singer, result - @singer.capacity))
 
   if @needs.first_from(resumed) is some(from) { from + @singer.capacity } else { @phrase.length }
 }

@@ -14,7 +14,7 @@ import ./lean { is_lean_plan }
 import ./limits { is_silent, spare_voices }
 import ./marks { Marks, are_for_each_part }
 import ./music { Choir, Phrase, Plan, Window }
-import ./rules { breathes_in, is_impossible, keeps_the_rules }
+import ./rules { breathes_in, is_impossible, is_resting, rests_through }
 
 // `no_plan` lists singers who would have no plan even if nobody else ever had to breathe.
 pub type Answer = found(Plan) | no_plan(singers: List<Size>)
@@ -106,7 +106,7 @@ fn Search.run(edit self, patience: Int, edit budget: Budget) -> Answer? {
   claim if succeeds { @past()[0] == old @bounds }
   claim if succeeds and result is some(:no_plan(_)) {
     every plan: Plan {
-      if keeps_the_rules(@choir, @phrase, plan) {
+      if is_lean_plan(@choir, @phrase, plan) {
         any singer: Size { not is_within(old @bounds, plan, singer) }
       }
     }
@@ -300,7 +300,7 @@ fn Search.move_out_of(self, window: Window, singer: Size) -> Move? {
   proved require singer < @choir.singers.size and window.end <= @phrase.length
   claim if result is some(move) {
     move.singer == singer and every plan: Plan {
-      if keeps_the_rules(@choir, @phrase, plan) and is_within(@bounds, plan, singer) {
+      if is_lean_plan(@choir, @phrase, plan) and is_within(@bounds, plan, singer) {
         makes(plan, move)
           or breathes_in(@choir.singers[singer], plan.breaths[singer], window.start, window.end)
       }
@@ -326,20 +326,20 @@ fn Search.add_part_clashes(self, part: Size, edit clashes: List<Clash>, edit bud
   breaths = @latest_breaths(part, spare, edit budget)
   var together = List<Breath>()
   for at, breath in breaths {
-    invariant @are_clashes(clashes) and are_latest(@choir, @bounds, part, together)
+    invariant @are_clashes(clashes) and are_latest(@choir, @phrase, @bounds, part, together)
     invariant every other in together { breaths[..at].has(other) }
 
     together.retain(other => other.end > breath.heard)
-    prove are_latest(@choir, @bounds, part, together)
+    prove are_latest(@choir, @phrase, @bounds, part, together)
     prove every other in together { breaths[..at].has(other) }
     together.push(breath)
-    prove are_latest(@choir, @bounds, part, together)
+    prove are_latest(@choir, @phrase, @bounds, part, together)
     if together.size <= spare { continue }
     crowd = together.last_items(spare + 1)
-    prove are_latest(@choir, @bounds, part, crowd)
+    prove are_latest(@choir, @phrase, @bounds, part, crowd)
     clash = clash_of(crowd)
     prove is_clash(@choir, @phrase, @bounds, clash) by {
-      crowd_is_a_clash(@choir, @phrase, @bounds, part, crowd, clash)
+      crowd_is_a_clash(@choir, @phrase, @bounds, part, crowd, clash, breath.heard)
     }
 
     clashes.push(clash)
@@ -349,12 +349,13 @@ fn Search.add_part_clashes(self, part: Size, edit clashes: List<Clash>, edit bud
 // Lists a part's breaths in order of their latest starts.
 fn Search.latest_breaths(self, part: Size, spare: Int, edit budget: Budget) -> List<Breath> {
   proved require part < @choir.parts.size
-  claim if succeeds { are_latest(@choir, @bounds, part, result) }
+  claim if succeeds { are_latest(@choir, @phrase, @bounds, part, result) }
 
   var breaths = List<Breath>()
   for done, singer in @members[part] {
     invariant every breath in breaths {
-      is_latest(@choir, @bounds, part, breath) and @members[part][..done].has(breath.singer)
+      is_latest(@choir, @phrase, @bounds, part, breath)
+        and @members[part][..done].has(breath.singer)
     }
 
     invariant breaths.all_distinct(breath => (breath.singer, breath.number))
@@ -362,7 +363,7 @@ fn Search.latest_breaths(self, part: Size, spare: Int, edit budget: Budget) -> L
     budget.spend(steps_per_look * (@bounds[singer].latest.size * (spare + 1) + 1))
     for number, start in @bounds[singer].latest {
       invariant every breath in breaths {
-        is_latest(@choir, @bounds, part, breath)
+        is_latest(@choir, @phrase, @bounds, part, breath)
           and (@members[part][..done].has(breath.singer)
             or (breath.singer == singer and breath.number < number))
       }

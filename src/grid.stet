@@ -8,7 +8,8 @@ part proofs/grid
 import ./beats { Length, Ticks }
 import ./music { Choir, Phrase, Plan, Singer, Stretch, Window }
 import ./rules {
-  breathes_in, is_impossible, is_in_order, keeps_minimum, keeps_the_rules, never_outlasts, voices,
+  breathes_in, has_relief, is_impossible, is_in_order, is_resting, keeps_holds, rests_through,
+  keeps_minimum, keeps_the_rules, never_outlasts, voices,
 }
 
 // A choir and a phrase whose times are counted in units of `step` ticks.

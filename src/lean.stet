@@ -1,11 +1,11 @@
 // Proves that a phrase with a plan has a lean one, in which no breath is needless. So a search only
 // has to rule those out. Nothing here runs.
 import ./beats { Ticks }
-import ./course { lasts, may_start }
+import ./course { lasts, may_start, needs_breath }
 import ./music { Choir, Phrase, Plan, Singer }
 import ./rules {
   breathes_in, is_in_order, is_impossible, keeps_holds, keeps_minimum, keeps_neighbors_apart,
-  keeps_the_rules, never_outlasts, voices,
+  keeps_the_rules, never_outlasts, rests_through, voices,
 }
 
 // When the singer resumes after their first `count` breaths.
@@ -52,6 +52,63 @@ proof fn rules_by_breath(phrase: Phrase, singer: Singer, starts: [Ticks]) {
     == (is_in_order(singer, starts, phrase.length)
       and never_outlasts(phrase, singer, starts)
       and keeps_holds(phrase, singer, starts))
+
+  if is_in_order(singer, starts, phrase.length) and never_outlasts(phrase, singer, starts) {
+    prove every at in 0..=starts.size {
+      lasts(
+        phrase,
+        singer,
+        resumes_at(starts, singer.breath, at),
+        starts.get(at) else phrase.length,
+      )
+    } by {
+      prove every from in resumes_at(starts, singer.breath, at)
+          ..(starts.get(at) else phrase.length) - singer.capacity {
+        not breathes_in(singer, starts, from, from + singer.capacity + 1)
+      }
+    }
+  }
+
+  if gets_through(phrase, singer, starts) {
+    prove is_in_order(singer, starts, phrase.length)
+    prove every at in 0..=starts.size {
+      every from in 0..resumes_at(starts, singer.breath, at) {
+        breathes_in(singer, starts, from, from + singer.capacity + 1)
+          or not needs_breath(phrase, singer, from)
+      }
+    }
+
+    prove every from in 0..resumes_at(starts, singer.breath, starts.size) {
+      breathes_in(singer, starts, from, from + singer.capacity + 1)
+        or not needs_breath(phrase, singer, from)
+    }
+  }
+}
+
+// A rest that had room for the whole breath would give the singer air without it.
+pub proof fn each_breath_is_heard(phrase: Phrase, singer: Singer, starts: [Ticks], at: Size) {
+  require is_lean(phrase, singer, starts), at < starts.size
+  claim not rests_through(phrase, singer.part, starts[at], starts[at] + singer.breath)
+
+  prove is_needed(phrase, singer, starts, at)
+  prove lasts(phrase, singer, resumes_at(starts, singer.breath, at), starts[at])
+  prove lasts(
+    phrase,
+    singer,
+    resumes_at(starts, singer.breath, at + 1),
+    starts.get(at + 1) else phrase.length,
+  )
+}
+
+// A stretch that needs a breath has one that starts where the singer may.
+pub proof fn need_is_met(phrase: Phrase, singer: Singer, starts: [Ticks], from: Int) {
+  require gets_through(phrase, singer, starts), needs_breath(phrase, singer, from)
+  claim any start in from - singer.breath + 1..=from + singer.capacity {
+    may_start(phrase, singer, start)
+  }
+
+  rules_by_breath(phrase, singer, starts)
+  prove breathes_in(singer, starts, from, from + singer.capacity + 1)
 }
 
 // Leaves out needless breaths until there are none.
@@ -87,8 +144,10 @@ proof fn thinning_keeps_the_rules(choir: Choir, phrase: Phrase, plan: Plan) {
     is_lean(phrase, singer, thin.breaths[at])
       and is_in_order(singer, thin.breaths[at], phrase.length)
       and never_outlasts(phrase, singer, thin.breaths[at])
+      and keeps_holds(phrase, singer, thin.breaths[at])
   } by {
     rules_by_breath(phrase, singer, plan.breaths[at])
+    rules_by_breath(phrase, singer, thin.breaths[at])
   }
 
   prove every at, part in choir.parts { keeps_minimum(choir, phrase, thin, at, part.minimum) } by {

@@ -1,7 +1,7 @@
 // What the rules imply for every valid plan, in the forms that the refusals rely on. Nothing here
 // runs.
 import ./music { Choir, Phrase, Plan }
-import ./rules { breathes_in, keeps_the_rules, voices }
+import ./rules { breathes_in, is_resting, keeps_the_rules, voices }
 
 pub spec fn is_silent(choir: Choir, plan: Plan, singer: Int, moment: Int) -> Bool {
   0 <= singer < min(choir.singers.size, plan.breaths.size)
@@ -22,17 +22,13 @@ pub proof fn only_spare_voices_are_silent(
   part: Size,
   moment: Int,
 ) {
-  require keeps_the_rules(choir, phrase, plan), part < choir.parts.size, moment >= 0
+  require keeps_the_rules(choir, phrase, plan), part < choir.parts.size
+  require 0 <= moment < phrase.length, not is_resting(phrase, part, moment)
   claim choir.members_among(part, choir.singers.size)
       .count(member => is_silent(choir, plan, member, moment))
     <= spare_voices(choir, part)
 
   each_member_sings_or_is_silent(choir, plan, part, moment, choir.singers.size)
-  if moment >= phrase.length {
-    prove every member in choir.members_among(part, choir.singers.size) {
-      not is_silent(choir, plan, member, moment)
-    }
-  }
 }
 
 proof fn each_member_sings_or_is_silent(

@@ -19,6 +19,16 @@ pub spec fn meets(spans: [Window], from: Int, to: Int) -> Bool {
 
 pub spec fn Moments.has(self, moment: Int) -> Bool { meets(@spans, moment, moment + 1) }
 
+// Some span is met just when one of the moments is in the set.
+pub proof fn meets_a_moment(set: Moments, from: Int, to: Int) {
+  require from < to
+  claim meets(set.spans, from, to) == any moment in from..to { set.has(moment) }
+
+  prove every span in set.spans {
+    if span.start < to and from < span.end { set.has(max(from, span.start)) }
+  }
+}
+
 // Returns the moments at which something that takes `length` could start, and lie between `from`
 // and `to` without meeting any of the spans. Those may overlap, and be in any order.
 pub fn Moments.clear_of(take spans: List<Window>, length: Int, from: Ticks, to: Ticks) -> Moments {

@@ -133,17 +133,19 @@ fn count_breaths(
   }
 
   spare = members.size - choir.parts[part].minimum
+  spec due = breaths
+  by = try first_overflow(breaths, spare)
+  opening = try own.sung.span_from(0)
+  if opening.start > 0 or opening.end < by { return none }
   prove every plan: Plan {
-    if is_lean_plan(choir, phrase, plan) { are_taken(breaths, plan, spare) }
+    if is_lean_plan(choir, phrase, plan) { are_taken(due, plan, spare, by) }
   } by {
-    prove every moment: Ticks { under_way(breaths, plan, moment) <= spare } by {
+    prove every moment in 0..by { under_way(due, plan, moment) <= spare } by {
+      prove own.sung.has(moment)
       limits.only_spare_voices_are_silent(choir, phrase, plan, part, moment)
     }
   }
 
-  by = try first_overflow(breaths, spare)
-  opening = try own.sung.span_from(0)
-  if opening.start > 0 or opening.end < by { return none }
   :too_few_spare_voices(choir.parts[part].name, by)
 }
 
@@ -183,7 +185,9 @@ fn add_due_breaths(choir: Choir, member: Size, bounds: Bounds, edit breaths: Lis
 
 // Returns the first moment by which more breaths are due than the spare voices have room for.
 fn first_overflow(take breaths: List<Due>, spare: Int) -> Ticks? {
-  claim result is none or every plan: Plan { not are_taken(breaths, plan, spare) }
+  claim if result is some(by) {
+    every plan: Plan { not are_taken(breaths, plan, spare, by) }
+  }
 
   spec unsorted = breaths
   breaths.sort_by_int(due => due.by)
@@ -199,8 +203,8 @@ fn first_overflow(take breaths: List<Due>, spare: Int) -> Ticks? {
     // Breaths that are all multiples of a unit can't fill what's left after the last whole unit.
     unit = unit.gcd(due.length)
     if needed > spare * (due.by - due.by % unit) {
-      prove every plan: Plan { not are_taken(unsorted, plan, spare) } by {
-        first_breaths_are_taken(unsorted, breaths, at + 1, plan, spare)
+      prove every plan: Plan { not are_taken(unsorted, plan, spare, due.by) } by {
+        first_breaths_are_taken(unsorted, breaths, at + 1, plan, spare, due.by)
         breaths_fit_in_whole_units(breaths[..at + 1], plan, spare, unit, due.by)
       }
 

@@ -20,7 +20,7 @@ spec fn are_within(bounds: [Bounds], plan: Plan, singers: Set<Size>) -> Bool {
 // No valid plan keeps these singers within their bounds.
 spec fn is_defeat(choir: Choir, phrase: Phrase, bounds: [Bounds], blamed: Set<Size>) -> Bool {
   every plan: Plan {
-    not (keeps_the_rules(choir, phrase, plan) and are_within(bounds, plan, blamed))
+    not (is_lean_plan(choir, phrase, plan) and are_within(bounds, plan, blamed))
   }
 }
 
@@ -43,7 +43,7 @@ spec fn Choice.is_sound(
   now: [Bounds],
 ) -> Bool {
   every plan: Plan {
-    if keeps_the_rules(choir, phrase, plan) and are_within(first, plan, @blamed) {
+    if is_lean_plan(choir, phrase, plan) and are_within(first, plan, @blamed) {
       (every singer: Size {
         if is_within(first, plan, singer) { is_within(now, plan, singer) }
       })

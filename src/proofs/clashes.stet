@@ -30,7 +30,7 @@ spec fn needs_one_of(
   moves: [Move],
 ) -> Bool {
   every plan: Plan {
-    if keeps_the_rules(choir, phrase, plan)
+    if is_lean_plan(choir, phrase, plan)
         and every move in clash { is_within(bounds, plan, move.singer) } {
       any move in moves { makes(plan, move) }
     }
@@ -46,23 +46,37 @@ spec fn Search.are_clashes(self, clashes: [Clash]) -> Bool {
 }
 
 // This is a breath by one of the part's singers, at its latest start.
-spec fn is_latest(choir: Choir, bounds: [Bounds], part: Size, breath: Breath) -> Bool {
+spec fn is_latest(
+  choir: Choir,
+  phrase: Phrase,
+  bounds: [Bounds],
+  part: Size,
+  breath: Breath,
+) -> Bool {
   breath.singer < choir.singers.size
     and choir.singers[breath.singer].part == part
     and has_breath(bounds, breath.singer, breath.number)
     and breath.length == choir.singers[breath.singer].breath
     and breath.end == bounds[breath.singer].latest[breath.number] + breath.length
+    and max(0, breath.end - breath.length) <= breath.heard < phrase.length
+    and not is_resting(phrase, part, breath.heard)
 }
 
-// These are different breaths of one part, in order of their latest starts.
-spec fn are_latest(choir: Choir, bounds: [Bounds], part: Size, breaths: [Breath]) -> Bool {
-  (every breath in breaths { is_latest(choir, bounds, part, breath) })
+// These are different breaths of one part, in the order that they are first heard.
+spec fn are_latest(
+  choir: Choir,
+  phrase: Phrase,
+  bounds: [Bounds],
+  part: Size,
+  breaths: [Breath],
+) -> Bool {
+  (every breath in breaths { is_latest(choir, phrase, bounds, part, breath) })
     and breaths.all_distinct(breath => (breath.singer, breath.number))
     and breaths.sorted((a, b) => a.heard < b.heard)
 }
 
-// The moves are those of `clash_of`. If one isn't made, its breath ends after each other's latest
-// start.
+// The moves are those of `clash_of`. If one isn't made, its breath ends after each other one is
+// first heard.
 spec fn separates(clash: [Move], breaths: [Breath]) -> Bool {
   clash.size == breaths.size and every at, move in clash {
     move.singer == breaths[at].singer
@@ -80,23 +94,25 @@ proof fn crowd_is_a_clash(
   part: Size,
   breaths: [Breath],
   clash: [Move],
+  sung: Int,
 ) {
   require part < choir.parts.size, breaths.size > spare_voices(choir, part)
-  require are_latest(choir, bounds, part, breaths), separates(clash, breaths)
+  require 0 <= sung < phrase.length, not is_resting(phrase, part, sung)
+  require are_latest(choir, phrase, bounds, part, breaths), separates(clash, breaths)
   claim is_clash(choir, phrase, bounds, clash)
 
   prove every plan: Plan {
-    if keeps_the_rules(choir, phrase, plan)
+    if is_lean_plan(choir, phrase, plan)
         and every move in clash { is_within(bounds, plan, move.singer) } {
       any move in clash { makes(plan, move) }
     }
   } by {
-    limits.only_spare_voices_are_silent(choir, phrase, plan, part, 0)
+    limits.only_spare_voices_are_silent(choir, phrase, plan, part, sung)
     crowd_makes_a_move(choir, phrase, bounds, part, breaths, clash, plan)
   }
 }
 
-// If no move were made, all of the breaths would be under way as the last one started.
+// If no move were made, all of the breaths would be under way as the last one was first heard.
 proof fn crowd_makes_a_move(
   choir: Choir,
   phrase: Phrase,
@@ -107,14 +123,15 @@ proof fn crowd_makes_a_move(
   plan: Plan,
 ) {
   require part < choir.parts.size, breaths.size > max(0, spare_voices(choir, part))
-  require are_latest(choir, bounds, part, breaths), separates(clash, breaths)
-  require keeps_the_rules(choir, phrase, plan),
+  require are_latest(choir, phrase, bounds, part, breaths), separates(clash, breaths)
+  require is_lean_plan(choir, phrase, plan),
     every move in clash { is_within(bounds, plan, move.singer) }
   claim any move in clash { makes(plan, move) }
 
   if every move in clash { not makes(plan, move) } {
     last = last_to_start(breaths, plan)
-    moment = start_of(plan, breaths[last].singer, breaths[last].number)
+    start = start_of(plan, breaths[last].singer, breaths[last].number)
+    moment = first_sung(phrase, part, start, breaths[last].heard)
     prove every at, breath in breaths {
       is_within(bounds, plan, breath.singer)
         and not makes(plan, clash[at])
@@ -122,6 +139,15 @@ proof fn crowd_makes_a_move(
         and start_of(plan, breath.singer, breath.number) <= breath.heard
     }
 
+    singer = breaths[last].singer
+    lean.each_breath_is_heard(
+      phrase,
+      choir.singers[singer],
+      plan.breaths[singer],
+      breaths[last].number,
+    )
+    prove start <= moment < start + breaths[last].length
+    prove 0 <= moment <= breaths[last].heard and not is_resting(phrase, part, moment)
     prove every at, breath in breaths {
       0 <= moment - plan.breaths[breath.singer][breath.number] < choir.singers[breath.singer].breath
     }
@@ -139,6 +165,19 @@ proof fn crowd_makes_a_move(
 
     pigeonhole(breaths, breath => breath.singer, silent)
     limits.only_spare_voices_are_silent(choir, phrase, plan, part, moment)
+  }
+}
+
+// The first moment from `from` on that's outside the part's rests, or else `to`.
+spec fn first_sung(phrase: Phrase, part: Int, from: Int, to: Int) -> Int {
+  decreases to - from
+  claim from <= result <= max(from, to) and rests_through(phrase, part, from, result)
+  claim result >= to or not is_resting(phrase, part, result)
+
+  if from < to and is_resting(phrase, part, from) {
+    first_sung(phrase, part, from + 1, to)
+  } else {
+    from
   }
 }
 

@@ -26,9 +26,9 @@ spec fn keeps_to(choir: Choir, plan: Plan, member: Size, bounds: Bounds) -> Bool
     }
 }
 
-// The plan takes each of these breaths on time, and at most `spare` of them at once.
-spec fn are_taken(breaths: [Due], plan: Plan, spare: Int) -> Bool {
-  are_on_time(breaths, plan) and every moment: Ticks { under_way(breaths, plan, moment) <= spare }
+// The plan takes each of these breaths on time, and at most `spare` of them at once before `by`.
+spec fn are_taken(breaths: [Due], plan: Plan, spare: Int, by: Int) -> Bool {
+  are_on_time(breaths, plan) and every moment in 0..by { under_way(breaths, plan, moment) <= spare }
 }
 
 // Cut the phrase into units, and look at the last moment of each. A breath of n units is under way
@@ -70,7 +70,7 @@ proof fn units_are_shared(breaths: [Due], plan: Plan, spare: Int, unit: Int, uni
 }
 
 proof fn breaths_fit_in_whole_units(breaths: [Due], plan: Plan, spare: Int, unit: Int, by: Ticks) {
-  require unit > 0, are_taken(breaths, plan, spare)
+  require unit > 0, are_taken(breaths, plan, spare, by)
   require every due in breaths { due.length % unit == 0 and due.by <= by }
   claim breaths.sum(due => due.length) <= spare * (by - by % unit)
 
@@ -85,9 +85,10 @@ proof fn first_breaths_are_taken(
   count: Int,
   plan: Plan,
   spare: Int,
+  by: Int,
 ) {
-  require are_taken(breaths, plan, spare),
+  require are_taken(breaths, plan, spare, by),
     is_permutation(sorted, breaths),
     0 <= count <= sorted.size
-  claim are_taken(sorted[..count], plan, spare)
+  claim are_taken(sorted[..count], plan, spare, by)
 }
