@@ -36,6 +36,11 @@ pub type BadLine = piece.BadLine
 pub fn plan(choir: Choir, phrase: Phrase, steps: Size = planner.default_steps) -> Plan
     fails NoPlan {
   claim if succeeds { rules.keeps_the_rules(choir, phrase, result) }
+  claim if succeeds { rules.spoils_no_hold(choir, phrase, result) }
+  claim if succeeds { rules.strands_nobody(choir, phrase, result) } by {
+    rules.short_rests_give_no_air(choir, phrase, result)
+  }
+
   claim if fails NoPlan(failure) { failure.phrase == phrase.name }
   claim if fails NoPlan(failure) and failure.cause is :impossible(_) {
     rules.is_impossible(choir, phrase)

@@ -113,3 +113,58 @@ pub spec fn keeps_the_rules(choir: Choir, phrase: Phrase, plan: Plan) -> Bool {
 pub spec fn is_impossible(choir: Choir, phrase: Phrase) -> Bool {
   every plan: Plan { not keeps_the_rules(choir, phrase, plan) }
 }
+
+// The rest of this file says what must never happen, without using the rules' own terms.
+
+pub spec fn spoils_no_hold(choir: Choir, phrase: Phrase, plan: Plan) -> Bool {
+  plan.breaths.size == choir.singers.size and every at, singer in choir.singers {
+    every start in plan.breaths[at] {
+      every hold in phrase.holds {
+        start + singer.breath <= hold.start
+          or hold.end <= start
+          or (hold.parts.size > 0 and not hold.parts.has(singer.part))
+      }
+    }
+  }
+}
+
+spec fn sings_at(phrase: Phrase, singer: Singer, moment: Int) -> Bool {
+  0 <= moment < phrase.length and every rest in phrase.rests {
+    not rest.start <= moment < rest.end or (rest.parts.size > 0 and not rest.parts.has(singer.part))
+  }
+}
+
+// From one sung moment to another, the singer is never silent for long enough to breathe.
+spec fn has_no_time_to_breathe(phrase: Phrase, singer: Singer, first: Int, last: Int) -> Bool {
+  sings_at(phrase, singer, first) and sings_at(phrase, singer, last) and every from in first..last {
+    any moment in from..from + singer.breath { sings_at(phrase, singer, moment) }
+  }
+}
+
+// Whoever would run out between two such moments is given a breath between them.
+pub spec fn strands_nobody(choir: Choir, phrase: Phrase, plan: Plan) -> Bool {
+  plan.breaths.size == choir.singers.size and every at, singer in choir.singers {
+    every first in 0..phrase.length {
+      every last in first + singer.capacity..phrase.length {
+        if has_no_time_to_breathe(phrase, singer, first, last) {
+          any start in plan.breaths[at] { first - singer.breath < start <= last }
+        }
+      }
+    }
+  }
+}
+
+pub proof fn short_rests_give_no_air(choir: Choir, phrase: Phrase, plan: Plan) {
+  require keeps_the_rules(choir, phrase, plan)
+  claim strands_nobody(choir, phrase, plan)
+
+  prove every singer in choir.singers {
+    every first in 0..phrase.length {
+      every last in first + singer.capacity..phrase.length {
+        if has_no_time_to_breathe(phrase, singer, first, last) {
+          not has_relief(phrase, singer, first, first + singer.capacity + 1)
+        }
+      }
+    }
+  }
+}
