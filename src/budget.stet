@@ -12,6 +12,11 @@ pub fn Budget.spend(edit self, steps: Int) fails OutOfSteps {
   @steps_left -= steps
 }
 
+// Pays for the steps that were used of an allowance, which had `given` at first.
+pub fn Budget.pay_for(edit self, allowance: Budget, given: Size) {
+  @steps_left -= given - allowance.steps_left
+}
+
 type Percent = Int where 0 <= it <= 100
 
 // Returns a separate budget for one stage of the work.

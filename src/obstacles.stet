@@ -48,14 +48,17 @@ pub fn find(choir: Choir, phrase: Phrase, edit budget: Budget) -> Obstacle? {
     if count_breaths(choir, phrase, own, courses, edit budget) is some(obstacle) { return obstacle }
   }
 
-  // The searches may well settle a phrase that's too long for this, so it has its own steps.
+  // The searches may well settle a phrase that's too long for this, so it gets only some of the
+  // steps.
   var allowance = budget.share(percent: 10)
+  given = allowance.steps_left
   for own in by_part {
     if own.is_empty() { continue }
-    found = crowding.find(choir, own, courses, edit allowance) catch OutOfSteps(_) { return none }
+    found = crowding.find(choir, own, courses, edit allowance) catch OutOfSteps(_) { break }
     if found is some(by) { return :too_few_spare_voices(choir.parts[own.part].name, by) }
   }
 
+  budget.pay_for(allowance, given)
   none
 }
 

@@ -6,6 +6,7 @@ import ./grid { Grid }
 import ./music { Choir, Phrase, Plan }
 import ./negotiation
 import ./obstacles { Obstacle }
+import ./reentry
 import ./rules
 
 pub type Cause = impossible(Obstacle) | gave_up
@@ -61,7 +62,12 @@ fn propose(choir: Choir, phrase: Phrase, steps: Size) -> Plan {
 fn search(choir: Choir, phrase: Phrase, budget: Budget) -> Plan {
   search_exhaustively(choir, phrase, budget.share(percent: 1)) catch OutOfSteps(_) {
     negotiation.search(choir, phrase, budget.share(percent: 60)) catch OutOfSteps(_) {
-      search_exhaustively(choir, phrase, budget.share(percent: 39))
+      var last_share = budget.share(percent: 39)
+      if reentry.refute(choir, phrase, edit last_share) is some(singers) {
+        fail clash_of(choir, singers)
+      }
+
+      search_exhaustively(choir, phrase, last_share)
     }
   }
 }
@@ -70,6 +76,10 @@ fn search_exhaustively(choir: Choir, phrase: Phrase, allowance: Budget) -> Plan 
   var budget = copy allowance
   match exhaustive.search(choir, phrase, edit budget) {
     :found(found) => found
-    :no_plan(singers) => fail Obstacle.breaths_clash(singers.map(at => choir.singers[at].name))
+    :no_plan(singers) => fail clash_of(choir, singers)
   }
+}
+
+fn clash_of(choir: Choir, singers: [Size]) -> Obstacle {
+  :breaths_clash(singers.map(at => choir.singers[at].name))
 }

@@ -212,3 +212,22 @@ test "breaths keep away from a part's entries and endings, however short an open
   expect starts_with_rests(1, 38, [(0, 1), (37, 38)]) == [17]
   expect starts_with_rests(1, 80, [(36, 44)]) == [16, 60]
 }
+
+test "a passage that's impossible is still shown to be when easy ones come before it" {
+  choir = Choir {
+    parts: [Part { name: "alto", minimum: 4 }],
+    singers: [6, 6, 8, 8, 8].map(lasts => Singer {
+      name: "Ann",
+      part: 0,
+      capacity: lasts * 4,
+      breath: 8,
+    }),
+    neighbors: [],
+  }
+
+  rests = [Stretch { start: 48, end: 64 }, Stretch { start: 112, end: 128 }]
+  expect plan(choir, Phrase { name: "Amen", length: 192, rests }, steps: 20_000_000) fails NoPlan {
+    cause: :impossible(:breaths_clash(_)),
+    ..,
+  }
+}
