@@ -12,8 +12,11 @@ def run(text):
     )
 
 
-def check(singers, minimum, phrases):
-    """Plans for one row of (part, capacity, breath), and phrases of (length, windows)."""
+def check(singers, minimum, phrases, rests=lambda length: [], holds=lambda length: []):
+    """Plans for one row of (part, capacity, breath), and phrases of (length, windows).
+
+    The rests and holds are for every part. Each kind is in order, and doesn't touch itself.
+    """
     sizes = Counter(part for part, _, _ in singers)
     lines = [f"part {part}: at least {minimum}" for part in sizes]
     for number, (part, capacity, breath) in enumerate(singers):
@@ -22,6 +25,8 @@ def check(singers, minimum, phrases):
     for length, windows in phrases:
         lines.append(f"phrase Amen: {length}")
         lines += [f"protect: {start} to {end}" for start, end in windows]
+        lines += [f"rest: {start} to {end}" for start, end in rests(length)]
+        lines += [f"hold: {start} to {end}" for start, end in holds(length)]
 
     result = run("\n".join(lines))
     assert result.returncode == 0, result.stderr
@@ -31,10 +36,12 @@ def check(singers, minimum, phrases):
         rows = block.splitlines()[1:]
         assert len(rows) == len(singers)
         plan = [read_breaths(number, row) for number, row in enumerate(rows)]
-        check_lungs(singers, plan, length)
+        check_lungs(singers, plan, length, rests(length))
+        all_breaths = [breath for own in plan for breath in own]
+        assert most_at_once(all_breaths, holds(length), is_inside=True) == 0
         for part, size in sizes.items():
             breaths = [b for singer, own in zip(singers, plan) if singer[0] == part for b in own]
-            assert size - most_at_once(breaths) >= minimum
+            assert size - most_at_once(breaths, rests(length), is_inside=False) >= minimum
         for start, end in windows:
             inside = [any(a < end and start < b for a, b in own) for own in plan]
             assert not any(left and right for left, right in zip(inside, inside[1:]))
@@ -48,20 +55,32 @@ def read_breaths(number, row):
     return [tuple(map(float, breath.split(" to "))) for breath in breaths.split(", ")]
 
 
-def check_lungs(singers, plan, length):
+def check_lungs(singers, plan, length, rests):
     for (_, capacity, breath), own in zip(singers, plan):
+        assert all(0 <= start and start + breath == end <= length for start, end in own)
+        assert all(earlier[1] <= later[0] for earlier, later in zip(own, own[1:]))
+        air = [(a, b) for a, b in rests if b - a >= breath or a == 0 or b == length]
         resumed = 0
-        for start, end in own:
-            assert 0 <= start - resumed <= capacity and end - start == breath
-            resumed = end
-        assert 0 <= length - resumed <= capacity
+        for start, end in sorted(own + air):
+            assert start - resumed <= capacity
+            resumed = max(resumed, end)
+        assert length - resumed <= capacity
 
 
-def most_at_once(breaths):
+def most_at_once(breaths, stretches, is_inside):
+    """Counts the breaths that are under way together, either inside the stretches or outside."""
+    changes = Counter()
+    for start, end in breaths:
+        changes[start] += 1
+        changes[end] -= 1
+    edges = {edge for stretch in stretches for edge in stretch}
     silent = most = 0
-    for _, change in sorted([(a, 1) for a, _ in breaths] + [(b, -1) for _, b in breaths]):
-        silent += change
-        most = max(most, silent)
+    inside = False
+    for moment in sorted(edges | set(changes)):
+        silent += changes[moment]
+        inside ^= moment in edges
+        if inside == is_inside:
+            most = max(most, silent)
     return most
 
 
@@ -77,6 +96,36 @@ check(chorus, 42, [(n, [(at, at + 4) for at in range(2, n - 4, 8)]) for n in len
 check([(parts[n % 4], 8, 1) for n in range(20_000)], 4_000, [(64, [(4, 8)])])
 check([("alto", 8, 1)] * 3, 2, [(100_000, [])])
 check([("alto", 600_000_000, 0.25)] * 3, 2, [(1_000_000_000, [(0, 500_000_000)])])
+
+# The same sizes with a late entry, short rests and holds.
+check(
+    chorus,
+    42,
+    [(n, [(at, at + 4) for at in range(2, n - 4, 8)]) for n in lengths],
+    rests=lambda length: [(0, 2)] + [(at, at + 0.5) for at in range(7, length - 2, 12)],
+    holds=lambda length: [(2, 3), (length - 2, length)],
+)
+check(
+    [(parts[n % 4], 8, 1) for n in range(20_000)],
+    4_000,
+    [(64, [(4, 8)])],
+    rests=lambda length: [(0, 2), (30, 32), (40, 40.5)],
+    holds=lambda length: [(62, 64)],
+)
+check(
+    [("alto", 8, 1)] * 3,
+    2,
+    [(100_000, [])],
+    rests=lambda length: [(at, at + 0.5) for at in range(1, length, 2)],
+    holds=lambda length: [(at, at + 2) for at in range(3, length - 9, 10)],
+)
+check(
+    [("alto", 600_000_000, 0.25)] * 3,
+    2,
+    [(1_000_000_000, [(0, 500_000_000)])],
+    rests=lambda length: [(0, 1_000)],
+    holds=lambda length: [(700_000_000, length)],
+)
 
 # That length with ordinary lungs would need too many breaths to hold.
 result = run("part alto: at least 0\nsinger Ann: alto, lasts 8, breathes 1\nphrase Om: 1000000000")

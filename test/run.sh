@@ -18,6 +18,9 @@ expect_text() {
   grep -qF -- "$2" "$1" || { echo "expected '$2' in $1, but got: $(cat "$1")"; exit 1; }
 }
 
+expect_exit 0 "$PROGRAM" "$(dirname "$0")/../examples/fugue.txt"
+expect_text out 'Gus   bass     rests'
+
 cat > in <<'END'
 part alto: at least 1
 singer Ann: alto, lasts 2, breathes 1
