@@ -21,6 +21,7 @@ The ticket on rests and holds leaves this open. It has the answer that the progr
 - A rest isn't a breath, so it isn't printed, and neighbors may rest in the same window. A rest inside a hold still works.
 - A breath may overlap a rest, and is printed whole. It counts against the minimum only outside the rest, but against neighbors in any window that it overlaps.
 - A rest or a hold that names no part is for every part, even one that's listed further down the file.
+- In the library, a position in a `Stretch` that isn't one of the choir's parts applies to nobody.
 - A time that isn't a whole number of quarter beats is refused, and never rounded.
 - If the times of a phrase, its windows, rests and holds, and all the singers are whole beats, or half beats, so are the breaths.
 - Nobody is given a breath that they could simply leave out, counting what rests give them.

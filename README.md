@@ -27,6 +27,10 @@ For that file, the command prints when each breath starts and ends:
 - `row` lists singers in the order that they stand, and makes each a neighbor of the next. Use as many rows as you like, such as one for a pair who stand one behind the other.
 - `phrase` gives a phrase's length. Everyone starts it on full lungs.
 - `protect` marks a window in the phrase above it.
+- `rest tenor, bass: 0 to 8` has those parts silent for some of the phrase above it. Their minimums don't apply there, and a rest that's as long as a singer's breathing time refills them. So does any rest that opens the phrase, and nobody has to last through one that closes it. A breath may overlap a rest, to stretch a short one. A singer whose part rests for the whole phrase is shown as `rests`.
+- `hold alto: 12 to 16` keeps those parts' breaths out of some of the phrase above it, such as an entry or a last chord.
+
+A rest or a hold that names no part, as in `rest: 8 to 9`, is for every part. Windows, rests and holds include their start and not their end, and may overlap. examples/fugue.txt has staggered entries.
 
 Times count from 0 at the start of the phrase, in steps of 0.25, up to a billion beats. List a part or a singer before the lines that name it. A file named `-` is standard input.
 
@@ -40,13 +44,13 @@ A phrase with no plan is named on standard error, and the others are still plann
 | 3 | The search gave up on a phrase, and none was found impossible. |
 | 101 | The output couldn't be written, or the program panicked. |
 
-The search gives up after a few seconds on a phrase. `--effort 20000` makes it try ten times as long. A part that needs nearly all of its spare voices all the time is the likeliest to end this way, even with only a few singers.
+The search gives up after a few seconds on a phrase. `--effort 20000` makes it try ten times as long. A part that needs nearly all of its spare voices all the time is the likeliest to end this way, even with only a few singers. A long hold can make a part that tight, since everyone has to breathe close to it.
 
 ## The library
 
 In your own project, run `stet add FOLDER choir/breaths` with this project's folder, and write `import choir/breaths`. breaths.stet has all that you can call.
 
-`breaths.plan(choir, phrase)` returns a `Plan`, or fails with a `NoPlan` that has the phrase's name and the cause. src/music.stet describes the types, `breaths.parse` reads a director's file, and `breaths.is_valid` checks a plan from elsewhere. Times are in ticks, four to a beat. examples/duet.stet is a whole program that calls it.
+`breaths.plan(choir, phrase)` returns a `Plan`, or fails with a `NoPlan` that has the phrase's name and the cause. src/music.stet describes the types, `breaths.parse` reads a director's file, and `breaths.is_valid` checks a plan from elsewhere. Times are in ticks, four to a beat. A phrase's `rests` and `holds` are lists of `Stretch`, and may be left out. examples/duet.stet is a whole program that calls it.
 
 The planner first looks for plain obstacles, such as a part with too few spare voices. It then combines an exhaustive search, which can show that a phrase is impossible, with a negotiation among the singers, which finds plans for large choirs. Last, it spreads the breaths out.
 
@@ -54,8 +58,9 @@ The planner first looks for plain obstacles, such as a part with too few spare v
 
 A plan is *valid* if it keeps these rules. src/rules.stet states them for the proofs.
 
-- No singer is asked to outlast their breath.
-- No part drops below its minimum at any moment.
+- No singer is asked to outlast their breath, counting only the rests that give them air.
+- No part drops below its minimum at any moment outside its rests.
+- No breath overlaps a hold on its singer's part.
 - Two neighbors never breathe within the same protected window.
 - Each singer's breaths are inside the phrase, are listed in order, and don't overlap each other.
 
@@ -63,11 +68,11 @@ A plan is *valid* if it keeps these rules. src/rules.stet states them for the pr
 
 **Proved,** for choirs and phrases of any size:
 
-- A phrase is called impossible only if it has no valid plan in quarter beats. That covers the plain obstacles, the counting of spare voices, the exhaustive search, and planning in whole or half beats.
+- A phrase is called impossible only if it has no valid plan in quarter beats, counting all that its rests allow. That covers the plain obstacles, the counting of spare voices, the exhaustive search, searching from a rest on, and planning in whole or half beats.
 - When planning fails, the failure has the phrase's name.
 - `breaths.is_valid` accepts every valid plan and no other. It always ends, and never panics.
-- If a file is accepted, the choir and the phrases are just what its lines list (src/meaning.stet). No part, singer, pair of neighbors, phrase or window is lost or made up. Each singer is in the part that they name, and each window is on the phrase above it. Only empty lines and comments are passed over. This starts from the kind, the names and the numbers that were found on each line, and finding those is only tested.
-- The command prints each of the file's phrases once, in order. Under its heading is either "no plan", or the table of a plan that's valid for that phrase and the file's choir. Each singer has a row, with the exact start and end of each of their breaths. This stops at the table's cells, and lining them up is only tested.
+- If a file is accepted, the choir and the phrases are just what its lines list (src/meaning.stet). No part, singer, pair of neighbors, phrase, window, rest or hold is lost or made up. Each singer is in the part that they name, each rest and hold is for the parts that it names, and each window, rest and hold is on the phrase above it. Only empty lines and comments are passed over. This starts from the kind, the names and the numbers that were found on each line, and finding those is only tested.
+- The command prints each of the file's phrases once, in order. Under its heading is either "no plan", or the table of a plan that's valid for that phrase and the file's choir. Each singer has a row, with the exact start and end of each of their breaths. A row with none says "rests" just if the part rests throughout. This stops at the table's cells, and lining them up is only tested.
 - If the command plans a file and exits with 0, every phrase got a plan. If it exits with 1, some phrase of the file has no valid plan.
 
 The proofs are about runs that finish, and take the claims of Stet's own libraries as given.
@@ -76,7 +81,7 @@ The proofs are about runs that finish, and take the claims of Stet's own librari
 
 - The planner doesn't panic, and usually decides a phrase. Small cases are compared with a model that tries every plan, larger ones are built around a known plan, and a script runs up to 20,000 singers.
 - The part or the singers that a refusal names are the ones in the way. Small cases are compared with the model.
-- Plans have no needless breaths, are spread out, and are in whole beats when the director's numbers are.
-- src/rules.stet says what SPEC.md does. The check is compared with the model, which shares no code with it.
+- Plans have no needless breaths, use short rests, are spread out, keep away from entries and endings, and are in whole beats when the director's numbers are.
+- src/rules.stet says what SPEC.md and NOTES.md do. The check is compared with the model, which shares no code with it.
 - A correct file is accepted, each line's words and numbers are read rightly, and names match whatever their case. A remark after a line, or an unusual line break, is refused or changes nothing. Generated files are run through the command, and the printed plans are read back and given to the model.
 - The headings, the messages on standard error, and exit codes 2 and 3.
