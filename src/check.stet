@@ -94,11 +94,9 @@ fn has_enough_voices(choir: Choir, phrase: Phrase, plan: Plan, own: Marks) -> Bo
     }
 
     if heard < choir.parts[part].minimum { return false }
-    prove every moment in checked..from { not own.sung.has(moment) }
     checked = to
   }
 
-  prove every moment in checked..phrase.length { not own.sung.has(moment) }
   true
 }
 

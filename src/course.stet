@@ -62,32 +62,7 @@ fn needs_of(marks: Marks, singer: Singer) -> Moments {
   phrase = marks.phrase
   entry = marks.sung.first_from(0) else phrase.length
   ending = if marks.sung.last_before(phrase.length) is some(last) { last + 1 } else { 0 }
-  prove every moment in 0..phrase.length {
-    is_resting(phrase, marks.part, moment) != marks.sung.has(moment)
-  }
-
-  prove every from in 0..phrase.length {
-    rests_through(phrase, marks.part, 0, from + 1) == (from < entry)
-  }
-
-  prove every last in 0..phrase.length {
-    rests_through(phrase, marks.part, last, phrase.length) == (last >= ending)
-  }
-
-  rests = long_rests(marks, singer.breath)
-  prove every from in 0..phrase.length - singer.capacity {
-    meets(rests, from, from + singer.capacity + 1)
-      == meets_long_rest(phrase, marks.part, singer.breath, from, from + singer.capacity + 1)
-  }
-
-  prove every from in 0..phrase.length - singer.capacity {
-    has_relief(phrase, singer, from, from + singer.capacity + 1)
-      == (from < entry
-        or from + singer.capacity >= ending
-        or meets(rests, from, from + singer.capacity + 1))
-  }
-
-  Moments.clear_of(rests, singer.capacity + 1, entry, ending)
+  Moments.clear_of(long_rests(marks, singer.breath), singer.capacity + 1, entry, ending)
 }
 
 // Returns the rests that have room for a whole breath.

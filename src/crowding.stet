@@ -105,15 +105,7 @@ fn Section.room_at(self, moment: Int) -> Int {
     if @is_lean(plan) { @silent_at(plan, moment) <= result }
   }
 
-  if @marks.held.includes(moment) {
-    prove every plan: Plan {
-      if @is_lean(plan) { @silent_at(plan, moment) == 0 }
-    } by {
-      nobody_breathes_in_a_hold(self, plan, moment)
-    }
-
-    return 0
-  }
+  if @marks.held.includes(moment) { return 0 }
 
   prove every plan: Plan {
     if @is_lean(plan) { @keeps_minimum(plan) }

@@ -52,52 +52,12 @@ proof fn rules_by_breath(phrase: Phrase, singer: Singer, starts: [Ticks]) {
     == (is_in_order(singer, starts, phrase.length)
       and never_outlasts(phrase, singer, starts)
       and keeps_holds(phrase, singer, starts))
-
-  if is_in_order(singer, starts, phrase.length) and never_outlasts(phrase, singer, starts) {
-    prove every at in 0..=starts.size {
-      lasts(
-        phrase,
-        singer,
-        resumes_at(starts, singer.breath, at),
-        starts.get(at) else phrase.length,
-      )
-    } by {
-      prove every from in resumes_at(starts, singer.breath, at)
-          ..(starts.get(at) else phrase.length) - singer.capacity {
-        not breathes_in(singer, starts, from, from + singer.capacity + 1)
-      }
-    }
-  }
-
-  if gets_through(phrase, singer, starts) {
-    prove is_in_order(singer, starts, phrase.length)
-    prove every at in 0..=starts.size {
-      every from in 0..resumes_at(starts, singer.breath, at) {
-        breathes_in(singer, starts, from, from + singer.capacity + 1)
-          or not needs_breath(phrase, singer, from)
-      }
-    }
-
-    prove every from in 0..resumes_at(starts, singer.breath, starts.size) {
-      breathes_in(singer, starts, from, from + singer.capacity + 1)
-        or not needs_breath(phrase, singer, from)
-    }
-  }
 }
 
 // A rest that had room for the whole breath would give the singer air without it.
 pub proof fn each_breath_is_heard(phrase: Phrase, singer: Singer, starts: [Ticks], at: Size) {
   require is_lean(phrase, singer, starts), at < starts.size
   claim not rests_through(phrase, singer.part, starts[at], starts[at] + singer.breath)
-
-  prove is_needed(phrase, singer, starts, at)
-  prove lasts(phrase, singer, resumes_at(starts, singer.breath, at), starts[at])
-  prove lasts(
-    phrase,
-    singer,
-    resumes_at(starts, singer.breath, at + 1),
-    starts.get(at + 1) else phrase.length,
-  )
 }
 
 // A stretch that needs a breath has one that starts where the singer may.
@@ -108,7 +68,6 @@ pub proof fn need_is_met(phrase: Phrase, singer: Singer, starts: [Ticks], from: 
   }
 
   rules_by_breath(phrase, singer, starts)
-  prove breathes_in(singer, starts, from, from + singer.capacity + 1)
 }
 
 // Leaves out needless breaths until there are none.
@@ -147,7 +106,6 @@ proof fn thinning_keeps_the_rules(choir: Choir, phrase: Phrase, plan: Plan) {
       and keeps_holds(phrase, singer, thin.breaths[at])
   } by {
     rules_by_breath(phrase, singer, plan.breaths[at])
-    rules_by_breath(phrase, singer, thin.breaths[at])
   }
 
   prove every at, part in choir.parts { keeps_minimum(choir, phrase, thin, at, part.minimum) } by {

@@ -49,8 +49,6 @@ pub fn Moments.clear_of(take spans: List<Window>, length: Int, from: Ticks, to: 
         == (moment + length <= to and not meets(spans, moment, moment + length))
     }
 
-    invariant every earlier in clear { from <= earlier.start }
-
     end = min(span.start, to) - length + 1
     if start < end { clear.push(Window { start, end }) }
     start = max(start, span.end)

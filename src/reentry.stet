@@ -61,12 +61,4 @@ proof fn longer_rests_lose_no_plan(choir: Choir, phrase: Phrase, easier: Phrase,
   prove every part: Size, moment: Int {
     if is_resting(phrase, part, moment) { is_resting(easier, part, moment) }
   }
-
-  prove every singer in choir.singers {
-    every from in 0..phrase.length - singer.capacity {
-      if has_relief(phrase, singer, from, from + singer.capacity + 1) {
-        has_relief(easier, singer, from, from + singer.capacity + 1)
-      }
-    }
-  }
 }

@@ -23,13 +23,6 @@ proof fn meets_no_passage(marks: Marks, from: Int, to: Int) {
     == (0 <= from and to <= marks.phrase.length and not meets(marks.sung.spans, from, to))
 
   moments.meets_a_moment(marks.sung, from, to)
-  prove if rests_through(marks.phrase, marks.part, from, to) {
-    is_resting(marks.phrase, marks.part, from) and is_resting(marks.phrase, marks.part, to - 1)
-  }
-
-  prove every moment in 0..marks.phrase.length {
-    is_resting(marks.phrase, marks.part, moment) != marks.sung.has(moment)
-  }
 }
 
 proof fn meets_lengthened(
@@ -51,10 +44,5 @@ proof fn meets_lengthened(
 
   claim meets(rests, from, to) == meets_long_rest(marks.phrase, marks.part, breath, from, to)
 
-  prove meets(rests, from, to) == meets(unheard.spans, from - breath + 1, to)
-
   moments.meets_a_moment(unheard, from - breath + 1, to)
-  prove every start in from - breath + 1..to {
-    unheard.has(start) == rests_through(marks.phrase, marks.part, start, start + breath)
-  }
 }

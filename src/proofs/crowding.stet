@@ -51,14 +51,6 @@ proof fn one_more_unit(section: Section, plan: Plan, to: Int, count: Int) {
   }
 }
 
-proof fn nobody_breathes_in_a_hold(section: Section, plan: Plan, moment: Int) {
-  require section.is_lean(plan),
-    rules.is_marked(section.marks.phrase.holds, section.marks.part, moment, moment + 1)
-  claim section.silent_at(plan, moment) == 0
-
-  prove every member in section.members { not is_silent(section.choir, plan, member, moment) }
-}
-
 spec fn Section.keeps_minimum(self, plan: Plan) -> Bool {
   @silent_at(plan, -1) == 0
     and @silent_at(plan, @marks.phrase.length) == 0
@@ -181,14 +173,10 @@ proof fn breaths_meet_units(
     from = to - (count + 1) * unit + 1
     first = first_from(starts, from)
     last = starts[first + breaths - 1]
-    prove units * unit < (count + 1) * unit
-    prove units <= count
     if last + units * unit <= to - unit {
       breaths_meet_units(choir, plan, singer, unit, units, to - unit, count - 1, breaths)
     } else {
       silence_meets_units(choir, plan, singer, unit, to, count, units)
-      prove every at in first..starts.size { from <= starts[at] }
-      prove to - units * unit - (count - units + 1) * unit + 1 == from
       breaths_meet_units(
         choir,
         plan,

@@ -67,33 +67,14 @@ proof fn relief_is_kept(grid: Grid, choir: Choir, phrase: Phrase, at: Size, from
 
   singer = choir.singers[at]
   coarse = grid.choir.singers[at]
-  units_rest(grid, choir, phrase, singer.part, 0, from + 1)
-  units_rest(grid, choir, phrase, singer.part, to - 1, grid.phrase.length)
   prove every start in from * grid.step + grid.step - singer.breath..to * grid.step {
     if rests_through(phrase, singer.part, start, start + singer.breath) {
       has_relief(grid.phrase, coarse, from, to)
     }
   } by {
     unit = start.floor_div(grid.step)
-    prove from - coarse.breath < unit < to
-    prove start <= unit * grid.step + grid.step - 1
-      and (unit + coarse.breath) * grid.step <= start + singer.breath
     units_rest(grid, choir, phrase, singer.part, unit, unit + coarse.breath)
-    prove rests_through(grid.phrase, coarse.part, unit, unit + coarse.breath)
   }
-}
-
-proof fn breath_is_kept(
-  coarse: Singer,
-  singer: Singer,
-  step: Length,
-  starts: [Ticks],
-  from: Int,
-  to: Int,
-) {
-  require step is 1 | 2 | 4, is_scaled(coarse, singer, step)
-  claim breathes_in(singer, starts, from * step + step - 1, to * step)
-    == breathes_in(coarse, moved_back(starts, step), from, to)
 }
 
 proof fn singer_gets_through(grid: Grid, choir: Choir, phrase: Phrase, at: Size, starts: [Ticks]) {
@@ -110,19 +91,8 @@ proof fn singer_gets_through(grid: Grid, choir: Choir, phrase: Phrase, at: Size,
     tick = from * grid.step + grid.step - 1
     prove 0 <= tick < phrase.length - singer.capacity
       and (from + coarse.capacity + 1) * grid.step == tick + singer.capacity + 1
-    prove breathes_in(singer, starts, tick, tick + singer.capacity + 1)
-      or has_relief(phrase, singer, tick, tick + singer.capacity + 1)
-    breath_is_kept(coarse, singer, grid.step, starts, from, from + coarse.capacity + 1)
     relief_is_kept(grid, choir, phrase, at, from, from + coarse.capacity + 1)
   }
-}
-
-proof fn breaths_still_fit(grid: Grid, choir: Choir, phrase: Phrase, at: Size, starts: [Ticks]) {
-  require grid.scales(choir, phrase), at < choir.singers.size
-  require is_in_order(choir.singers[at], starts, phrase.length),
-    keeps_holds(phrase, choir.singers[at], starts)
-  claim is_in_order(grid.choir.singers[at], moved_back(starts, grid.step), grid.phrase.length)
-  claim keeps_holds(grid.phrase, grid.choir.singers[at], moved_back(starts, grid.step))
 }
 
 // A breath that's moved back to the grid is only in a unit if it was under way at its last tick.
@@ -155,7 +125,6 @@ proof fn nearest_keeps_the_rules(grid: Grid, choir: Choir, phrase: Phrase, plan:
       and never_outlasts(grid.phrase, coarse, nearest.breaths[at])
       and keeps_holds(grid.phrase, coarse, nearest.breaths[at])
   } by {
-    breaths_still_fit(grid, choir, phrase, at, plan.breaths[at])
     singer_gets_through(grid, choir, phrase, at, plan.breaths[at])
   }
 
@@ -166,7 +135,6 @@ proof fn nearest_keeps_the_rules(grid: Grid, choir: Choir, phrase: Phrase, plan:
       is_resting(grid.phrase, at, unit)
         or voices(grid.choir, nearest, at, unit, choir.singers.size) >= part.minimum
     } by {
-      unit_rests(grid, choir, phrase, at, unit)
       no_voice_is_lost(grid, choir, phrase, plan, at, unit, choir.singers.size)
     }
   }
