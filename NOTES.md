@@ -1,9 +1,11 @@
 # Notes
 
 ## Open questions
-The ticket on rests and holds leaves this open. It has the answer that the program gives today.
+The ticket on rests and holds leaves these open. Each has the answer that the program gives today.
 
 - **Which comes first, using a short rest or the other preferences?** The short rest. A singer uses one if the rules allow it without an extra breath, even inside a protected window, near the phrase's ends, or along with others of their part.
+- **How often may a choir with holds give up?** About as often as one that's equally tight without them. A hold of several beats can push a part with few spare voices to its limit, and there the search may give up, as it does at any limit. Doing better would take a stronger search.
+- **Does "callers work unchanged" cover a pattern that lists all of `Phrase`'s fields?** No. `Phrase` has two more, so such a pattern needs `..`. Building a phrase, reading its fields and matching on a failure are as they were.
 
 ## Rules that must always hold
 1. No singer is asked to outlast their breath. A rest that's too short for them never refills them.
