@@ -1,11 +1,10 @@
 # Notes
 
 ## Open questions
-The ticket on rests and holds leaves these open. Each has the answer that the program gives today.
+The ticket on absent singers leaves these open. Each has the answer that the program gives today.
 
-- **Which comes first, using a short rest or the other preferences?** The short rest. A singer uses one if the rules allow it without an extra breath, even inside a protected window, near the phrase's ends, or along with others of their part.
-- **How often may a choir with holds give up?** About as often as one that's equally tight without them. A hold of several beats can push a part with few spare voices to its limit, and there the search may give up, as it does at any limit. Doing better would take a stronger search.
-- **Does "callers work unchanged" cover a pattern that lists all of `Phrase`'s fields?** No. `Phrase` has two more, so such a pattern needs `..`. Building a phrase, reading its fields and matching on a failure are as they were.
+- **When a phrase has to change, should as few singers as possible move?** No. The whole phrase is planned afresh, just as if the absent singers had been deleted from the file, so breaths in other parts may move too. The output doesn't say which phrases those are.
+- **Does a gap close from one `row` line to another?** No, each line closes up by itself. With `row: Ann, Bea` and `row: Bea, Cleo`, Cleo may be standing behind Bea, so Bea's absence doesn't put her beside Ann. Nor do a line's two ends meet, if it starts and ends with the same absent singer.
 
 ## Rules that must always hold
 1. No singer is asked to outlast their breath. A rest that's too short for them never refills them.
@@ -14,6 +13,9 @@ The ticket on rests and holds leaves these open. Each has the answer that the pr
 4. A phrase is called impossible only if it has no plan, counting all that its rests allow. A search that stops early says that it gave up.
 5. When planning fails, the director is told which phrase it was.
 6. No breath overlaps a hold on its singer's part.
+7. An absent singer is never given a breath. Rules 1 to 6 hold of the singers who are there, as they stand once the gaps are closed.
+8. A phrase keeps the breaths that it gets with nobody absent, unless those would break one of these rules.
+9. With nobody absent, every answer is the same as if there were no such option, and as quick.
 
 ## Other rules
 - Each phrase starts on full lungs, and is planned by itself. Phrases with no break between them have to be written as one.
@@ -24,16 +26,23 @@ The ticket on rests and holds leaves these open. Each has the answer that the pr
 - A breath may overlap a rest, and is printed whole. It counts against the minimum only outside the rest, but against neighbors in any window that it overlaps.
 - A rest or a hold that names no part is for every part, even one that's listed further down the file.
 - In the library, a position in a `Stretch` that isn't one of the choir's parts applies to nobody.
+- A caller's pattern that lists all of `Phrase`'s fields may need an edit when it gains one.
 - A time that isn't a whole number of quarter beats is refused, and never rounded.
-- If the times of a phrase, its windows, rests and holds, and all the singers are whole beats, or half beats, so are the breaths.
+- If the times of a phrase, its windows, rests and holds, and all the singers, absent or not, are whole beats, or half beats, so are the breaths.
 - Nobody is given a breath that they could simply leave out, counting what rests give them.
 - Where there's a choice, each singer takes as few breaths as the others leave room for. Those use a rest that's too short for the singer, if they can, and by leaving early sooner than by entering late. Otherwise they're kept apart from the rest of the part's, out of windows, and away from the part's entries and endings. Each rest makes an ending and an entry, as the phrase's ends do. This is a preference, and the result may not be the best possible.
+- Using a short rest comes before the other preferences. A singer uses one even inside a protected window, near the phrase's ends, or along with others of their part.
+- A choir with holds may give up as often as one that's equally tight without them.
 - A breath may be at the very start or end of a phrase, or straight after another, if that's what it takes.
 - One singer may breathe more than once in a window. Windows may overlap, and each is protected separately.
 - A part with fewer singers than its minimum makes a phrase impossible, unless it rests for all of it. It isn't a mistake in the file.
 - Names of parts and singers ignore case, have to be unique, and can't have a comma or a colon. Phrases may share a name, so the command numbers them.
+- An absence doesn't lower a part's minimum.
+- A phrase that has no plan with everyone there is planned afresh for those who are, and may then have one. Each of the two searches gets the whole effort, and a failure is always about those who are there.
+- A singer who is twice in a row, with only absent singers between, isn't their own neighbor.
+- Every absent name that isn't a singer's is reported, once. In the library, where singers may share a name, it marks all of them absent.
 - A comment needs a line of its own.
 - Lines end with LF or CR LF. Any other line break between a line's words, such as a lone CR or U+2028, is a mistake, even in a comment.
 - A phrase's name may have colons, but none with a number after it, so `phrase Amen: 16 # was: 8` is refused. A colon right between two digits is always part of the name, so `phrase Psalm 23:4: 16` is accepted, and `phrase Psalm 23:4` is refused. A line with no length of its own can still take one from a remark: `phrase Amen 16 # was: 8` is a phrase of 8 beats, as its heading shows.
 - A mistake in the file is reported with its line, and no plans are printed. A file with no phrases is a mistake.
-- The same file and effort always give the same answer, on any machine.
+- The same file, absent singers and effort always give the same answer, on any machine.
