@@ -1,7 +1,7 @@
 // States what the lines of a director's file say, for the claims about reading one. Nothing here
 // runs.
 import ./entry { Entry, Name, PartEntry, PhraseEntry, SingerEntry, StretchEntry }
-import ./music { Neighbors, Part, Phrase, Singer, Stretch, Window }
+import ./music { Neighbors, Part, Phrase, Row, Singer, Stretch, Window }
 import ./piece { Piece }
 
 // The piece has all that the lines list, in their order, and nothing else.
@@ -28,6 +28,10 @@ pub spec fn singers_in(lines: [Entry]) -> [SingerEntry] {
 
 pub spec fn phrases_in(lines: [Entry]) -> [PhraseEntry] {
   lines.flat_map(line => if line is :phrase(phrase) { [phrase] } else { [] })
+}
+
+pub spec fn rows_in(lines: [Entry]) -> [List<Name>] {
+  lines.flat_map(line => if line is :row(row) { [row] } else { [] })
 }
 
 // Each name in a row, with the one after it.
@@ -101,6 +105,17 @@ pub spec fn has_neighbors(lines: [Entry], neighbors: [Neighbors]) -> Bool {
   listed = pairs_in(lines)
   neighbors.size == listed.size
     and every at, pair in neighbors { is_pair(singers_in(lines), pair, listed[at]) }
+}
+
+pub spec fn is_row(singers: [SingerEntry], row: [Size], names: [Name]) -> Bool {
+  row.size == names.size and every at, singer in row {
+    singer < singers.size and singers[singer].name.key == names[at].key
+  }
+}
+
+pub spec fn has_rows(lines: [Entry], rows: [Row]) -> Bool {
+  listed = rows_in(lines)
+  rows.size == listed.size and every at, row in rows { is_row(singers_in(lines), row, listed[at]) }
 }
 
 pub spec fn has_phrases(lines: [Entry], phrases: [Phrase]) -> Bool {

@@ -14,6 +14,9 @@ pub data Singer {
 // Two singers who stand beside each other, as positions in the choir's singers.
 pub data Neighbors { left: Size, right: Size } where left != right
 
+// Singers in the order that they stand, as positions in the choir's singers.
+pub type Row = List<Size>
+
 pub data Choir { parts: List<Part>, singers: List<Singer>, neighbors: List<Neighbors> }
   where every singer in singers { singer.part < parts.size },
     every pair in neighbors { pair.left < singers.size and pair.right < singers.size }

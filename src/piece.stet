@@ -2,10 +2,10 @@
 import ./beats
 import ./entry { Entry, Name, PartEntry, Problem, SingerEntry, StretchEntry, expected }
 import ./meaning {
-  entries_of, has_holds, has_neighbors, has_parts, has_phrases, has_rests, has_singers, is_pair,
-  pairs_of, parts_in, singers_in,
+  entries_of, has_holds, has_neighbors, has_parts, has_phrases, has_rests, has_rows, has_singers,
+  is_pair, pairs_of, parts_in, singers_in,
 }
-import ./music { Choir, Neighbors, Part, Phrase, Singer, Stretch, Window }
+import ./music { Choir, Neighbors, Part, Phrase, Row, Singer, Stretch, Window }
 
 pub data Piece { choir: Choir, phrases: List<Phrase> }
 
@@ -19,6 +19,7 @@ data Reader {
   parts: List<Part> = [],
   singers: List<Singer> = [],
   neighbors: List<Neighbors> = [],
+  rows: List<Row> = [],
   phrases: List<Phrase> = [],
   part_names: Names = Names { kind: "part" },
   singer_names: Names = Names { kind: "singer" },
@@ -29,6 +30,7 @@ spec fn Reader.has_read(self, lines: [Entry]) -> Bool {
   has_parts(lines, @parts)
     and has_singers(lines, @singers)
     and has_neighbors(lines, @neighbors)
+    and has_rows(lines, @rows)
     and has_phrases(lines, @phrases)
     and has_rests(lines, @phrases)
     and has_holds(lines, @phrases)
@@ -36,12 +38,16 @@ spec fn Reader.has_read(self, lines: [Entry]) -> Bool {
     and @singer_names.lists(singers_in(lines).map(singer => singer.name))
 }
 
-pub fn parse(text: Str) -> Piece fails BadLine {
+pub fn parse(text: Str) -> Piece fails BadLine { parse_with_rows(text).0 }
+
+// A choir's pairs of neighbors don't show where one row ends and the next begins.
+pub fn parse_with_rows(text: Str) -> (Piece, List<Row>) fails BadLine {
   claim if succeeds {
     every line in text.lines() { entry.parse(line) succeeds }
   }
 
-  claim if succeeds { meaning.says(entries_of(text.lines()), result) }
+  claim if succeeds { meaning.says(entries_of(text.lines()), result.0) }
+  claim if succeeds { has_rows(entries_of(text.lines()), result.1) }
 
   var reader = Reader {}
   lines = text.lines()
@@ -52,8 +58,8 @@ pub fn parse(text: Str) -> Piece fails BadLine {
     reader.add(entry.parse(line)) catch e { fail BadLine { number: index + 1, problem: e.message } }
   }
 
-  Reader { parts, singers, neighbors, phrases, .. } = take reader
-  Piece { choir: Choir { parts, singers, neighbors }, phrases }
+  Reader { parts, singers, neighbors, rows, phrases, .. } = take reader
+  (Piece { choir: Choir { parts, singers, neighbors }, phrases }, rows)
 }
 
 fn Reader.add(edit self, line: Entry) {
@@ -118,6 +124,8 @@ fn Reader.add_row(edit self, names: [Name]) {
 
     @neighbors.push(Neighbors { left, right })
   }
+
+  @rows.push(row)
 }
 
 fn Reader.add_window(edit self, window: Window) {

@@ -44,6 +44,12 @@ test "a piece reads back, however it was laid out" (seed: u64) {
   expect parse(director.write(music, edit rng)) == music
 }
 
+test "each row is kept apart from the others, even one that starts where the last ended" {
+  (music, rows) = parse_with_rows("{sample}\nrow: Cal, Ann Lee\nrow: Zoë")
+  expect rows == [[0, 1, 2], [2, 0], [1]]
+  expect music.choir.neighbors.map(pair => (pair.left, pair.right)) == [(0, 1), (1, 2), (2, 0)]
+}
+
 test "a file from Windows reads the same" {
   expect parse("\u{feff}" + sample.replace("\n", "\r\n")) == parse(sample)
 }
