@@ -1,0 +1,58 @@
+import ./piece
+
+const singers = """
+  part alto: at least 1
+  singer Ann Lee: alto, lasts 8, breathes 1
+  singer Bea: alto, lasts 8, breathes 1
+  singer Cleo: alto, lasts 8, breathes 1
+  singer Dot: alto, lasts 8, breathes 1
+  singer Zoë: alto, lasts 8, breathes 1
+
+  """
+
+fn read_lineup(rows: Str, absent: [Text]) -> Lineup {
+  (music, standing) = piece.parse_with_rows(singers + rows)
+  Lineup(music.choir, standing, absent)
+}
+
+fn pairs(lineup: Lineup) -> Text {
+  names = lineup.present.singers.map(singer => singer.name)
+  lineup.present.neighbors.map(pair => "{names[pair.left]}-{names[pair.right]}").join(", ")
+}
+
+test "a name matches as it does in the file, however often it's given" {
+  lineup = read_lineup("", ["ZOE\u{308}", " ann lee ", "Zoë"])
+  expect lineup.present.singers.map(singer => singer.name) == ["Bea", "Cleo", "Dot"]
+  expect List.filled_by(5, at => lineup.is_absent(at)) == [true, false, false, false, true]
+}
+
+test "each name that isn't a singer's is reported once" {
+  expect read_lineup("", ["Zoe", "Bea", "alto", "ZOE", "Ann", ""]) fails UnknownSingers {
+    names: ["Zoe", "alto", "Ann", ""],
+  }
+}
+
+test "a row closes up over any number of absent singers" {
+  row = "row: Dot, Bea, Zoë, Cleo, Ann Lee"
+  expect pairs(read_lineup(row, [])) == "Dot-Bea, Bea-Zoë, Zoë-Cleo, Cleo-Ann Lee"
+  expect pairs(read_lineup(row, ["Bea"])) == "Dot-Zoë, Zoë-Cleo, Cleo-Ann Lee"
+  expect pairs(read_lineup(row, ["Bea", "Zoë", "Cleo"])) == "Dot-Ann Lee"
+  expect pairs(read_lineup(row, ["Dot", "Ann Lee"])) == "Bea-Zoë, Zoë-Cleo"
+  expect pairs(read_lineup(row, ["Dot", "Bea", "Zoë", "Cleo", "Ann Lee"])) == ""
+}
+
+test "a gap closes in each of the singer's rows, and never from one row to another" {
+  expect pairs(read_lineup("row: Cleo, Bea\nrow: Bea, Dot", ["Bea"])) == ""
+  expect pairs(read_lineup("row: Cleo, Bea, Dot\nrow: Ann Lee, Bea, Zoë", ["Bea"]))
+    == "Cleo-Dot, Ann Lee-Zoë"
+}
+
+test "a row that comes back to a singer doesn't put them beside themself" {
+  expect pairs(read_lineup("row: Cleo, Bea, Cleo, Dot", ["Bea"])) == "Cleo-Dot"
+  expect pairs(read_lineup("row: Bea, Cleo, Dot, Zoë, Bea", ["Bea"])) == "Cleo-Dot, Dot-Zoë"
+}
+
+test "neighbors whom a caller's rows leave out are still neighbors" {
+  choir = piece.parse("{singers}row: Cleo, Bea, Dot\nrow: Zoë, Ann Lee").choir
+  expect pairs(Lineup(choir, [[2, 1, 3]], ["Bea"])) == "Cleo-Dot, Zoë-Ann Lee"
+}
