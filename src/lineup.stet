@@ -1,12 +1,14 @@
 // Works out who sings on a night when some of the choir are absent, and who stands beside whom.
 import unicode
-import ./music { Choir, Neighbors, Row }
+import ./music { Choir, Neighbors, Plan, Row }
 
 pub type Lineup {
   pub readonly choir: Choir,    // Everyone, absent or not.
   pub readonly present: Choir,  // Those who are there, as they stand once the gaps are closed.
-  // For each of the choir's singers, their position in `present`.
+
+  // For each of the choir's singers, their position among those present, and the other way round.
   pub readonly places: List<Size?>,
+  pub readonly positions: List<Size>,
 }
 
 pub data UnknownSingers { names: List<Text> }
@@ -25,28 +27,46 @@ pub fn Lineup.new(choir: Choir, rows: [Row], absent: [Text]) -> Lineup fails Unk
   }
 
   if absent.is_empty() {
-    return Lineup { choir, present: choir, places: List.filled_by(choir.singers.size, at => at) }
+    everyone = List.filled_by(choir.singers.size, at => Size(at))
+    return Lineup { choir, present: choir, places: everyone.map(at => at), positions: everyone }
   }
 
   is_absent = find_named(choir, absent)
-  var singers = List<music.Singer>(), places = List<Size?>()
-  for at, singer in choir.singers {
+  var places = List<Size?>(), positions = List<Size>()
+  for at in 0..choir.singers.size {
     if is_absent[at] {
       places.push(none)
     } else {
-      places.push(singers.size)
-      singers.push(singer)
+      places.push(positions.size)
+      positions.push(at)
     }
   }
 
+  singers = positions.map(at => choir.singers[at])
   present = Choir { parts: choir.parts, singers, neighbors: close_gaps(choir, rows, places) }
-  Lineup { choir, present, places }
+  Lineup { choir, present, places, positions }
 }
 
 pub fn Lineup.is_absent(self, singer: Size) -> Bool {
   require singer < @choir.singers.size
 
   @places[singer] is none
+}
+
+pub fn Lineup.is_complete(self) -> Bool { @present.singers.size == @choir.singers.size }
+
+// Leaves the absent singers out of a plan for the whole choir.
+pub fn Lineup.for_present(self, plan: Plan) -> Plan {
+  require plan.breaths.size == @choir.singers.size
+
+  Plan { breaths: @positions.map(at => plan.breaths[at]) }
+}
+
+// Puts the absent singers back in a plan for those present, with no breaths.
+pub fn Lineup.for_everyone(self, plan: Plan) -> Plan {
+  require plan.breaths.size == @present.singers.size
+
+  Plan { breaths: @places.map(place => if place is some(at) { plan.breaths[at] } else { [] }) }
 }
 
 // Returns whether each of the choir's singers has one of the names.

@@ -1,7 +1,7 @@
 // Small choirs for generated tests, and a slow model of SPEC.md that calls none of the library.
 import random
 import ./beats { Ticks }
-import ./music { Choir, Neighbors, Part, Phrase, Plan, Singer, Stretch, Window }
+import ./music { Choir, Neighbors, Part, Phrase, Plan, Row, Singer, Stretch, Window }
 
 // Makes a choir and a phrase that are small enough for the model to try every plan.
 pub fn small_case(edit rng: random.Rng, is_marked: Bool = false) -> (Choir, Phrase) {
@@ -36,6 +36,44 @@ pub fn small_case(edit rng: random.Rng, is_marked: Bool = false) -> (Choir, Phra
   choir = Choir { parts, singers, neighbors }
   phrase = Phrase { name: "Amen", length, windows }
   (choir, if is_marked { marked(choir, phrase, edit rng) } else { phrase })
+}
+
+// Stands the singers in a few rows, in place of the choir's neighbors. Rows may cross, and one may
+// come back to a singer.
+pub fn in_rows(choir: Choir, edit rng: random.Rng) -> (Choir, List<Row>) {
+  size = choir.singers.size
+  rows = List.filled_by(rng.between(1, 3), _ => {
+    var row: Row = [rng.below(size)]
+    for at in 0..rng.below(5) { row.push((row[at] + rng.between(1, size - 1)) % size) }
+    row
+  })
+
+  (without(choir, rows, []), rows)
+}
+
+// The choir that's left once the singers with these names are deleted from it, and from their rows.
+pub fn without(choir: Choir, rows: [Row], absent: [Text]) -> Choir {
+  singers = choir.singers.filter(singer => not absent.has(singer.name))
+  var neighbors = List<Neighbors>()
+  for row in rows {
+    var closed = row.filter_map(at => singers.find(choir.singers[at]))
+    closed.dedup()
+    for at in 1..closed.size {
+      neighbors.push(Neighbors { left: closed[at - 1], right: closed[at] })
+    }
+  }
+
+  Choir { parts: choir.parts, singers, neighbors }
+}
+
+// The breaths of all but the singers with these names.
+pub fn others(choir: Choir, plan: Plan, absent: [Text]) -> Plan {
+  var breaths = List<List<Ticks>>()
+  for at, singer in choir.singers {
+    if not absent.has(singer.name) { breaths.push(plan.breaths[at]) }
+  }
+
+  Plan { breaths }
 }
 
 // Adds a few rests and holds.

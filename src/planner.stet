@@ -3,6 +3,7 @@ import ./budget { Budget, OutOfSteps }
 import ./check
 import ./exhaustive
 import ./grid { Grid }
+import ./lineup { Lineup }
 import ./music { Choir, Phrase, Plan }
 import ./negotiation
 import ./obstacles { Obstacle }
@@ -46,6 +47,21 @@ pub fn plan(choir: Choir, phrase: Phrase, steps: Size = default_steps) -> Plan f
 
   if not check.is_valid(choir, phrase, proposed) { panic("a search proposed a wrong plan") }
   proposed
+}
+
+// Plans a phrase for those who are there, and gives the absent no breaths. The others keep the
+// breaths that they'd have with nobody absent, if those still keep the rules.
+pub fn plan_for(lineup: Lineup, phrase: Phrase, steps: Size = default_steps) -> Plan fails NoPlan {
+  if lineup.is_complete() { return plan(lineup.choir, phrase, steps) }
+  kept = keep_breaths(lineup, phrase, steps)
+  lineup.for_everyone(kept else plan(lineup.present, phrase, steps))
+}
+
+fn keep_breaths(lineup: Lineup, phrase: Phrase, steps: Size) -> Plan? {
+  // An absent singer may be the very one who left the whole choir without a plan.
+  usual = plan(lineup.choir, phrase, steps) catch NoPlan(_) { return none }
+  kept = lineup.for_present(usual)
+  if check.is_valid(lineup.present, phrase, kept) { kept } else { none }
 }
 
 fn propose(choir: Choir, phrase: Phrase, steps: Size) -> Plan {

@@ -231,3 +231,92 @@ test "a passage that's impossible is still shown to be when easy ones come befor
     ..,
   }
 }
+
+// Bea is absent, from between Ann and Cleo.
+fn trio(minimum: Size, bea_lasts: Ticks, others_last: Ticks = 32) -> Lineup {
+  choir = Choir {
+    parts: [Part { name: "alto", minimum }],
+    singers: ["Ann", "Bea", "Cleo"].map(name => {
+      Singer {
+        name,
+        part: 0,
+        capacity: if name == "Bea" { bea_lasts } else { others_last },
+        breath: 4,
+      }
+    }),
+    neighbors: [Neighbors { left: 0, right: 1 }, Neighbors { left: 1, right: 2 }],
+  }
+
+  Lineup(choir, [[0, 1, 2]], ["Bea"])
+}
+
+test "the others keep their breaths, though they'd get different ones if planned afresh" {
+  lineup = trio(1, 28)
+  phrase = Phrase { name: "Amen", length: 48 }
+  [ann, _, cleo] = plan(lineup.choir, phrase).breaths else panic("there are three singers")
+  expect plan(lineup.present, phrase).breaths != [ann, cleo]
+  expect plan_for(lineup, phrase).breaths == [ann, [], cleo]
+}
+
+test "breaths aren't kept if they would leave a part short" {
+  lineup = trio(1, 64)
+  phrase = Phrase { name: "Amen", length: 64, holds: [Stretch { start: 0, end: 32 }] }
+  expect plan(lineup.choir, phrase).breaths == [[32], [], [32]]
+  expect plan_for(lineup, phrase) fails NoPlan { phrase: "Amen", cause: :impossible(_) }
+}
+
+test "two who close a gap don't breathe in the same window" {
+  lineup = trio(0, 64)
+  phrase = Phrase { name: "Amen", length: 48, windows: [Window { start: 12, end: 48 }] }
+  expect plan(lineup.choir, phrase).breaths.map(starts => starts.size) == [1, 0, 1]
+  expect plan_for(lineup, phrase) fails NoPlan {
+    cause: :impossible(:window_too_long(["Ann", "Cleo"], _)),
+    ..,
+  }
+}
+
+test "a phrase has a plan once the singer who was in the way is absent" {
+  lineup = trio(1, 8)
+  phrase = Phrase { name: "Chord", length: 24, holds: [Stretch { start: 0, end: 24 }] }
+  expect plan(lineup.choir, phrase) fails NoPlan { cause: :impossible(_), .. }
+  expect plan_for(lineup, phrase).breaths == [[], [], []]
+}
+
+test "a phrase has a plan once the singer who made the search give up is absent" {
+  lineup = trio(1, 32, others_last: 4_000_000)
+  phrase = Phrase { name: "Drone", length: 4_000_000 }
+  expect plan(lineup.choir, phrase, steps: 100_000) fails NoPlan { cause: :gave_up, .. }
+  expect plan_for(lineup, phrase, steps: 100_000).breaths == [[], [], []]
+}
+
+fn answer(choir: Choir, phrase: Phrase) -> Plan? {
+  plan(choir, phrase) catch _ { return none }
+}
+
+test "breaths are kept if the model accepts them, and else are as if the absent were deleted" (
+  seed: u64,
+) {
+  var rng = random.new(seed)
+  is_marked = each(false, true)
+  for _ in 0..10 {
+    (seated, phrase) = model.small_case(edit rng, is_marked)
+    (choir, rows) = model.in_rows(seated, edit rng)
+    absent = List.filled_by(rng.below(3), _ => choir.singers[rng.below(choir.singers.size)].name)
+    present = model.without(choir, rows, absent)
+    lineup = Lineup(choir, rows, absent)
+    planned = plan_for(lineup, phrase) catch e {
+      expect not model.has_plan(present, phrase) and e.text() == failure(present, phrase)
+      continue
+    }
+
+    sung = model.others(choir, planned, absent)
+    expect model.accepts(present, phrase, sung)
+    for at, singer in choir.singers {
+      expect not absent.has(singer.name) or planned.breaths[at].is_empty()
+    }
+
+    kept = answer(choir, phrase).map(usual => model.others(choir, usual, absent))
+    can_keep = kept is some(breaths) and model.accepts(present, phrase, breaths)
+    expect sung == if can_keep { kept } else { answer(present, phrase) }
+  }
+}
