@@ -1,4 +1,4 @@
-// breaths [--effort N] FILE
+// breaths [--effort N] [--absent NAME]... FILE
 //
 // Reads a director's file, and prints each singer's breaths, phrase by phrase.
 import cli
@@ -7,11 +7,12 @@ import io
 import printf
 import system
 import ./beats
-import ./music { Choir, Phrase }
-import ./piece { Piece }
+import ./lineup { Lineup }
+import ./music { Phrase }
+import ./piece
 import ./planner
 import ./report
-import ./rules { is_impossible, keeps_the_rules }
+import ./rules { is_impossible, suits }
 
 const steps_per_effort = 1_000_000
 
@@ -23,9 +24,12 @@ data Options {
   file: cli.FileOrDash,  // the director's file, or - for standard input
   // millions of steps to spend on a phrase
   effort: Effort = planner.default_steps / steps_per_effort,
+  absent: List<Text> = [],  // a singer who is away tonight
 }
 
-Options is cli.Cli { file as "FILE", effort as "--effort N" }
+Options is cli.Cli {
+  file as "FILE", effort as "--effort N", absent as "--absent NAME"
+}
 
 table Outcome | exit_code: u8 {
   planned     | 0
@@ -34,33 +38,33 @@ table Outcome | exit_code: u8 {
   gave_up     | 3
 }
 
-fn read_piece(file: cli.FileOrDash) -> Piece {
-  reader = io.reader_or_stdin(file.path())
+fn read_concert(options: Options) -> (Lineup, List<Phrase>) {
+  reader = io.reader_or_stdin(options.file.path())
   text = reader.read_all().into_text() else fail error.other("the file isn't UTF-8")
-  music = piece.parse(text)
+  (music, rows) = piece.parse_with_rows(text)
   if music.phrases.is_empty() { fail error.other("the file has no phrases") }
-  music
+  (Lineup(music.choir, rows, options.absent), music.phrases)
 }
 
 // A phrase with no plan doesn't stop the others, so that one run shows all that needs changing.
-fn print_plans(music: Piece, effort: Effort) -> Outcome {
-  // Each phrase is printed once, in order, under its own number, and for the file's choir.
-  claim before print_phrase(index, choir, phrase, _) {
-    index == print_phrase.calls.size and music.phrases.get(index) == phrase and choir == music.choir
+fn print_plans(tonight: Lineup, phrases: [Phrase], effort: Effort) -> Outcome {
+  // Each phrase is printed once, in order, under its own number, and for the same singers.
+  claim before print_phrase(index, singers, phrase, _) {
+    index == print_phrase.calls.size and phrases.get(index) == phrase and singers == tonight
   }
 
-  claim print_phrase.calls.size == music.phrases.size
+  claim print_phrase.calls.size == phrases.size
   claim result is not :bad_input
   claim (result is :planned) == every print_phrase(_, _, _, _) returned each { each is :planned }
   claim (result is :impossible) == (print_phrase returned :impossible)
   claim if result is :impossible {
-    any phrase in music.phrases { is_impossible(music.choir, phrase) }
+    any phrase in phrases { is_impossible(tonight.present, phrase) }
   }
 
   var outcome = Outcome.planned
-  for index, phrase in music.phrases {
+  for index, phrase in phrases {
     if index > 0 { Console.print("") }
-    printed = print_phrase(index, music.choir, phrase, effort)
+    printed = print_phrase(index, tonight, phrase, effort)
     if outcome is :planned or printed is :impossible { outcome = printed }
   }
 
@@ -75,26 +79,26 @@ fn heading(index: Int, phrase: Phrase) -> Text {
   "{title(index, phrase)} ({beats.format(phrase.length)} beats)"
 }
 
-fn print_phrase(index: Int, choir: Choir, phrase: Phrase, effort: Effort) -> Outcome {
-  claim if result is :impossible { is_impossible(choir, phrase) }
+fn print_phrase(index: Int, tonight: Lineup, phrase: Phrase, effort: Effort) -> Outcome {
+  claim if result is :impossible { is_impossible(tonight.present, phrase) }
   claim if result is :planned {
-    any planner.plan(_, _, _) returned plan {
-      keeps_the_rules(choir, phrase, plan)
+    any planner.plan_for(_, _, _) returned plan {
+      suits(tonight, phrase, plan)
         and io.printed()
-          == "{heading(index, phrase)}\n" + as_lines(report.breaths(choir, phrase, plan))
+          == "{heading(index, phrase)}\n" + as_lines(report.breaths(tonight, phrase, plan))
     }
   } else {
     io.printed() == "{heading(index, phrase)}\n  no plan\n"
   }
 
   Console.print(heading(index, phrase))
-  plan = planner.plan(choir, phrase, effort * steps_per_effort) catch failure {
+  plan = planner.plan_for(tonight, phrase, effort * steps_per_effort) catch failure {
     Console.print("  no plan")
     complain("{title(index, phrase)}: {failure.cause}")
     return if failure.cause is :impossible(_) { :impossible } else { :gave_up }
   }
 
-  print_lines(report.breaths(choir, phrase, plan))
+  print_lines(report.breaths(tonight, phrase, plan))
   :planned
 }
 
@@ -110,31 +114,45 @@ fn complain(message: Str) { Log.line("breaths: {system.unquoted_line(message)}")
 
 fn run(options: Options) -> Outcome {
   // The piece that's planned is the one that was read, and a mistake in it prints nothing.
-  claim before print_plans(music, _) { last piece.parse(_) returned read and read == music }
-  claim before piece.parse(text) {
+  claim before print_plans(tonight, phrases, _) {
+    (last piece.parse_with_rows(_) returned read and read.0.phrases == phrases)
+      and last Lineup.new(_, _, _) returned made
+      and made == tonight
+  }
+
+  claim before Lineup.new(choir, rows, absent) {
+    absent == options.absent
+      and last piece.parse_with_rows(_) returned read
+      and read.0.choir == choir
+      and read.1 == rows
+  }
+
+  claim before piece.parse_with_rows(text) {
     last io.Reader.read_all(_) returned contents and contents == text.bytes
   }
 
   claim if result is :bad_input {
     Console.print never called
   } else {
-    last print_plans(_, _) returned outcome and outcome == result
+    last print_plans(_, _, _) returned outcome and outcome == result
   }
 
-  music = read_piece(options.file) catch e {
+  (tonight, phrases) = read_concert(options) catch e {
     complain("{e}")
     return :bad_input
   }
 
-  print_plans(music, options.effort)
+  print_plans(tonight, phrases, options.effort)
 }
 
 fn main() -> u8 {
   claim never uses Stdout except [print_plans, cli.read, cli.report]
   claim if result == 0 { cli.report called or print_plans returned :planned }
   claim if result == 1 {
-    any piece.parse(_) returned music {
-      any phrase in music.phrases { is_impossible(music.choir, phrase) }
+    any piece.parse_with_rows(_) returned read {
+      any Lineup.new(_, _, _) returned tonight {
+        any phrase in read.0.phrases { is_impossible(tonight.present, phrase) }
+      }
     }
   }
 

@@ -322,3 +322,197 @@ test "a rest for every part covers one that's listed later, and is too small" wi
     "phrase Tacet: 4\nrest: 0 to 4\npart bass: at least 2\nsinger Gus: bass, lasts 1, breathes 8"
   expect_run(input, 0, "Phrase 1, Tacet (4 beats)\n  Gus  bass  rests\n")
 }
+
+const four_altos = """
+  part alto: at least 2
+  singer Ann: alto, lasts 8, breathes 1
+  singer Bea: alto, lasts 10, breathes 1
+  singer Cleo: alto, lasts 9, breathes 1
+  singer Dot: alto, lasts 12, breathes 1
+  row: Ann, Bea, Cleo, Dot
+
+  """
+
+const three_altos = """
+  part alto: at least 1
+  singer Ann: alto, lasts 8, breathes 1
+  singer Bea: alto, lasts 10, breathes 1
+  singer Cleo: alto, lasts 9, breathes 1
+  row: Ann, Bea, Cleo
+
+  """
+
+const altos_and_basses = """
+  part alto: at least 2
+  part bass: at least 1
+  singer Ann: alto, lasts 8, breathes 1
+  singer Bea: alto, lasts 10, breathes 1
+  singer Cleo: alto, lasts 9, breathes 1
+  singer Dot: alto, lasts 12, breathes 1
+  singer Gus: bass, lasts 10, breathes 1
+  singer Hal: bass, lasts 12, breathes 1.5
+  singer Ivor: bass, lasts 11, breathes 1
+  row: Ann, Bea, Cleo, Dot
+  row: Gus, Hal, Ivor
+
+  """
+
+fn expect_absent(names: Str, input: Str, exit_code: u8, stdout: Str, stderr: Str = "") {
+  with_tool(() => {
+    options = names.split(',').map(name => "--absent '{name}'").join(" ")
+    expect run_command("{options} -", input: input) == CommandResult { exit_code, stdout, stderr }
+  })
+}
+
+test "an absent singer keeps their place, and the others keep their breaths" with scenarios {
+  input = "{four_altos}phrase Amen: 16"
+  output = """
+    Phrase 1, Amen (16 beats)
+      Ann   alto  8 to 9
+      Bea   alto  absent
+      Cleo  alto  9 to 10
+      Dot   alto  7 to 8
+
+    """
+
+  expect_absent("Bea", input, 0, output)
+}
+
+test "the singer at the end of a row may be absent" with scenarios {
+  input = "{three_altos}phrase Amen: 16\nprotect: 6 to 10"
+  output = """
+    Phrase 1, Amen (16 beats)
+      Ann   alto  8 to 9
+      Bea   alto  10 to 11
+      Cleo  alto  absent
+
+    """
+
+  expect_absent("Cleo", input, 0, output)
+}
+
+test "several may be absent, and be named twice or in any case" with scenarios {
+  input = "{altos_and_basses}phrase Kyrie: 24\nprotect: 18 to 24\nphrase Amen: 11\nprotect: 8 to 11"
+  output = """
+    Phrase 1, Kyrie (24 beats)
+      Ann   alto  8 to 9, 16 to 17
+      Bea   alto  10 to 11, 15 to 16
+      Cleo  alto  absent
+      Dot   alto  12 to 13
+      Gus   bass  absent
+      Hal   bass  12 to 13.5
+      Ivor  bass  11 to 12, 16 to 17
+
+    Phrase 2, Amen (11 beats)
+      Ann   alto  6 to 7
+      Bea   alto  5 to 6
+      Cleo  alto  absent
+      Dot   alto  no breath
+      Gus   bass  absent
+      Hal   bass  no breath
+      Ivor  bass  no breath
+
+    """
+
+  expect_absent("cleo,GUS,Cleo", input, 0, output)
+}
+
+test "an absent singer is shown as absent even where their part rests" with scenarios {
+  input = "{altos_and_basses}phrase Fugue: 16\nrest bass: 0 to 4\nhold: 13 to 16\nphrase Duo: 8\nrest bass: 0 to 8"
+  output = """
+    Phrase 1, Fugue (16 beats)
+      Ann   alto  8 to 9
+      Bea   alto  10 to 11
+      Cleo  alto  9 to 10
+      Dot   alto  7 to 8
+      Gus   bass  10 to 11
+      Hal   bass  absent
+      Ivor  bass  9 to 10
+
+    Phrase 2, Duo (8 beats)
+      Ann   alto  no breath
+      Bea   alto  no breath
+      Cleo  alto  no breath
+      Dot   alto  no breath
+      Gus   bass  rests
+      Hal   bass  absent
+      Ivor  bass  rests
+
+    """
+
+  expect_absent("Hal", input, 0, output)
+}
+
+test "a phrase that's impossible without the absent singer is named, and the rest are kept"
+    with scenarios {
+  input = "{three_altos}phrase Chord: 9\nhold: 0.5 to 9\nphrase Amen: 12"
+  output = """
+    Phrase 1, Chord (9 beats)
+      no plan
+
+    Phrase 2, Amen (12 beats)
+      Ann   alto  7 to 8
+      Bea   alto  absent
+      Cleo  alto  5 to 6
+
+    """
+
+  expect_absent(
+    "Bea",
+    input,
+    1,
+    output,
+    "breaths: Phrase 1, Chord: impossible: there is no way to fit in the breaths of Ann\n",
+  )
+}
+
+test "an absent name that isn't a singer's is a mistake" with scenarios {
+  (names, unknown) =
+    each(("Bea,Zoe", `"Zoe"`), ("Bea,alto", `"alto"`), ("Zoe,Al,zoe", `"Zoe" or "Al"`))
+  expect_absent(
+    names,
+    "{four_altos}phrase Amen: 16",
+    2,
+    "",
+    "breaths: there is no singer named {unknown}\n",
+  )
+}
+
+test "an absent name can't send control characters to the terminal" with scenarios {
+  with_tool(() => {
+    printed = run_command("--absent Zoe\u{1b} in")
+    expect printed.exit_code == 2
+      and printed.stderr.contains("Zoe")
+      and not printed.stderr.has(0x1b)
+  })
+}
+
+test "a search for those who are there may give up too" with scenarios {
+  with_tool(() => {
+    expect run_command("--absent Bea --effort 1 -", input: "{three_altos}phrase Drone: 1000000000")
+      == CommandResult {
+        exit_code: 3,
+        stdout: "Phrase 1, Drone (1000000000 beats)\n  no plan\n",
+        stderr: "breaths: Phrase 1, Drone: the search gave up, so there may still be a plan\n",
+      }
+  })
+}
+
+test "only the phrase where two who close a gap would clash is planned afresh" with scenarios {
+  // With Bea there, Cleo's breath in the Kyrie is 9 to 10, in the same window as Ann's.
+  input = "{three_altos}phrase Kyrie: 14\nprotect: 5 to 10\nphrase Amen: 12"
+  output = """
+    Phrase 1, Kyrie (14 beats)
+      Ann   alto  8 to 9
+      Bea   alto  absent
+      Cleo  alto  4 to 5
+
+    Phrase 2, Amen (12 beats)
+      Ann   alto  7 to 8
+      Bea   alto  absent
+      Cleo  alto  5 to 6
+
+    """
+
+  expect_absent("Bea", input, 0, output)
+}

@@ -1,40 +1,49 @@
 // Writes a plan for people to read.
 import unicode
 import ./beats { Ticks }
+import ./lineup { Lineup }
 import ./marks { Marks }
 import ./music { Choir, Phrase, Plan, Singer }
 import ./rules { rests_through }
 
 // Returns a table with a line for each singer.
-pub fn breaths(choir: Choir, phrase: Phrase, plan: Plan) -> Text {
+pub fn breaths(lineup: Lineup, phrase: Phrase, plan: Plan) -> Text {
   // Each singer has a row, with their own breaths.
   claim last unicode.format_table(rows, _) returned laid_out
     and result == laid_out
-    and rows.size == choir.singers.size
-    and every at, singer in choir.singers {
+    and rows.size == lineup.choir.singers.size
+    and every at, singer in lineup.choir.singers {
       rows[at] == [
         "  {singer.name}",
-        choir.parts[singer.part].name,
-        describe(singer, plan.breaths[at], rests_through(phrase, singer.part, 0, phrase.length)),
+        lineup.choir.parts[singer.part].name,
+        describe(
+          singer,
+          plan.breaths[at],
+          lineup.is_absent(at),
+          rests_through(phrase, singer.part, 0, phrase.length),
+        ),
       ]
     }
 
+  choir = lineup.choir
   is_silent = List.filled_by(choir.parts.size, part => Marks.new(phrase, part).rests_throughout())
   var rows = List<List<Text>>()
   for at, singer in choir.singers {
     rows.push([
       "  {singer.name}",
       choir.parts[singer.part].name,
-      describe(singer, plan.breaths[at], is_silent[singer.part]),
+      describe(singer, plan.breaths[at], lineup.is_absent(at), is_silent[singer.part]),
     ])
   }
 
   unicode.format_table(rows, [])
 }
 
-fn describe(singer: Singer, starts: [Ticks], rests_throughout: Bool) -> Text {
+fn describe(singer: Singer, starts: [Ticks], is_absent: Bool, rests_throughout: Bool) -> Text {
   claim result
-    == if starts.is_empty() {
+    == if is_absent {
+      "absent"
+    } else if starts.is_empty() {
       if rests_throughout { "rests" } else { "no breath" }
     } else {
       starts
@@ -42,6 +51,7 @@ fn describe(singer: Singer, starts: [Ticks], rests_throughout: Bool) -> Text {
         .join(", ")
     }
 
+  if is_absent { return "absent" }
   if starts.is_empty() {
     return if rests_throughout { "rests" } else { "no breath" }
   }
@@ -56,6 +66,9 @@ test "each singer's breaths are listed in beats" {
     neighbors: [],
   }
 
-  expect breaths(choir, Phrase { name: "Amen", length: 40 }, Plan { breaths: [[8, 33], []] })
-    == "  Ann Lee  alto  2 to 2.75, 8.25 to 9\n  Bea      alto  no breath\n"
+  expect breaths(
+    Lineup(choir, [], []),
+    Phrase { name: "Amen", length: 40 },
+    Plan { breaths: [[8, 33], []] },
+  ) == "  Ann Lee  alto  2 to 2.75, 8.25 to 9\n  Bea      alto  no breath\n"
 }

@@ -1,5 +1,6 @@
 // States the rules that a plan has to keep, for the claims in other modules. Nothing here runs.
 import ./beats { Ticks }
+import ./lineup { Lineup }
 import ./music { Choir, Phrase, Plan, Singer, Stretch }
 
 // Whether the singer is taking a breath at any moment from `from` up to `to`.
@@ -112,6 +113,14 @@ pub spec fn keeps_the_rules(choir: Choir, phrase: Phrase, plan: Plan) -> Bool {
 // No plan at all keeps the rules.
 pub spec fn is_impossible(choir: Choir, phrase: Phrase) -> Bool {
   every plan: Plan { not keeps_the_rules(choir, phrase, plan) }
+}
+
+// The plan has a list for each of the choir's singers. Those of the absent are empty, and the rest
+// keep the rules for the choir that's there.
+pub spec fn suits(lineup: Lineup, phrase: Phrase, plan: Plan) -> Bool {
+  plan.breaths.size == lineup.choir.singers.size
+    and (every at, starts in plan.breaths { starts.is_empty() or not lineup.is_absent(at) })
+    and keeps_the_rules(lineup.present, phrase, lineup.for_present(plan))
 }
 
 // The rest of this file says what must never happen, without using the rules' own terms.
