@@ -4,6 +4,7 @@ pub module
 import ./src/beats
 import ./src/check
 import ./src/entry
+import ./src/lineup
 import ./src/meaning
 import ./src/music
 import ./src/obstacles
@@ -19,11 +20,15 @@ pub type Length = beats.Length
 pub type Part = music.Part
 pub type Singer = music.Singer
 pub type Neighbors = music.Neighbors
+pub type Row = music.Row
 pub type Choir = music.Choir
 pub type Window = music.Window
 pub type Stretch = music.Stretch
 pub type Phrase = music.Phrase
 pub type Plan = music.Plan
+
+pub type Lineup = lineup.Lineup
+pub type UnknownSingers = lineup.UnknownSingers
 
 pub type NoPlan = planner.NoPlan
 pub type Cause = planner.Cause
@@ -67,6 +72,33 @@ pub fn parse(text: Str) -> Piece fails BadLine {
   claim if succeeds { meaning.says(meaning.entries_of(text.lines()), result) }
 
   piece.parse(text)
+}
+
+// Reads a director's file, and also returns its rows, for `line_up`.
+pub fn parse_with_rows(text: Str) -> (Piece, List<Row>) fails BadLine {
+  piece.parse_with_rows(text)
+}
+
+// Marks the singers with these names absent, and closes the gaps that they leave in the rows.
+pub fn line_up(choir: Choir, rows: [Row], absent: [Text]) -> Lineup fails UnknownSingers {
+  require every row in rows {
+    every singer in row { singer < choir.singers.size }
+  }
+
+  Lineup(choir, rows, absent)
+}
+
+// Plans a phrase for those who are there. They keep the breaths that `plan` gives them, if those
+// still keep the rules. Every singer keeps their position in the plan, and the absent get no
+// breaths. Each of at most two searches gives up after `steps`.
+pub fn plan_for(tonight: Lineup, phrase: Phrase, steps: Size = planner.default_steps) -> Plan
+    fails NoPlan {
+  planner.plan_for(tonight, phrase, steps)
+}
+
+// Checks a plan from elsewhere, for a night when some singers may be absent.
+pub fn is_valid_for(tonight: Lineup, phrase: Phrase, proposed: Plan) -> Bool {
+  check.is_valid_for(tonight, phrase, proposed)
 }
 
 // Writes a time as a number of beats, such as "7.5".

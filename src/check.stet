@@ -2,6 +2,7 @@
 // leaves the library without passing this check.
 import ./beats { Ticks }
 import ./course { Course, needs_breath }
+import ./lineup { Lineup }
 import ./marks { Marks }
 import ./music { Choir, Phrase, Plan, Singer }
 import ./rules {
@@ -25,6 +26,15 @@ pub fn is_valid(choir: Choir, phrase: Phrase, plan: Plan) -> Bool {
   }
 
   are_neighbors_apart(choir, phrase, plan)
+}
+
+pub fn is_valid_for(lineup: Lineup, phrase: Phrase, plan: Plan) -> Bool {
+  if plan.breaths.size != lineup.choir.singers.size { return false }
+  for at, starts in plan.breaths {
+    if lineup.is_absent(at) and not starts.is_empty() { return false }
+  }
+
+  is_valid(lineup.present, phrase, lineup.for_present(plan))
 }
 
 fn is_singable(own: Marks, singer: Singer, starts: [Ticks]) -> Bool {

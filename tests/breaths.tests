@@ -1,6 +1,7 @@
 // These tests import the library by its name, so they see only what another project would.
 import breaths {
-  BadLine, Choir, Neighbors, NoPlan, Part, Phrase, Piece, Plan, Singer, Stretch, Window,
+  BadLine, Choir, Neighbors, NoPlan, Part, Phrase, Piece, Plan, Singer, Stretch, UnknownSingers,
+  Window,
 }
 
 const beat = breaths.ticks_per_beat
@@ -59,6 +60,42 @@ test "a caller can read, plan and check rests and holds" {
   expect breaths.plan(duet(), phrase) == Plan { breaths: [[], []] }
   expect not breaths.is_valid(duet(), Phrase { ..phrase, rests: [] }, Plan { breaths: [[], []] })
   expect not breaths.is_valid(duet(), phrase, Plan { breaths: [[2 * beat], []] })
+}
+
+test "a caller can mark a singer absent, and the others keep their breaths" {
+  file = """
+    part alto: at least 1
+    singer Ann: alto, lasts 8, breathes 1
+    singer Bea: alto, lasts 10, breathes 1
+    singer Cleo: alto, lasts 9, breathes 1
+    row: Ann, Bea, Cleo
+    phrase Amen: 12
+    """
+
+  (music, rows) = breaths.parse_with_rows(file)
+  expect music == breaths.parse(file)
+  amen = music.phrases[0]
+  tonight = breaths.line_up(music.choir, rows, ["bea"])
+  expect tonight.is_absent(1) and not tonight.is_absent(0)
+
+  planned = breaths.plan_for(tonight, amen)
+  expect planned == Plan { breaths: [[7 * beat], [], [5 * beat]] }
+  expect breaths.is_valid_for(tonight, amen, planned)
+
+  // Bea has a breath, Bea has no list, and the part falls silent.
+  expect not breaths.is_valid_for(tonight, amen, breaths.plan(music.choir, amen))
+  expect not breaths.is_valid_for(tonight, amen, Plan { breaths: [[7 * beat], [5 * beat]] })
+  expect not breaths.is_valid_for(tonight, amen, Plan { breaths: [[7 * beat], [], [7 * beat]] })
+}
+
+test "a caller can mark singers absent in a choir of their own" {
+  expect breaths.plan_for(breaths.line_up(duet(), [[0, 1]], []), kyrie(3))
+    == breaths.plan(duet(), kyrie(3))
+  expect breaths.line_up(duet(), [[0, 1]], ["Zoe"]) fails UnknownSingers { names: ["Zoe"] }
+  expect breaths.plan_for(
+    breaths.line_up(duet(), [[0, 1]], ["Ann", "Bea"]),
+    kyrie(3),
+  ) fails NoPlan { phrase: "Kyrie", cause: :impossible(:too_few_singers("alto")) }
 }
 
 test "a caller can write a time in beats" { expect breaths.in_beats(6) == "1.5" }
