@@ -21,14 +21,14 @@ pub UnknownSingers is Shown {
 
 // Gaps close along the rows. Two of the choir's neighbors who are both there stay neighbors,
 // whether or not a row has them.
-pub fn Lineup.new(choir: Choir, rows: [Row], absent: [Text]) -> Lineup fails UnknownSingers {
+pub fn Lineup.new(take choir: Choir, rows: [Row], absent: [Text]) -> Lineup fails UnknownSingers {
   require every row in rows {
     every singer in row { singer < choir.singers.size }
   }
 
   if absent.is_empty() {
     everyone = List.filled_by(choir.singers.size, at => Size(at))
-    return Lineup { choir, present: choir, places: everyone.map(at => at), positions: everyone }
+    return Lineup { present: choir, choir, places: everyone.map(at => at), positions: everyone }
   }
 
   is_absent = find_named(choir, absent)

@@ -9,7 +9,7 @@ import system
 import ./beats
 import ./lineup { Lineup }
 import ./music { Phrase }
-import ./piece
+import ./piece { Piece }
 import ./planner
 import ./report
 import ./rules { is_impossible, suits }
@@ -43,7 +43,8 @@ fn read_concert(options: Options) -> (Lineup, List<Phrase>) {
   text = reader.read_all().into_text() else fail error.other("the file isn't UTF-8")
   (music, rows) = piece.parse_with_rows(text)
   if music.phrases.is_empty() { fail error.other("the file has no phrases") }
-  (Lineup(music.choir, rows, options.absent), music.phrases)
+  Piece { choir, phrases } = take music
+  (Lineup(choir, rows, options.absent), phrases)
 }
 
 // A phrase with no plan doesn't stop the others, so that one run shows all that needs changing.
