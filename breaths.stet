@@ -76,6 +76,13 @@ pub fn parse(text: Str) -> Piece fails BadLine {
 
 // Reads a director's file, and also returns its rows, for `line_up`.
 pub fn parse_with_rows(text: Str) -> (Piece, List<Row>) fails BadLine {
+  claim if succeeds {
+    every line in text.lines() { entry.parse(line) succeeds }
+  }
+
+  claim if succeeds { meaning.says(meaning.entries_of(text.lines()), result.0) }
+  claim if succeeds { meaning.has_rows(meaning.entries_of(text.lines()), result.1) }
+
   piece.parse_with_rows(text)
 }
 
@@ -85,6 +92,9 @@ pub fn line_up(choir: Choir, rows: [Row], absent: [Text]) -> Lineup fails Unknow
     every singer in row { singer < choir.singers.size }
   }
 
+  claim succeeds == lineup.are_singers(choir, absent)
+  claim if succeeds { result.is_for(choir, rows, absent) }
+
   Lineup(choir, rows, absent)
 }
 
@@ -93,11 +103,27 @@ pub fn line_up(choir: Choir, rows: [Row], absent: [Text]) -> Lineup fails Unknow
 // breaths. Each of at most two searches gives up after `steps`.
 pub fn plan_for(tonight: Lineup, phrase: Phrase, steps: Size = planner.default_steps) -> Plan
     fails NoPlan {
+  claim if succeeds { rules.suits(tonight, phrase, result) }
+  claim if fails NoPlan(failure) { failure.phrase == phrase.name }
+  claim if fails NoPlan(failure) and failure.cause is :impossible(_) {
+    rules.is_impossible(tonight.present, phrase)
+  }
+
+  // Breaths change only when they have to.
+  claim if (plan(tonight.choir, phrase, steps) catch _ { none }) is some(usual)
+      and rules.keeps_the_rules(tonight.present, phrase, tonight.for_present(usual)) {
+    succeeds and every at, starts in result.breaths {
+      tonight.is_absent(at) or starts == usual.breaths[at]
+    }
+  }
+
   planner.plan_for(tonight, phrase, steps)
 }
 
 // Checks a plan from elsewhere, for a night when some singers may be absent.
 pub fn is_valid_for(tonight: Lineup, phrase: Phrase, proposed: Plan) -> Bool {
+  claim result == rules.suits(tonight, phrase, proposed)
+
   check.is_valid_for(tonight, phrase, proposed)
 }
 

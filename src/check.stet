@@ -7,7 +7,7 @@ import ./marks { Marks }
 import ./music { Choir, Phrase, Plan, Singer }
 import ./rules {
   breathes_in, fits, is_in_order, is_resting, keeps_holds, keeps_minimum, keeps_neighbors_apart,
-  keeps_the_rules, never_outlasts, voices,
+  keeps_the_rules, never_outlasts, suits, voices,
 }
 
 pub fn is_valid(choir: Choir, phrase: Phrase, plan: Plan) -> Bool {
@@ -29,6 +29,8 @@ pub fn is_valid(choir: Choir, phrase: Phrase, plan: Plan) -> Bool {
 }
 
 pub fn is_valid_for(lineup: Lineup, phrase: Phrase, plan: Plan) -> Bool {
+  claim result == suits(lineup, phrase, plan)
+
   if plan.breaths.size != lineup.choir.singers.size { return false }
   for at, starts in plan.breaths {
     if lineup.is_absent(at) and not starts.is_empty() { return false }

@@ -1,6 +1,6 @@
 // Works out who sings on a night when some of the choir are absent, and who stands beside whom.
 import unicode
-import ./music { Choir, Neighbors, Plan, Row }
+import ./music { Choir, Neighbors, Plan, Row, Singer }
 
 pub type Lineup {
   pub readonly choir: Choir,    // Everyone, absent or not.
@@ -9,6 +9,76 @@ pub type Lineup {
   // For each of the choir's singers, their position among those present, and the other way round.
   pub readonly places: List<Size?>,
   pub readonly positions: List<Size>,
+}
+  claim @places.size == @choir.singers.size and are_inverse(@places, @positions)
+  claim @present.parts == @choir.parts
+    and @present.singers.size == @positions.size
+    and every place, at in @positions {
+      at < @choir.singers.size and @present.singers[place] == @choir.singers[at]
+    }
+
+  claim if @positions.size == @places.size {
+    @present == @choir and every place, at in @positions { place == at }
+  }
+
+spec fn are_inverse(places: [Size?], positions: [Size]) -> Bool {
+  (every place, at in positions { at < places.size and places[at] == place })
+    and every at, found in places {
+      if found is some(place) { place < positions.size and positions[place] == at }
+    }
+}
+
+pub spec fn is_named(singer: Singer, names: [Text]) -> Bool {
+  any name in names { unicode.name_key(name) == unicode.name_key(singer.name) }
+}
+
+pub spec fn are_singers(choir: Choir, names: [Text]) -> Bool {
+  every name in names {
+    any singer in choir.singers { unicode.name_key(name) == unicode.name_key(singer.name) }
+  }
+}
+
+spec fn place_of(places: [Size?], singer: Int) -> Size? {
+  if 0 <= singer < places.size { places[singer] } else { none }
+}
+
+// The row has the two, who are given by their places, with only absent singers between them.
+spec fn closes_up(row: [Size], places: [Size?], pair: Neighbors) -> Bool {
+  any last in 0..row.size {
+    place_of(places, row[last]) == pair.right and comes_last(row, places, last, pair.left)
+  }
+}
+
+// Of the row's first `count` singers, the last who is there has this place.
+spec fn comes_last(row: [Size], places: [Size?], count: Int, place: Int) -> Bool {
+  count <= row.size and any at in 0..count {
+    place_of(places, row[at]) == place
+      and every later in at + 1..count { place_of(places, row[later]) is none }
+  }
+}
+
+spec fn were_neighbors(neighbors: [Neighbors], places: [Size?], pair: Neighbors) -> Bool {
+  any usual in neighbors {
+    place_of(places, usual.left) == pair.left and place_of(places, usual.right) == pair.right
+  }
+}
+
+// Just the named singers are absent. The others have the neighbors that they had, and those whom
+// a closed gap brings them, and no more.
+pub spec fn Lineup.is_for(self, choir: Choir, rows: [Row], absent: [Text]) -> Bool {
+  @choir == choir
+    and (every at, singer in choir.singers {
+      (place_of(@places, at) is none) == is_named(singer, absent)
+    })
+    and if absent.is_empty() {
+      @present == choir
+    } else {
+      every pair: Neighbors {
+        @present.neighbors.has(pair)
+          == (were_neighbors(choir.neighbors, @places, pair)
+            or any row in rows { closes_up(row, @places, pair) })
+      }
+    }
 }
 
 pub data UnknownSingers { names: List<Text> }
@@ -26,6 +96,9 @@ pub fn Lineup.new(take choir: Choir, rows: [Row], absent: [Text]) -> Lineup fail
     every singer in row { singer < choir.singers.size }
   }
 
+  claim succeeds == are_singers(old choir, absent)
+  claim if succeeds { result.is_for(old choir, rows, absent) }
+
   if absent.is_empty() {
     everyone = List.filled_by(choir.singers.size, at => Size(at))
     return Lineup { present: choir, choir, places: everyone.map(at => at), positions: everyone }
@@ -34,6 +107,10 @@ pub fn Lineup.new(take choir: Choir, rows: [Row], absent: [Text]) -> Lineup fail
   is_absent = find_named(choir, absent)
   var places = List<Size?>(), positions = List<Size>()
   for at in 0..choir.singers.size {
+    invariant places.size == at and are_inverse(places, positions)
+    invariant every earlier, place in places { (place is none) == is_absent[earlier] }
+    invariant positions.size + Int(is_absent[..at].has(true)) <= at
+
     if is_absent[at] {
       places.push(none)
     } else {
@@ -71,10 +148,23 @@ pub fn Lineup.for_everyone(self, plan: Plan) -> Plan {
 
 // Returns whether each of the choir's singers has one of the names.
 fn find_named(choir: Choir, names: [Text]) -> List<Bool> fails UnknownSingers {
+  claim succeeds == are_singers(choir, names)
+  claim if succeeds {
+    result.size == choir.singers.size
+      and every at, singer in choir.singers { result[at] == is_named(singer, names) }
+  }
+
   keys = choir.singers.map(singer => unicode.name_key(singer.name))
   known = Set.of(keys)
   var named = Set<Text>(), unknown = List<Text>()
-  for name in names {
+  for at, name in names {
+    invariant every key: Text {
+      named.has(key) == any earlier in names[..at] { unicode.name_key(earlier) == key }
+    }
+
+    invariant unknown.is_empty()
+      == every earlier in names[..at] { known.has(unicode.name_key(earlier)) }
+
     key = unicode.name_key(name)
     if named.add(key) and not known.has(key) { unknown.push(name) }
   }
@@ -86,10 +176,28 @@ fn find_named(choir: Choir, names: [Text]) -> List<Bool> fails UnknownSingers {
 // The pairs are in the order that a file without the absent singers would give, so that a search
 // makes the same choices as it would for that file.
 fn close_gaps(choir: Choir, rows: [Row], places: [Size?]) -> List<Neighbors> {
+  claim every pair: Neighbors {
+    result.has(pair)
+      == (were_neighbors(choir.neighbors, places, pair)
+        or any row in rows { closes_up(row, places, pair) })
+  }
+
   var neighbors = List<Neighbors>()
-  for row in rows { add_row(row, places, edit neighbors) }
+  for at, row in rows {
+    invariant every pair: Neighbors {
+      neighbors.has(pair) == any earlier in rows[..at] { closes_up(earlier, places, pair) }
+    }
+
+    add_row(row, places, edit neighbors)
+  }
+
   in_rows = Set.of(neighbors)
-  for pair in choir.neighbors {
+  for at, pair in choir.neighbors {
+    invariant every other: Neighbors {
+      neighbors.has(other)
+        == (in_rows.has(other) or were_neighbors(choir.neighbors[..at], places, other))
+    }
+
     left = places[pair.left] else continue
     right = places[pair.right] else continue
     if not in_rows.has(Neighbors { left, right }) { neighbors.push(Neighbors { left, right }) }
@@ -99,12 +207,48 @@ fn close_gaps(choir: Choir, rows: [Row], places: [Size?]) -> List<Neighbors> {
 }
 
 fn add_row(row: [Size], places: [Size?], edit neighbors: List<Neighbors>) {
+  claim every pair: Neighbors {
+    neighbors.has(pair) == ((old neighbors).has(pair) or closes_up(row, places, pair))
+  }
+
   var previous: Size? = none
-  for singer in row {
+  for at, singer in row {
+    invariant every place: Size { (previous == place) == comes_last(row, places, at, place) }
+    invariant every pair: Neighbors {
+      neighbors.has(pair)
+        == ((old neighbors).has(pair) or any last in 0..at {
+          place_of(places, row[last]) == pair.right and comes_last(row, places, last, pair.left)
+        })
+    }
+
     right = places[singer] else continue
 
     // A row can have a singer twice, with only absent ones between.
     if previous is some(left) and left != right { neighbors.push(Neighbors { left, right }) }
     previous = right
+  }
+}
+
+pub proof fn gap_is_closed(
+  lineup: Lineup,
+  rows: [Row],
+  absent: [Text],
+  row: Row,
+  first: Int,
+  last: Int,
+) {
+  require lineup.is_for(lineup.choir, rows, absent), not absent.is_empty(), rows.has(row)
+  require 0 <= first < last < row.size, row[first] != row[last]
+  require every at in row { at < lineup.places.size }
+  require lineup.places[row[first]] is not none, lineup.places[row[last]] is not none
+  require every between in first + 1..last { lineup.places[row[between]] is none }
+  claim any pair in lineup.present.neighbors {
+    lineup.places[row[first]] == pair.left and lineup.places[row[last]] == pair.right
+  }
+
+  if lineup.places[row[first]] is some(left) and lineup.places[row[last]] is some(right) {
+    prove comes_last(row, lineup.places, last, left)
+    prove closes_up(row, lineup.places, Neighbors { left, right })
+    prove lineup.present.neighbors.has(Neighbors { left, right })
   }
 }

@@ -68,6 +68,29 @@ fn Reader.add(edit self, line: Entry) {
   } by {
     prove meaning.pairs_in(above + [line])
       == meaning.pairs_in(above) + if line is :row(names) { pairs_of(names) } else { [] }
+    prove meaning.rows_in(above + [line])
+      == meaning.rows_in(above) + if line is :row(names) { [names] } else { [] }
+    prove every count: Int {
+      meaning.rests_under(above + [line], count)
+        == meaning.rests_under(above, count)
+          + if line is :rest(rest) and meaning.phrases_in(above).size == count {
+            [rest]
+          } else {
+            []
+          }
+    }
+
+    prove every count: Int {
+      meaning.holds_under(above + [line], count)
+        == meaning.holds_under(above, count)
+          + if line is :hold(hold) and meaning.phrases_in(above).size == count {
+            [hold]
+          } else {
+            []
+          }
+    }
+
+    prove line is :part(_) or parts_in(above + [line]) == parts_in(above)
     prove line is :singer(_) or singers_in(above + [line]) == singers_in(above)
   }
 
@@ -111,6 +134,17 @@ fn Reader.add_row(edit self, names: [Name]) {
       place + 1 < names.size
         and @singer_names.positions.get(names[place].key) == pair.left
         and @singer_names.positions.get(names[place + 1].key) == pair.right
+    }
+  }
+
+  claim if succeeds {
+    @rows.size == old @rows.size + 1 and every at, row in @rows {
+      if at < old @rows.size {
+        row == (old @rows)[at]
+      } else {
+        row.size == names.size
+          and every place, singer in row { @singer_names.positions.get(names[place].key) == singer }
+      }
     }
   }
 

@@ -52,6 +52,19 @@ pub fn plan(choir: Choir, phrase: Phrase, steps: Size = default_steps) -> Plan f
 // Plans a phrase for those who are there, and gives the absent no breaths. The others keep the
 // breaths that they'd have with nobody absent, if those still keep the rules.
 pub fn plan_for(lineup: Lineup, phrase: Phrase, steps: Size = default_steps) -> Plan fails NoPlan {
+  claim if succeeds { rules.suits(lineup, phrase, result) }
+  claim if fails NoPlan(failure) { failure.phrase == phrase.name }
+  claim if fails NoPlan(failure) and failure.cause is :impossible(_) {
+    rules.is_impossible(lineup.present, phrase)
+  }
+
+  // Breaths change only when they have to.
+  claim if (plan(lineup.choir, phrase, steps) catch _ { none }) is some(usual)
+      and rules.keeps_the_rules(lineup.present, phrase, lineup.for_present(usual)) {
+    succeeds
+      and every at, starts in result.breaths { lineup.is_absent(at) or starts == usual.breaths[at] }
+  }
+
   if lineup.is_complete() { return plan(lineup.choir, phrase, steps) }
   kept = keep_breaths(lineup, phrase, steps)
   lineup.for_everyone(kept else plan(lineup.present, phrase, steps))

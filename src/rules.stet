@@ -1,7 +1,7 @@
 // States the rules that a plan has to keep, for the claims in other modules. Nothing here runs.
 import ./beats { Ticks }
-import ./lineup { Lineup }
-import ./music { Choir, Phrase, Plan, Singer, Stretch }
+import ./lineup { Lineup, gap_is_closed, is_named }
+import ./music { Choir, Phrase, Plan, Row, Singer, Stretch }
 
 // Whether the singer is taking a breath at any moment from `from` up to `to`.
 pub spec fn breathes_in(singer: Singer, starts: [Ticks], from: Int, to: Int) -> Bool {
@@ -175,5 +175,81 @@ pub proof fn short_rests_give_no_air(choir: Choir, phrase: Phrase, plan: Plan) {
         }
       }
     }
+  }
+}
+
+// With just the named singers away, none of them has a breath, and each of the others can sing
+// their own.
+pub spec fn asks_only_those_there(
+  choir: Choir,
+  absent: [Text],
+  phrase: Phrase,
+  plan: Plan,
+) -> Bool {
+  plan.breaths.size == choir.singers.size and every at, singer in choir.singers {
+    if is_named(singer, absent) {
+      plan.breaths[at].is_empty()
+    } else {
+      never_outlasts(phrase, singer, plan.breaths[at])
+        and keeps_holds(phrase, singer, plan.breaths[at])
+    }
+  }
+}
+
+// If two singers of a row breathe in one window, someone who is there stands between them.
+pub spec fn leaves_no_hole(
+  choir: Choir,
+  row: [Size],
+  absent: [Text],
+  phrase: Phrase,
+  plan: Plan,
+) -> Bool {
+  plan.breaths.size == choir.singers.size
+    and (every at in row { at < choir.singers.size })
+    and every window in phrase.windows {
+      every last, right in row {
+        every first, left in row[..last] {
+          if left != right
+              and breathes_in(choir.singers[left], plan.breaths[left], window.start, window.end)
+              and breathes_in(choir.singers[right], plan.breaths[right], window.start, window.end) {
+            any between in first + 1..last { not is_named(choir.singers[row[between]], absent) }
+          }
+        }
+      }
+    }
+}
+
+pub proof fn absences_do_no_harm(
+  lineup: Lineup,
+  rows: [Row],
+  absent: [Text],
+  phrase: Phrase,
+  plan: Plan,
+) {
+  require lineup.is_for(lineup.choir, rows, absent), suits(lineup, phrase, plan)
+  require every row in rows {
+    every at in row { at < lineup.choir.singers.size }
+  }
+
+  claim asks_only_those_there(lineup.choir, absent, phrase, plan)
+  claim absent.is_empty()
+    or every row in rows { leaves_no_hole(lineup.choir, row, absent, phrase, plan) }
+
+  if absent.is_empty() { return }
+  prove every row in rows {
+    every last in 0..row.size {
+      every first in 0..last {
+        if row[first] != row[last]
+            and not lineup.is_absent(row[first])
+            and not lineup.is_absent(row[last])
+            and every between in first + 1..last { lineup.is_absent(row[between]) } {
+          any pair in lineup.present.neighbors {
+            lineup.places[row[first]] == pair.left and lineup.places[row[last]] == pair.right
+          }
+        }
+      }
+    }
+  } by {
+    gap_is_closed(lineup, rows, absent, row, first, last)
   }
 }
