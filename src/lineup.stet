@@ -108,7 +108,6 @@ pub fn Lineup.new(take choir: Choir, rows: [Row], absent: [Text]) -> Lineup fail
   var places = List<Size?>(), positions = List<Size>()
   for at in 0..choir.singers.size {
     invariant places.size == at and are_inverse(places, positions)
-    invariant every earlier, place in places { (place is none) == is_absent[earlier] }
     invariant positions.size + Int(is_absent[..at].has(true)) <= at
 
     if is_absent[at] {
@@ -247,8 +246,6 @@ pub proof fn gap_is_closed(
   }
 
   if lineup.places[row[first]] is some(left) and lineup.places[row[last]] is some(right) {
-    prove comes_last(row, lineup.places, last, left)
     prove closes_up(row, lineup.places, Neighbors { left, right })
-    prove lineup.present.neighbors.has(Neighbors { left, right })
   }
 }

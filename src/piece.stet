@@ -70,27 +70,6 @@ fn Reader.add(edit self, line: Entry) {
       == meaning.pairs_in(above) + if line is :row(names) { pairs_of(names) } else { [] }
     prove meaning.rows_in(above + [line])
       == meaning.rows_in(above) + if line is :row(names) { [names] } else { [] }
-    prove every count: Int {
-      meaning.rests_under(above + [line], count)
-        == meaning.rests_under(above, count)
-          + if line is :rest(rest) and meaning.phrases_in(above).size == count {
-            [rest]
-          } else {
-            []
-          }
-    }
-
-    prove every count: Int {
-      meaning.holds_under(above + [line], count)
-        == meaning.holds_under(above, count)
-          + if line is :hold(hold) and meaning.phrases_in(above).size == count {
-            [hold]
-          } else {
-            []
-          }
-    }
-
-    prove line is :part(_) or parts_in(above + [line]) == parts_in(above)
     prove line is :singer(_) or singers_in(above + [line]) == singers_in(above)
   }
 
