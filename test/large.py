@@ -6,16 +6,17 @@ import subprocess
 from collections import Counter
 
 
-def run(text):
-    return subprocess.run(
-        [os.environ["PROGRAM"], "-"], input=text, text=True, capture_output=True, timeout=120
-    )
+def run(text, absent=()):
+    options = [f"--absent=s{number}" for number in absent]
+    command = [os.environ["PROGRAM"], *options, "-"]
+    return subprocess.run(command, input=text, text=True, capture_output=True, timeout=120)
 
 
-def check(singers, minimum, phrases, rests=lambda length: [], holds=lambda length: []):
+def check(singers, minimum, phrases, rests=lambda length: [], holds=lambda length: [], absent=()):
     """Plans for one row of (part, capacity, breath), and phrases of (length, windows).
 
     The rests and holds are for every part. Each kind is in order, and doesn't touch itself.
+    Returns each phrase's breaths, for the singers who aren't absent.
     """
     sizes = Counter(part for part, _, _ in singers)
     lines = [f"part {part}: at least {minimum}" for part in sizes]
@@ -28,23 +29,30 @@ def check(singers, minimum, phrases, rests=lambda length: [], holds=lambda lengt
         lines += [f"rest: {start} to {end}" for start, end in rests(length)]
         lines += [f"hold: {start} to {end}" for start, end in holds(length)]
 
-    result = run("\n".join(lines))
+    result = run("\n".join(lines), absent)
     assert result.returncode == 0, result.stderr
     blocks = result.stdout.split("\n\n")
     assert len(blocks) == len(phrases)
+    numbers = [number for number in range(len(singers)) if number not in absent]
+    present = [singers[number] for number in numbers]
+    plans = []
     for (length, windows), block in zip(phrases, blocks):
         rows = block.splitlines()[1:]
         assert len(rows) == len(singers)
-        plan = [read_breaths(number, row) for number, row in enumerate(rows)]
-        check_lungs(singers, plan, length, rests(length))
+        assert all(rows[at].split() == [f"s{at}", singers[at][0], "absent"] for at in absent)
+        plan = [read_breaths(number, rows[number]) for number in numbers]
+        plans.append(plan)
+        check_lungs(present, plan, length, rests(length))
         all_breaths = [breath for own in plan for breath in own]
         assert most_at_once(all_breaths, holds(length), is_inside=True) == 0
-        for part, size in sizes.items():
-            breaths = [b for singer, own in zip(singers, plan) if singer[0] == part for b in own]
+        for part in sizes:
+            size = sum(singer[0] == part for singer in present)
+            breaths = [b for singer, own in zip(present, plan) if singer[0] == part for b in own]
             assert size - most_at_once(breaths, rests(length), is_inside=False) >= minimum
         for start, end in windows:
             inside = [any(a < end and start < b for a, b in own) for own in plan]
             assert not any(left and right for left, right in zip(inside, inside[1:]))
+    return plans
 
 
 def read_breaths(number, row):
@@ -126,6 +134,17 @@ check(
     rests=lambda length: [(0, 1_000)],
     holds=lambda length: [(700_000_000, length)],
 )
+
+# Absences. With voices to spare and no windows, nobody's breaths have to move.
+plain = [(n, []) for n in lengths]
+usual = check(chorus, 30, plain)
+assert check(chorus, 30, plain, absent=range(0, 200, 50)) == [
+    [own for number, own in enumerate(plan) if number % 50] for plan in usual
+]
+exposed = [(n, [(at, at + 4) for at in range(2, n - 4, 8)]) for n in lengths]
+check(chorus, 42, exposed, absent=[7, 99])
+stadium = [(parts[n % 4], 8, 1) for n in range(20_000)]
+check(stadium, 2_500, [(64, [(4, 8)])], absent=range(0, 20_000, 3))
 
 # That length with ordinary lungs would need too many breaths to hold.
 result = run("part alto: at least 0\nsinger Ann: alto, lasts 8, breathes 1\nphrase Om: 1000000000")
