@@ -40,17 +40,36 @@ A phrase with no plan is named on standard error, and the others are still plann
 |-|-|
 | 0 | Every phrase has a plan. |
 | 1 | A phrase is impossible. The message names the part or the singers in the way. |
-| 2 | The file or the command line is wrong. |
+| 2 | The file or the command line is wrong, or an absent name isn't a singer's. |
 | 3 | The search gave up on a phrase, and none was found impossible. |
 | 101 | The output couldn't be written, or the program panicked. |
 
 The search gives up after a few seconds on a phrase. `--effort 20000` makes it try ten times as long. A part that needs nearly all of its spare voices all the time is the likeliest to end this way, even with only a few singers. A long hold can make a part that tight, since everyone has to breathe close to it.
+
+## When someone is absent
+
+Leave the file as it is, and name each singer who is away:
+
+    tmp/main --absent Cleo --absent "Ann Lee" concert.txt
+
+- A name matches as it does in the file, whatever its case. One that isn't a singer's is named on standard error, and no plans are printed.
+- An absent singer keeps their place in each table, with `absent` where their breaths would be.
+- The others close up the gap in each `row` line, so those on either side of it become neighbors. Each part's minimum stays the same.
+- A phrase keeps the breaths that it gets without the option, if they still keep the rules. If they'd leave a part short, or have two new neighbors breathe in one window, or if the phrase had no plan, it's planned afresh, as if the absent singers had been deleted from the file. Anyone's breaths in that phrase may then move, and it takes a second search.
 
 ## The library
 
 In your own project, run `stet add FOLDER choir/breaths` with this project's folder, and write `import choir/breaths`. breaths.stet has all that you can call.
 
 `breaths.plan(choir, phrase)` returns a `Plan`, or fails with a `NoPlan` that has the phrase's name and the cause. src/music.stet describes the types, `breaths.parse` reads a director's file, and `breaths.is_valid` checks a plan from elsewhere. Times are in ticks, four to a beat. A phrase's `rests` and `holds` are lists of `Stretch`, and may be left out. examples/duet.stet is a whole program that calls it.
+
+To plan with singers absent:
+
+    (music, rows) = breaths.parse_with_rows(text)
+    tonight = breaths.line_up(music.choir, rows, ["Cleo", "Ann Lee"])
+    plan = breaths.plan_for(tonight, music.phrases[0])
+
+`line_up` fails with `UnknownSingers` if a name isn't a singer's. For a choir that you built yourself, give each row as a list of positions in its singers. Every singer keeps their position in the plan, the absent have no breaths, and `tonight.is_absent(position)` says who those are. `breaths.is_valid_for` checks such a plan.
 
 The planner first looks for plain obstacles, such as a part with too few spare voices. It then combines an exhaustive search, which can show that a phrase is impossible, with a negotiation among the singers, which finds plans for large choirs. Last, it spreads the breaths out.
 
@@ -64,16 +83,21 @@ A plan is *valid* if it keeps these rules. src/rules.stet states them for the pr
 - Two neighbors never breathe within the same protected window.
 - Each singer's breaths are inside the phrase, are listed in order, and don't overlap each other.
 
+With singers absent, a valid plan gives them no breaths, and keeps those rules for the singers who are there.
+
 **Checked on every call, by a check that's proved.** Every plan that the library returns is valid. The searches aren't proved to propose valid plans. If one didn't, the program would stop with a panic and not return it.
 
 **Proved,** for choirs and phrases of any size:
 
 - A phrase is called impossible only if it has no valid plan in quarter beats, counting all that its rests allow. That covers the plain obstacles, the counting of spare voices, the exhaustive search, searching from a rest on, and planning in whole or half beats.
 - When planning fails, the failure has the phrase's name.
-- `breaths.is_valid` accepts every valid plan and no other. It always ends, and never panics.
-- If a file is accepted, the choir and the phrases are just what its lines list (src/meaning.stet). No part, singer, pair of neighbors, phrase, window, rest or hold is lost or made up. Each singer is in the part that they name, each rest and hold is for the parts that it names, and each window, rest and hold is on the phrase above it. Only empty lines and comments are passed over. This starts from the kind, the names and the numbers that were found on each line, and finding those is only tested.
-- The command prints each of the file's phrases once, in order. Under its heading is either "no plan", or the table of a plan that's valid for that phrase and the file's choir. Each singer has a row, with the exact start and end of each of their breaths. A row with none says "rests" just if the part rests throughout. This stops at the table's cells, and lining them up is only tested.
-- If the command plans a file and exits with 0, every phrase got a plan. If it exits with 1, some phrase of the file has no valid plan.
+- `breaths.is_valid` and `breaths.is_valid_for` accept every valid plan and no other. The first always ends, and never panics.
+- Just the singers who are named are absent, and none of them is given a breath. The names are refused just if one isn't a singer's. This takes Stet's way of comparing names as given.
+- With someone absent, two singers are neighbors just if they were before, or a row has nobody who is there between them.
+- If the breaths that `breaths.plan` gives a phrase are still valid for those who are there, `breaths.plan_for` gives them the same ones.
+- If a file is accepted, the choir, its rows and the phrases are just what its lines list (src/meaning.stet). No part, singer, row, pair of neighbors, phrase, window, rest or hold is lost or made up. Each singer is in the part that they name, each rest and hold is for the parts that it names, and each window, rest and hold is on the phrase above it. Only empty lines and comments are passed over. This starts from the kind, the names and the numbers that were found on each line, and finding those is only tested.
+- The command prints each of the file's phrases once, in order. Under its heading is either "no plan", or the table of a plan that's valid for that phrase and the file's choir, less those who are named absent. Each singer has a row, which says "absent" just if they are, and otherwise has the exact start and end of each of their breaths. A row with none says "rests" just if the part rests throughout. This stops at the table's cells, and lining them up is only tested.
+- If the command plans a file and exits with 0, every phrase got a plan. If it exits with 1, some phrase of the file has no valid plan for those who are there.
 
 The proofs are about runs that finish, and take the claims of Stet's own libraries as given.
 
@@ -82,6 +106,7 @@ The proofs are about runs that finish, and take the claims of Stet's own librari
 - The planner doesn't panic, and usually decides a phrase. Small cases are compared with a model that tries every plan, larger ones are built around a known plan, and a script runs up to 20,000 singers.
 - The part or the singers that a refusal names are the ones in the way. Small cases are compared with the model.
 - Plans have no needless breaths, use short rests, are spread out, keep away from entries and endings, and are in whole beats when the director's numbers are.
+- A phrase that's planned afresh gets the answer that it would with the absent singers deleted. The command keeps the same breaths as the library.
 - src/rules.stet says what SPEC.md and NOTES.md do. The check is compared with the model, which shares no code with it.
 - A correct file is accepted, each line's words and numbers are read rightly, and names match whatever their case. A remark after a line, or an unusual line break, is refused or changes nothing. Generated files are run through the command, and the printed plans are read back and given to the model.
 - The headings, the messages on standard error, and exit codes 2 and 3.
