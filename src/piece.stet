@@ -38,7 +38,15 @@ spec fn Reader.has_read(self, lines: [Entry]) -> Bool {
     and @singer_names.lists(singers_in(lines).map(singer => singer.name))
 }
 
-pub fn parse(text: Str) -> Piece fails BadLine { parse_with_rows(text).0 }
+pub fn parse(text: Str) -> Piece fails BadLine {
+  claim if succeeds {
+    every line in text.lines() { entry.parse(line) succeeds }
+  }
+
+  claim if succeeds { meaning.says(entries_of(text.lines()), result) }
+
+  parse_with_rows(text).0
+}
 
 // A choir's pairs of neighbors don't show where one row ends and the next begins.
 pub fn parse_with_rows(text: Str) -> (Piece, List<Row>) fails BadLine {
