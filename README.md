@@ -77,7 +77,7 @@ The planner first looks for plain obstacles, such as a part with too few spare v
 
 A plan is *valid* if it keeps these rules. src/rules.stet states them for the proofs.
 
-- No singer is asked to outlast their breath, counting only the rests that give them air.
+- No singer is asked to outlast their breath. They start each phrase on full lungs, and a rest in the middle of it refills them only if it's long enough to breathe in.
 - No part drops below its minimum at any moment outside its rests.
 - No breath overlaps a hold on its singer's part.
 - Two neighbors never breathe within the same protected window.
@@ -89,24 +89,28 @@ With singers absent, a valid plan gives them no breaths, and keeps those rules f
 
 **Proved,** for choirs and phrases of any size:
 
-- A phrase is called impossible only if it has no valid plan in quarter beats, counting all that its rests allow. That covers the plain obstacles, the counting of spare voices, the exhaustive search, searching from a rest on, and planning in whole or half beats.
+- A phrase is called impossible only if it has no valid plan in quarter beats, counting all that its rests allow.
 - When planning fails, the failure has the phrase's name.
-- `breaths.is_valid` and `breaths.is_valid_for` accept every valid plan and no other. The first always ends, and never panics.
-- Just the singers who are named are absent, and none of them is given a breath. The names are refused just if one isn't a singer's. This takes Stet's way of comparing names as given.
-- With someone absent, two singers are neighbors just if they were before, or a row has nobody who is there between them.
-- If the breaths that `breaths.plan` gives a phrase are still valid for those who are there, `breaths.plan_for` gives them the same ones.
-- If a file is accepted, the choir, its rows and the phrases are just what its lines list (src/meaning.stet). No part, singer, row, pair of neighbors, phrase, window, rest or hold is lost or made up. Each singer is in the part that they name, each rest and hold is for the parts that it names, and each window, rest and hold is on the phrase above it. Only empty lines and comments are passed over. This starts from the kind, the names and the numbers that were found on each line, and finding those is only tested.
-- The command prints each of the file's phrases once, in order. Under its heading is either "no plan", or the table of a plan that's valid for that phrase and the file's choir, less those who are named absent. Each singer has a row, which says "absent" just if they are, and otherwise has the exact start and end of each of their breaths. A row with none says "rests" just if the part rests throughout. This stops at the table's cells, and lining them up is only tested.
+- `breaths.is_valid` and `breaths.is_valid_for` accept every valid plan and no other. `is_valid` also always ends, and never panics.
+- The singers who are named are absent, and nobody else is. None of them is given a breath. The names are refused if, and only if, one isn't a singer's.
+- With someone absent, neighbors who are both there stay neighbors. Two singers in one `row` line are also neighbors if everyone between them is absent. Nobody else is, so a gap doesn't close from one line to another, or between the two ends of a line that forms a ring.
+- If the breaths that `breaths.plan` gives a phrase are still valid for those who are there, `breaths.plan_for` gives them the same ones, at the same effort.
+- If a file is accepted, no part, singer, row, pair of neighbors, phrase, window, rest or hold is lost or made up (src/meaning.stet). Each singer is in the part that they name, each rest and hold is for the parts that it names, and each window, rest and hold is on the phrase above it. Only empty lines and comments are passed over. Reading the words and numbers within a line is only tested.
+- The command prints each of the file's phrases once, in order. Under its heading is either "no plan", or the table of a plan that's valid for the singers who are there.
+- A table lists every singer. It says "absent" for those who are, and gives the exact start and end of everyone else's breaths. For a singer with none, it says "rests" if their part rests throughout, and otherwise "no breath". Lining up the columns is only tested.
 - If the command plans a file and exits with 0, every phrase got a plan. If it exits with 1, some phrase of the file has no valid plan for those who are there.
 
 The proofs are about runs that finish, and take the claims of Stet's own libraries as given.
 
 **Only tested.**
 
-- The planner doesn't panic, and usually decides a phrase. Small cases are compared with a model that tries every plan, larger ones are built around a known plan, and a script runs up to 20,000 singers.
+- The planner doesn't panic, and usually finds a plan or shows that there is none. The proofs would let it give up on any phrase. Small cases are compared with a model that tries every plan, larger ones are built around a known plan, and a script runs up to 20,000 singers.
 - The part or the singers that a refusal names are the ones in the way. Small cases are compared with the model.
 - Plans have no needless breaths, use short rests, are spread out, keep away from entries and endings, and are in whole beats when the director's numbers are.
-- A phrase that's planned afresh gets the answer that it would with the absent singers deleted. The command keeps the same breaths as the library.
+- A phrase that's planned afresh gets the answer that it would with the absent singers deleted.
+- The command passes `--absent` and `--effort` on as they were typed, and keeps the same breaths as the library.
 - src/rules.stet says what SPEC.md and NOTES.md do. The check is compared with the model, which shares no code with it.
-- A correct file is accepted, each line's words and numbers are read rightly, and names match whatever their case. A remark after a line, or an unusual line break, is refused or changes nothing. Generated files are run through the command, and the printed plans are read back and given to the model.
+- A correct file is accepted, and each line's words and numbers are read rightly. Generated files are run through the command, and the printed plans are read back and given to the model.
+- A remark after a correct line, or an unusual line break, is refused or changes nothing. But a mistyped line can take its length from a remark: `phrase Amen 16 # was: 8` is read as 8 beats.
+- Names match whatever their case, in the file and in `--absent`. Accents count, and Turkish İ and ı don't match i and I.
 - The headings, the messages on standard error, and exit codes 2 and 3.
