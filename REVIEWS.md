@@ -24,3 +24,26 @@ These look deliberate, but could hurt a user. The worst is first.
 6. **Every phrase starts on full lungs.** A singer who lasts 8 gets no breath in two phrases of 8. That strands them if there's no break between the two, and only NOTES.md says to write such phrases as one.
 7. **Nobody may drop out at the end for less than a whole breath.** Two singers who last 8 and breathe for 1, with a minimum of 1, are told that 8.5 beats with `hold: 0 to 7` is impossible. One could breathe from 7 to 8, and the other stop at 8.
 8. **Some capitals don't match.** `--absent IŞIK` doesn't find Işık, nor `ipek` İpek, nor `ΝΙΚΟΣ` Νίκος. Each is refused by name, so no wrong plan is printed.
+
+## 2027-01-06, at e09af85
+
+**No bug found.** This review looked where the one above didn't.
+
+### What was tried
+
+- **Refusals and preferences.** 30,000 small files, against a separate solver that tries every plan. The singers or the part that a refusal names had no plan by themselves, and "by beat N" was true. The solver left under 1% of the refusals unsettled. In the plans, no singer could have taken fewer breaths or made more use of a short rest.
+- **Known answers.** 3,000 choirs of up to 40 singers, each built around a plan and given the least breath that it allows. Every one got a valid plan, within 2 seconds.
+- **The program from before `--absent` (7759083).** It gave the same output on those 33,000 files, and took the same time on five large ones.
+- **Searches cut short.** 21,000 phrases through the library, each at about 40 budgets from 0 to 30 million steps. There was no panic, invalid plan or needless breath, and no phrase was both planned and called impossible. Under 100,000 steps, a larger budget sometimes gave up where a smaller one had answered. That never happened with `--effort` from 1 to 30, on 1,500 choirs.
+- **Hard and lopsided inputs.** Odd rings of up to 1,001 singers, tight parts of up to 20,000, 20,000 windows on a row of 20,000, 5,000 rests, and a breath of a billion beats. Each ended within 4 seconds and 70 MB.
+- **Files.** Links, pipes, folders, odd file names, a full disk, closed input and output, the output fed back in, two files joined, and both examples cut at every byte.
+
+### For the owner to decide
+
+None of these breaks a stated rule, but each could hurt a user. They add to the eight above, and the worst is first.
+
+1. **Commenting out a `phrase` line gives its rests, holds and windows to the phrase above.** Ann lasts 8 and Bea 10, and the file ends with `phrase Amen: 16`, `# phrase Gloria: 12` and `rest: 7 to 9`. Both are told "no breath" for Amen's 16 beats, with exit code 0. The output doesn't show a phrase's rests, so nothing gives it away.
+2. **A singer who is in no row has no neighbors, with no warning.** Altos Ann, Bea, Cleo and Dot last 9, 8, 12 and 8, and breathe for 1, with a minimum of 1. The phrase is 16 beats with `protect: 6 to 10`. If Bea is forgotten, as in `row: Ann, Cleo, Dot`, she breathes from 7 to 8 and Ann from 9 to 10, in one window.
+3. **A second absence can move breaths that the first one's plan could keep.** Take that choir with Ann lasting 12, and all four in the row. `--absent Cleo` moves Dot to 5 to 6 and 11 to 12. Adding `--absent Bea` moves her back to 8 to 9, though the breaths that she has just pencilled in are still valid. Only the plan with nobody absent is ever kept. In random choirs, 13 of 15 such plans changed.
+4. **A search that gives up doesn't say which part is tight.** Of about 1,200 four-part choirs with windows, rests and holds, and often few spare voices, 59 gave up. All had 24 to 48 singers. `--effort 20000` planned 7 of them and refused 4, and listing the singers in reverse planned 5. In 17 of the 20 that were looked at, a single part got no plan even by itself, but the director has to guess which minimum to lower.
+5. **A file that's cut short is often planned as if it were whole.** examples/evensong.txt, cut inside `phrase Lighten our darkness: 24`, gives a phrase of 2 beats and exit code 0. The heading shows that, but a lost `protect` or `hold` line leaves no sign.
