@@ -516,3 +516,21 @@ test "only the phrase where two who close a gap would clash is planned afresh" w
 
   expect_absent("Bea", input, 0, output)
 }
+
+const altos_for_a_ring = """
+  part alto: at least 1
+  singer Ann: alto, lasts 20, breathes 1
+  singer Bea: alto, lasts 8, breathes 1
+  singer Cleo: alto, lasts 20, breathes 1
+  singer Dot: alto, lasts 8, breathes 1
+
+  """
+
+const bea_and_dot_clash = "breaths: Phrase 1, Chord: impossible: "
+  + "Dot and Bea stand together, and neither can last the window from 0 to 12\n"
+
+test "a ring closes up over absent singers where it joins" with scenarios {
+  input = "{altos_for_a_ring}singer Eve: alto, lasts 20, breathes 1\n"
+    + "row: Ann, Bea, Cleo, Dot, Eve, Ann\nphrase Chord: 12\nprotect: 0 to 12"
+  expect_absent("Ann,Eve", input, 1, "Phrase 1, Chord (12 beats)\n  no plan\n", bea_and_dot_clash)
+}
