@@ -52,11 +52,13 @@ pub fn in_rows(choir: Choir, edit rng: random.Rng) -> (Choir, List<Row>) {
 }
 
 // The choir that's left once the singers with these names are deleted from it, and from their rows.
+// A ring is still a ring, from its first singer who is left.
 pub fn without(choir: Choir, rows: [Row], absent: [Text]) -> Choir {
   singers = choir.singers.filter(singer => not absent.has(singer.name))
   var neighbors = List<Neighbors>()
   for row in rows {
     var closed = row.filter_map(at => singers.find(choir.singers[at]))
+    if row.first() == row.last() and not closed.is_empty() { closed.push(closed[0]) }
     closed.dedup()
     for at in 1..closed.size {
       neighbors.push(Neighbors { left: closed[at - 1], right: closed[at] })

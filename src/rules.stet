@@ -219,6 +219,33 @@ pub spec fn leaves_no_hole(
     }
 }
 
+// If two singers of a ring breathe in one window, someone who is there also stands between them
+// the other way round, past the place where the ring joins.
+pub spec fn leaves_no_ring_open(
+  choir: Choir,
+  row: [Size],
+  absent: [Text],
+  phrase: Phrase,
+  plan: Plan,
+) -> Bool {
+  plan.breaths.size == choir.singers.size
+    and (every at in row { at < choir.singers.size })
+    and every window in phrase.windows {
+      every last, right in row {
+        every first, left in row[..last] {
+          if row[0] == row[row.size - 1]
+              and left != right
+              and breathes_in(choir.singers[left], plan.breaths[left], window.start, window.end)
+              and breathes_in(choir.singers[right], plan.breaths[right], window.start, window.end) {
+            any at in 0..row.size {
+              not first <= at <= last and not is_named(choir.singers[row[at]], absent)
+            }
+          }
+        }
+      }
+    }
+}
+
 pub proof fn absences_do_no_harm(
   lineup: Lineup,
   rows: [Row],
@@ -234,6 +261,8 @@ pub proof fn absences_do_no_harm(
   claim asks_only_those_there(lineup.choir, absent, phrase, plan)
   claim absent.is_empty()
     or every row in rows { leaves_no_hole(lineup.choir, row, absent, phrase, plan) }
+  claim absent.is_empty()
+    or every row in rows { leaves_no_ring_open(lineup.choir, row, absent, phrase, plan) }
 
   if absent.is_empty() { return }
   prove every row in rows {

@@ -99,3 +99,30 @@ test "a caller can mark singers absent in a choir of their own" {
 }
 
 test "a caller can write a time in beats" { expect breaths.in_beats(6) == "1.5" }
+
+test "two in a ring may share a window only if they're apart both ways round" {
+  size = each(2..6)
+  first = each(0..size)
+  ring: breaths.Row = List.filled_by(size + 1, at => Size((first + at) % size))
+  choir = Choir {
+    parts: [Part { name: "alto", minimum: 0 }],
+    singers: List.filled_by(size, at => Singer { name: "{at}", part: 0, capacity: 20, breath: 1 }),
+    neighbors: List.filled_by(size, at => Neighbors { left: ring[at], right: ring[at + 1] }),
+  }
+
+  is_there = List.filled_by(size, _ => each(true, false))
+  absent = ring.filter(at => not is_there[at]).map(at => choir.singers[at].name)
+  tonight = breaths.line_up(choir, [ring], absent)
+  for right in 0..size {
+    for left in 0..right {
+      if not is_there[left] or not is_there[right] { continue }
+      both = Plan {
+        breaths: List.filled_by(size, at => if at == left or at == right { [0] } else { [] }),
+      }
+
+      are_apart = is_there[left + 1..right].has(true)
+        and (is_there[..left].has(true) or is_there[right + 1..].has(true))
+      expect breaths.is_valid_for(tonight, kyrie(3), both) == are_apart
+    }
+  }
+}
