@@ -1,10 +1,7 @@
 # Notes
 
 ## Open questions
-The ticket on absent singers leaves these open. Each has the answer that the program gives today.
-
-- **When a phrase has to change, should as few singers as possible move?** No. The whole phrase is planned afresh, just as if the absent singers had been deleted from the file, so breaths in other parts may move too. The output doesn't say which phrases those are.
-- **Does a gap close from one `row` line to another?** No, each line closes up by itself. With `row: Ann, Bea` and `row: Bea, Cleo`, Cleo may be standing behind Bea, so Bea's absence doesn't put her beside Ann. Nor do a line's two ends meet, if it starts and ends with the same absent singer.
+None.
 
 ## Rules that must always hold
 1. No singer is asked to outlast their breath. A rest that's too short for them never refills them.
@@ -13,7 +10,7 @@ The ticket on absent singers leaves these open. Each has the answer that the pro
 4. A phrase is called impossible only if it has no plan, counting all that its rests allow. A search that stops early says that it gave up.
 5. When planning fails, the director is told which phrase it was.
 6. No breath overlaps a hold on its singer's part.
-7. An absent singer is never given a breath. Rules 1 to 6 hold of the singers who are there, as they stand once the gaps are closed.
+7. An absent singer is never given a breath. Rules 1 to 6 hold of the singers who are there, as they stand once the gaps are closed. Neighbors in a ring never breathe in the same window, whoever is absent and wherever the ring is written from.
 8. A phrase keeps the breaths that it gets with nobody absent, unless those would break one of these rules.
 9. With nobody absent, every answer is the same as if there were no such option, and as quick.
 

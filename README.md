@@ -24,7 +24,7 @@ For that file, the command prints when each breath starts and ends:
 
 - `part` gives the fewest voices that a part needs at any moment.
 - `singer` gives a singer's part, how long they can sing on one breath, and how long breathing takes them.
-- `row` lists singers in the order that they stand, and makes each a neighbor of the next. Use as many rows as you like, such as one for a pair who stand one behind the other.
+- `row` lists singers in the order that they stand, and makes each a neighbor of the next. Use as many rows as you like, such as one for a pair who stand one behind the other. A row that starts and ends with the same singer is a ring, as in `row: Ann, Bea, Cleo, Ann`.
 - `phrase` gives a phrase's length. Everyone starts it on full lungs.
 - `protect` marks a window in the phrase above it.
 - `rest tenor, bass: 0 to 8` has those parts silent for some of the phrase above it. Their minimums don't apply there, and a rest that's as long as a singer's breathing time refills them. So does any rest that opens the phrase, and nobody has to last through one that closes it. A breath may overlap a rest, to stretch a short one. A singer whose part rests for the whole phrase is shown as `rests`.
@@ -54,8 +54,9 @@ Leave the file as it is, and name each singer who is away:
 
 - A name matches as it does in the file, whatever its case. One that isn't a singer's is named on standard error, and no plans are printed.
 - An absent singer keeps their place in each table, with `absent` where their breaths would be.
-- The others close up the gap in each `row` line, so those on either side of it become neighbors. Each part's minimum stays the same.
-- A phrase keeps the breaths that it gets without the option, if they still keep the rules. If they'd leave a part short, or have two new neighbors breathe in one window, or if the phrase had no plan, it's planned afresh, as if the absent singers had been deleted from the file. Anyone's breaths in that phrase may then move, and it takes a second search.
+- The others close up the gap in each `row` line, so those on either side of it become neighbors. A ring closes up all the way round. Each part's minimum stays the same.
+- A gap doesn't close from one `row` line to another, so write a whole row or ring on one line.
+- A phrase keeps the breaths that it gets without the option, if they still keep the rules. If they'd leave a part short, or have two new neighbors breathe in one window, or if the phrase had no plan, the whole phrase is planned afresh, as if the absent singers had been deleted from the file, and each ring written from its first singer who is there. Anyone's breaths in that phrase may then move, and it takes a second search.
 
 ## The library
 
@@ -93,7 +94,7 @@ With singers absent, a valid plan gives them no breaths, and keeps those rules f
 - When planning fails, the failure has the phrase's name.
 - `breaths.is_valid` and `breaths.is_valid_for` accept every valid plan and no other. `is_valid` also always ends, and never panics.
 - The singers who are named are absent, and nobody else is. None of them is given a breath. The names are refused if, and only if, one isn't a singer's.
-- With someone absent, neighbors who are both there stay neighbors. Two singers in one `row` line are also neighbors if everyone between them is absent. Nobody else is, so a gap doesn't close from one line to another, or between the two ends of a line that forms a ring.
+- With someone absent, neighbors who are both there stay neighbors. Two singers in one `row` line are also neighbors if everyone between them is absent, which in a ring may be either way round. Nobody else is.
 - If the breaths that `breaths.plan` gives a phrase are still valid for those who are there, `breaths.plan_for` gives them the same ones, at the same effort.
 - If a file is accepted, no part, singer, row, pair of neighbors, phrase, window, rest or hold is lost or made up (src/meaning.stet). Each singer is in the part that they name, each rest and hold is for the parts that it names, and each window, rest and hold is on the phrase above it. Only empty lines and comments are passed over. Reading the words and numbers within a line is only tested.
 - The command prints each of the file's phrases once, in order. Under its heading is either "no plan", or the table of a plan that's valid for the singers who are there.

@@ -57,6 +57,24 @@ spec fn comes_last(row: [Size], places: [Size?], count: Int, place: Int) -> Bool
   }
 }
 
+spec fn comes_first(row: [Size], places: [Size?], count: Int, place: Int) -> Bool {
+  count <= row.size and any at in 0..count {
+    place_of(places, row[at]) == place
+      and every earlier in 0..at { place_of(places, row[earlier]) is none }
+  }
+}
+
+// The row is a ring, and the two are the last and the first in it who are there.
+spec fn joins_up(row: [Size], places: [Size?], pair: Neighbors) -> Bool {
+  row.first() == row.last()
+    and comes_last(row, places, row.size, pair.left)
+    and comes_first(row, places, row.size, pair.right)
+}
+
+spec fn stand_together(row: [Size], places: [Size?], pair: Neighbors) -> Bool {
+  closes_up(row, places, pair) or joins_up(row, places, pair)
+}
+
 spec fn were_neighbors(neighbors: [Neighbors], places: [Size?], pair: Neighbors) -> Bool {
   any usual in neighbors {
     place_of(places, usual.left) == pair.left and place_of(places, usual.right) == pair.right
@@ -76,7 +94,7 @@ pub spec fn Lineup.is_for(self, choir: Choir, rows: [Row], absent: [Text]) -> Bo
       every pair: Neighbors {
         @present.neighbors.has(pair)
           == (were_neighbors(choir.neighbors, @places, pair)
-            or any row in rows { closes_up(row, @places, pair) })
+            or any row in rows { stand_together(row, @places, pair) })
       }
     }
 }
@@ -89,8 +107,8 @@ pub UnknownSingers is Shown {
   }
 }
 
-// Gaps close along the rows. Two of the choir's neighbors who are both there stay neighbors,
-// whether or not a row has them.
+// Gaps close along the rows, and all the way round a ring. Two of the choir's neighbors who are
+// both there stay neighbors, whether or not a row has them.
 pub fn Lineup.new(take choir: Choir, rows: [Row], absent: [Text]) -> Lineup fails UnknownSingers {
   require every row in rows {
     every singer in row { singer < choir.singers.size }
@@ -178,13 +196,13 @@ fn close_gaps(choir: Choir, rows: [Row], places: [Size?]) -> List<Neighbors> {
   claim every pair: Neighbors {
     result.has(pair)
       == (were_neighbors(choir.neighbors, places, pair)
-        or any row in rows { closes_up(row, places, pair) })
+        or any row in rows { stand_together(row, places, pair) })
   }
 
   var neighbors = List<Neighbors>()
   for at, row in rows {
     invariant every pair: Neighbors {
-      neighbors.has(pair) == any earlier in rows[..at] { closes_up(earlier, places, pair) }
+      neighbors.has(pair) == any earlier in rows[..at] { stand_together(earlier, places, pair) }
     }
 
     add_row(row, places, edit neighbors)
@@ -207,11 +225,13 @@ fn close_gaps(choir: Choir, rows: [Row], places: [Size?]) -> List<Neighbors> {
 
 fn add_row(row: [Size], places: [Size?], edit neighbors: List<Neighbors>) {
   claim every pair: Neighbors {
-    neighbors.has(pair) == ((old neighbors).has(pair) or closes_up(row, places, pair))
+    neighbors.has(pair) == ((old neighbors).has(pair) or stand_together(row, places, pair))
   }
 
-  var previous: Size? = none
+  var first: Size? = none, previous: Size? = none
   for at, singer in row {
+    invariant (first is none) == every earlier in 0..at { place_of(places, row[earlier]) is none }
+    invariant every place: Size { (first == place) == comes_first(row, places, at, place) }
     invariant every place: Size { (previous == place) == comes_last(row, places, at, place) }
     invariant every pair: Neighbors {
       neighbors.has(pair)
@@ -225,6 +245,15 @@ fn add_row(row: [Size], places: [Size?], edit neighbors: List<Neighbors>) {
     // A row can have a singer twice, with only absent ones between.
     if previous is some(left) and left != right { neighbors.push(Neighbors { left, right }) }
     previous = right
+    if first is none { first = right }
+  }
+
+  // A ring's ends have already met, unless the singer who starts and ends it is absent.
+  if row.first() == row.last()
+      and previous is some(left)
+      and first is some(right)
+      and left != right {
+    neighbors.push(Neighbors { left, right })
   }
 }
 
@@ -247,5 +276,27 @@ pub proof fn gap_is_closed(
 
   if lineup.places[row[first]] is some(left) and lineup.places[row[last]] is some(right) {
     prove closes_up(row, lineup.places, Neighbors { left, right })
+  }
+}
+
+pub proof fn ring_is_closed(
+  lineup: Lineup,
+  rows: [Row],
+  absent: [Text],
+  row: Row,
+  first: Int,
+  last: Int,
+) {
+  require lineup.is_for(lineup.choir, rows, absent), not absent.is_empty(), rows.has(row)
+  require 0 <= first < last < row.size, row[first] != row[last], row[0] == row[row.size - 1]
+  require every at in row { at < lineup.places.size }
+  require lineup.places[row[first]] is not none, lineup.places[row[last]] is not none
+  require every at in 0..row.size { first <= at <= last or lineup.places[row[at]] is none }
+  claim any pair in lineup.present.neighbors {
+    lineup.places[row[last]] == pair.left and lineup.places[row[first]] == pair.right
+  }
+
+  if lineup.places[row[last]] is some(left) and lineup.places[row[first]] is some(right) {
+    prove joins_up(row, lineup.places, Neighbors { left, right })
   }
 }

@@ -49,7 +49,15 @@ test "a gap closes in each of the singer's rows, and never from one row to anoth
 
 test "a row that comes back to a singer doesn't put them beside themself" {
   expect pairs(read_lineup("row: Cleo, Bea, Cleo, Dot", ["Bea"])) == "Cleo-Dot"
-  expect pairs(read_lineup("row: Bea, Cleo, Dot, Zoë, Bea", ["Bea"])) == "Cleo-Dot, Dot-Zoë"
+  expect pairs(read_lineup("row: Bea, Cleo, Bea", ["Bea"])) == ""
+}
+
+test "a ring is closed as if it were written from its first singer who is there" {
+  ring = "row: Bea, Cleo, Dot, Zoë, Bea"
+  expect pairs(read_lineup(ring, ["Bea"])) == "Cleo-Dot, Dot-Zoë, Zoë-Cleo"
+  expect pairs(read_lineup(ring, ["Bea", "Cleo"])) == "Dot-Zoë, Zoë-Dot"
+  expect pairs(read_lineup(ring, ["Zoë"])) == "Bea-Cleo, Cleo-Dot, Dot-Bea"
+  expect pairs(read_lineup(ring, ["Bea", "Cleo", "Dot", "Zoë"])) == ""
 }
 
 test "neighbors whom a caller's rows leave out are still neighbors" {

@@ -14,7 +14,8 @@ pub data Singer {
 // Two singers who stand beside each other, as positions in the choir's singers.
 pub data Neighbors { left: Size, right: Size } where left != right
 
-// Singers in the order that they stand, as positions in the choir's singers.
+// Singers in the order that they stand, as positions in the choir's singers. A row that starts and
+// ends with the same singer is a ring.
 pub type Row = List<Size>
 
 pub data Choir { parts: List<Part>, singers: List<Singer>, neighbors: List<Neighbors> }

@@ -1,6 +1,6 @@
 // States the rules that a plan has to keep, for the claims in other modules. Nothing here runs.
 import ./beats { Ticks }
-import ./lineup { Lineup, gap_is_closed, is_named }
+import ./lineup { Lineup, gap_is_closed, is_named, ring_is_closed }
 import ./music { Choir, Phrase, Plan, Row, Singer, Stretch }
 
 // Whether the singer is taking a breath at any moment from `from` up to `to`.
@@ -280,5 +280,23 @@ pub proof fn absences_do_no_harm(
     }
   } by {
     gap_is_closed(lineup, rows, absent, row, first, last)
+  }
+
+  prove every row in rows {
+    every last in 0..row.size {
+      every first in 0..last {
+        if row[0] == row[row.size - 1]
+            and row[first] != row[last]
+            and not lineup.is_absent(row[first])
+            and not lineup.is_absent(row[last])
+            and every at in 0..row.size { first <= at <= last or lineup.is_absent(row[at]) } {
+          any pair in lineup.present.neighbors {
+            lineup.places[row[last]] == pair.left and lineup.places[row[first]] == pair.right
+          }
+        }
+      }
+    }
+  } by {
+    ring_is_closed(lineup, rows, absent, row, first, last)
   }
 }
