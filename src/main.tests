@@ -534,3 +534,47 @@ test "a ring closes up over absent singers where it joins" with scenarios {
     + "row: Ann, Bea, Cleo, Dot, Eve, Ann\nphrase Chord: 12\nprotect: 0 to 12"
   expect_absent("Ann,Eve", input, 1, "Phrase 1, Chord (12 beats)\n  no plan\n", bea_and_dot_clash)
 }
+
+const ann_and_bea = """
+  part alto: at least 1
+  singer Ann: alto, lasts 8, breathes 1
+  singer Bea: alto, lasts 10, breathes 1
+  row: Ann, Bea
+
+  """
+
+test "a rest under a phrase that's commented out is a mistake" with scenarios {
+  expect_run(
+    "{ann_and_bea}phrase Amen: 16\n# phrase Gloria: 12\n  rest: 7 to 9\n",
+    2,
+    "",
+    "breaths: line 7: this line is under a commented-out phrase, "
+      + "so comment it out too, or remove the comment\n",
+  )
+}
+
+test "other comments change nothing, and a phrase's name may have a sharp or a number"
+    with scenarios {
+  phrases = """
+    phrase Mass in F# minor: 16
+    # phrase this gently
+      protect: 6 to 10
+    # phrase Gloria: 12
+    #   rest: 7 to 9
+    phrase Hymn #12: 16
+      protect: 6 to 10
+    """
+
+  output = """
+    Phrase 1, Mass in F# minor (16 beats)
+      Ann  alto  8 to 9
+      Bea  alto  10 to 11
+
+    Phrase 2, Hymn #12 (16 beats)
+      Ann  alto  8 to 9
+      Bea  alto  10 to 11
+
+    """
+
+  expect_run(ann_and_bea + phrases, 0, output)
+}
