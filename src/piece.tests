@@ -128,6 +128,60 @@ test "however one line ends, a file is refused or read as the director sees it" 
   }
 }
 
+fn has_keyword(line: Str, keywords: [Text]) -> Bool {
+  keywords.any(keyword => line.trim().starts_with(keyword))
+}
+
+test "a phrase that's commented out changes no other, or its first stray line is refused" (
+  seed: u64,
+) {
+  var rng = random.new(seed)
+  music = director.small_piece(edit rng)
+  var lines = director.write(music, edit rng).lines().map(line => "{line}")
+  cut = rng.below(music.phrases.size)
+  signs = ["#", "# ", "##", " # #\t", "#\u{a0}"]
+  var phrases_seen = 0, first_stray: Int? = none
+  for at in 0..lines.size {
+    is_phrase = has_keyword(lines[at], ["phrase"])
+    if is_phrase { phrases_seen += 1 }
+    if phrases_seen != cut + 1
+        or not has_keyword(lines[at], ["phrase", "protect", "rest", "hold"]) {
+      continue
+    }
+
+    if is_phrase or rng.chance(0.7) {
+      lines[at] = signs[rng.below(signs.size)] + lines[at]
+    } else if first_stray is none {
+      first_stray = at + 1
+    }
+  }
+
+  if first_stray is some(number) {
+    expect parse(lines.join("\n")) fails BadLine(bad) and bad.number == number
+  } else {
+    others = music.phrases[..cut] + music.phrases[cut + 1..]
+    expect parse(lines.join("\n")) == Piece { ..music, phrases: others }
+  }
+}
+
+test "a comment that wouldn't be a correct phrase line changes nothing" {
+  comment = each(
+    "#",
+    "# phrase this gently",
+    "# phrase Gloria: slowly",
+    "# phrase Gloria: 0",
+    "# phrase Gloria: 12 # cut",
+    "# phrase Psalm 23:4",
+    "# phrase: 12",
+    "# phrases Gloria: 12",
+    "# Phrase Gloria: 12",
+    "# was phrase Gloria: 12",
+    "# rest: 1 to 2",
+    "# part tenor: at least 1",
+  )
+  expect parse("{sample}\n{comment}\nrest: 1 to 2") == parse("{sample}\nrest: 1 to 2")
+}
+
 test "a name has to stand for one part or singer" {
   expect problem_with("part ALTO: at least 1") == `there is already a part named "ALTO"`
   expect problem_with("singer Zoe\u{308}: alto, lasts 8, breathes 1")
