@@ -13,6 +13,7 @@ None.
 7. An absent singer is never given a breath. Rules 1 to 6 hold of the singers who are there, as they stand once the gaps are closed. Neighbors in a ring never breathe in the same window, whoever is absent and wherever the ring is written from.
 8. A phrase keeps the breaths that it gets with nobody absent, unless those would break one of these rules.
 9. With nobody absent, every answer is the same as if there were no such option, and as quick.
+10. A window, a rest or a hold under a commented-out phrase line is never given to another phrase.
 
 ## Other rules
 - Each phrase starts on full lungs, and is planned by itself. Phrases with no break between them have to be written as one.
@@ -39,6 +40,7 @@ None.
 - A singer who is twice in a row, with only absent singers between, isn't their own neighbor.
 - Every absent name that isn't a singer's is reported, once. In the library, where singers may share a name, it marks all of them absent.
 - A comment needs a line of its own.
+- A window, a rest or a hold with no real phrase anywhere above it is reported as that, even under a commented-out one.
 - Lines end with LF or CR LF. Any other line break between a line's words, such as a lone CR or U+2028, is a mistake, even in a comment.
 - A phrase's name may have colons, but none with a number after it, so `phrase Amen: 16 # was: 8` is refused. A colon right between two digits is always part of the name, so `phrase Psalm 23:4: 16` is accepted, and `phrase Psalm 23:4` is refused. A line with no length of its own can still take one from a remark: `phrase Amen 16 # was: 8` is a phrase of 8 beats, as its heading shows.
 - A mistake in the file is reported with its line, and no plans are printed. A file with no phrases is a mistake.

@@ -34,6 +34,10 @@ A rest or a hold that names no part, as in `rest: 8 to 9`, is for every part. Wi
 
 Times count from 0 at the start of the phrase, in steps of 0.25, up to a billion beats. List a part or a singer before the lines that name it. A file named `-` is standard input.
 
+These slips are mistakes in the file. Each is reported with its line, and no plans are printed.
+
+- **A line that's left under a commented-out phrase.** A comment ends the phrase above it if, without its leading `#` signs and blanks, it would be a correct `phrase` line. From there to the next real phrase, comment out each `protect`, `rest` and `hold` too. Other comments change nothing, so after `# phrase Gloria` or `# phrase Gloria: 12 (cut)`, or if the `phrase` line is deleted, those lines still go to the phrase above.
+
 A phrase with no plan is named on standard error, and the others are still planned.
 
 | Exit code | Meaning |

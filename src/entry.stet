@@ -5,7 +5,8 @@ import ./beats { Length, Ticks }
 import ./music { Window }
 
 pub type Entry =
-  | blank  // An empty line or a comment.
+  | commented_phrase  // A comment that would be a correct phrase line without its # signs.
+  | blank             // An empty line or any other comment.
   | part(PartEntry)
   | singer(SingerEntry)
   | row(List<Name>)
@@ -32,7 +33,7 @@ pub fn expected(what: Str) -> Problem { Problem { message: "expected {what}" } }
 
 pub fn parse(typed: Str) -> Entry fails Problem {
   // No other line is passed over.
-  claim (succeeds and result is :blank)
+  claim (succeeds and result is :blank | :commented_phrase)
     == ((unicode.trim(typed).is_empty() or unicode.trim(typed).starts_with("#"))
       and not has_line_break(unicode.trim(typed)))
 
@@ -48,8 +49,19 @@ pub fn parse(typed: Str) -> Entry fails Problem {
     fail expected("lines to end with LF or CR LF, and no other break")
   }
 
-  if line.is_empty() or line.starts_with("#") { return :blank }
+  if line.is_empty() { return :blank }
+  if not line.starts_with("#") { return parse_statement(line) }
+  if is_commented_phrase(line) { :commented_phrase } else { :blank }
+}
 
+fn is_commented_phrase(comment: Str) -> Bool {
+  (_, line) = unicode.split_prefix_where(comment, char => char == '#' or char.is_space())
+
+  // The first test only saves reading every other comment in full.
+  line.starts_with("phrase") and (parse_statement(line) catch _ { return false }) is :phrase(_)
+}
+
+fn parse_statement(line: Str) -> Entry {
   // The last colon counts, so that a phrase's words can have one.
   (head, some(details)) = line.cut_last(':') else fail expected("a colon")
   keyword = head.words().first() else ""

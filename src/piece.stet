@@ -1,6 +1,6 @@
 // Reads a director's file, by putting its lines together.
 import ./beats
-import ./entry { Entry, Name, PartEntry, Problem, SingerEntry, StretchEntry, expected }
+import ./entry { Entry, Name, PartEntry, PhraseEntry, Problem, SingerEntry, StretchEntry, expected }
 import ./meaning {
   entries_of, has_holds, has_neighbors, has_parts, has_phrases, has_rests, has_rows, has_singers,
   is_pair, pairs_of, parts_in, singers_in,
@@ -21,6 +21,7 @@ data Reader {
   neighbors: List<Neighbors> = [],
   rows: List<Row> = [],
   phrases: List<Phrase> = [],
+  is_commented_out: Bool = false,  // Whether the latest phrase line was in a comment.
   part_names: Names = Names { kind: "part" },
   singer_names: Names = Names { kind: "singer" },
 }
@@ -86,7 +87,8 @@ fn Reader.add(edit self, line: Entry) {
     :part(part) => @add_part(part)
     :singer(singer) => @add_singer(singer)
     :row(names) => @add_row(names)
-    :phrase(phrase) => @phrases.push(Phrase { name: phrase.name, length: phrase.length })
+    :phrase(phrase) => @add_phrase(phrase)
+    :commented_phrase => @is_commented_out = true
     :protect(window) => @add_window(window)
     :rest(rest) => @add_rest(rest)
     :hold(hold) => @add_hold(hold)
@@ -149,24 +151,43 @@ fn Reader.add_row(edit self, names: [Name]) {
   @rows.push(row)
 }
 
+fn Reader.add_phrase(edit self, phrase: PhraseEntry) {
+  @phrases.push(Phrase { name: phrase.name, length: phrase.length })
+  @is_commented_out = false
+}
+
+// Returns the position of the phrase that a window, a rest or a hold on the next line is for.
+fn Reader.phrase_above(self, kind: Str) -> Size {
+  if @phrases.is_empty() { fail expected("a phrase above this {kind}") }
+  if @is_commented_out {
+    fail Problem {
+      message: "this line is under a commented-out phrase, "
+        + "so comment it out too, or remove the comment",
+    }
+  }
+
+  @phrases.size - 1
+}
+
 fn Reader.add_window(edit self, window: Window) {
-  edit phrase = @phrases.last() else fail expected("a phrase above this window")
+  at = @phrase_above("window")
+  edit phrase = @phrases[at]
   if window.end > phrase.length { fail past_the_end(phrase) }
   phrase.windows.push(window)
 }
 
 fn Reader.add_rest(edit self, line: StretchEntry) {
-  if @phrases.is_empty() { fail expected("a phrase above this rest") }
+  at = @phrase_above("rest")
   rest = @stretch_of(line)
-  edit phrase = @phrases[@phrases.size - 1]
+  edit phrase = @phrases[at]
   if rest.end > phrase.length { fail past_the_end(phrase) }
   phrase.rests.push(rest)
 }
 
 fn Reader.add_hold(edit self, line: StretchEntry) {
-  if @phrases.is_empty() { fail expected("a phrase above this hold") }
+  at = @phrase_above("hold")
   hold = @stretch_of(line)
-  edit phrase = @phrases[@phrases.size - 1]
+  edit phrase = @phrases[at]
   if hold.end > phrase.length { fail past_the_end(phrase) }
   phrase.holds.push(hold)
 }

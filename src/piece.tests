@@ -182,6 +182,17 @@ test "a comment that wouldn't be a correct phrase line changes nothing" {
   expect parse("{sample}\n{comment}\nrest: 1 to 2") == parse("{sample}\nrest: 1 to 2")
 }
 
+test "a commented-out phrase is the mistake, whether or not a line would fit the one above" {
+  line = each("protect: 1 to 2", "protect: 1 to 12", "rest: 1 to 12", "hold alto: 1 to 12")
+  expect parse("{sample}\n# phrase Gloria: 12\n\n# softly\nrow: Cal\n{line}") fails BadLine(bad)
+    and bad.number == 17
+    and bad.problem.ends_with("comment it out too, or remove the comment")
+  expect parse("# phrase Gloria: 12\nrest: 1 to 2") fails BadLine {
+    number: 2,
+    problem: "expected a phrase above this rest",
+  }
+}
+
 test "a name has to stand for one part or singer" {
   expect problem_with("part ALTO: at least 1") == `there is already a part named "ALTO"`
   expect problem_with("singer Zoe\u{308}: alto, lasts 8, breathes 1")
