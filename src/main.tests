@@ -578,3 +578,24 @@ test "other comments change nothing, and a phrase's name may have a sharp or a n
 
   expect_run(ann_and_bea + phrases, 0, output)
 }
+
+test "a singer who is in no row is a mistake, absent or not" with scenarios {
+  input = """
+    part alto: at least 1
+    singer Ann: alto, lasts 9, breathes 1
+    singer Bea: alto, lasts 8, breathes 1
+    singer Cleo: alto, lasts 12, breathes 1
+    singer Dot: alto, lasts 8, breathes 1
+    row: Ann, Cleo, Dot
+    phrase Amen: 16
+      protect: 6 to 10
+    """
+
+  message = "breaths: line 3: Bea is in no row, "
+    + "and someone who stands alone needs a row of their own, such as \"row: Bea\"\n"
+  if each(false, true) {
+    expect_absent("Bea", input, 2, "", message)
+  } else {
+    expect_run(input, 2, "", message)
+  }
+}
