@@ -4,7 +4,8 @@ import ./entry { Entry, Name, PartEntry, PhraseEntry, SingerEntry, StretchEntry 
 import ./music { Neighbors, Part, Phrase, Row, Singer, Stretch, Window }
 import ./piece { Piece }
 
-// The piece has all that the lines list, in their order, and nothing else.
+// The piece has all that the lines list, in their order, and nothing else. The lines have none of
+// the slips that would make it mislead the choir.
 pub spec fn says(lines: [Entry], music: Piece) -> Bool {
   has_parts(lines, music.choir.parts)
     and has_singers(lines, music.choir.singers)
@@ -12,6 +13,7 @@ pub spec fn says(lines: [Entry], music: Piece) -> Bool {
     and has_phrases(lines, music.phrases)
     and has_rests(lines, music.phrases)
     and has_holds(lines, music.phrases)
+    and forgets_nobody(lines)
 }
 
 pub spec fn entries_of(lines: [Str]) -> [Entry] {
@@ -116,6 +118,15 @@ pub spec fn is_row(singers: [SingerEntry], row: [Size], names: [Name]) -> Bool {
 pub spec fn has_rows(lines: [Entry], rows: [Row]) -> Bool {
   listed = rows_in(lines)
   rows.size == listed.size and every at, row in rows { is_row(singers_in(lines), row, listed[at]) }
+}
+
+// If there's any row, every singer is in one.
+pub spec fn forgets_nobody(lines: [Entry]) -> Bool {
+  rows_in(lines).is_empty() or every singer in singers_in(lines) {
+    any row in rows_in(lines) {
+      any name in row { name.key == singer.name.key }
+    }
+  }
 }
 
 pub spec fn has_phrases(lines: [Entry], phrases: [Phrase]) -> Bool {

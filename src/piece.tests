@@ -193,6 +193,29 @@ test "a commented-out phrase is the mistake, whether or not a line would fit the
   }
 }
 
+test "if a file has rows, the first singer who is in none is refused at their line" (seed: u64) {
+  var rng = random.new(seed)
+  names: List<Text> = ["Ann", "Bea", "Cleo", "Dot"]
+  var lines: List<Text> = ["part alto: at least 1"], numbers = List<Int>(), in_rows = Set<Text>()
+  for at, name in names {
+    if rng.chance(0.3) { lines.push("# singer {name}: alto, lasts 9, breathes 1") }
+    lines.push("singer {name}: alto, lasts 8, breathes 1")
+    numbers.push(lines.size)
+    row = names[..at + 1].filter(_ => rng.chance(0.4))
+    if row.is_empty() { continue }
+    lines.push("row: {row.join(", ").upper_ascii()}")
+    in_rows.extend(row)
+  }
+
+  if not in_rows.is_empty() and names.find_where(name => not in_rows.has(name)) is some(first) {
+    expect parse(lines.join("\n")) fails BadLine(bad)
+      and bad.number == numbers[first]
+      and bad.problem.starts_with("{names[first]} is in no row")
+  } else {
+    expect parse(lines.join("\n")).choir.singers.size == names.size
+  }
+}
+
 test "a name has to stand for one part or singer" {
   expect problem_with("part ALTO: at least 1") == `there is already a part named "ALTO"`
   expect problem_with("singer Zoe\u{308}: alto, lasts 8, breathes 1")
