@@ -14,6 +14,7 @@ None.
 8. A phrase keeps the breaths that it gets with nobody absent, unless those would break one of these rules.
 9. With nobody absent, every answer is the same as if there were no such option, and as quick.
 10. A window, a rest or a hold under a commented-out phrase line is never given to another phrase.
+11. A file that has any row is refused unless every singer is in one. A choir that's built in the library needn't have rows for everyone.
 
 ## Other rules
 - Each phrase starts on full lungs, and is planned by itself. Phrases with no break between them have to be written as one.
@@ -43,5 +44,5 @@ None.
 - A window, a rest or a hold with no real phrase anywhere above it is reported as that, even under a commented-out one.
 - Lines end with LF or CR LF. Any other line break between a line's words, such as a lone CR or U+2028, is a mistake, even in a comment.
 - A phrase's name may have colons, but none with a number after it, so `phrase Amen: 16 # was: 8` is refused. A colon right between two digits is always part of the name, so `phrase Psalm 23:4: 16` is accepted, and `phrase Psalm 23:4` is refused. A line with no length of its own can still take one from a remark: `phrase Amen 16 # was: 8` is a phrase of 8 beats, as its heading shows.
-- A mistake in the file is reported with its line, and no plans are printed. A file with no phrases is a mistake.
+- A mistake in the file is reported with its line, and no plans are printed. A file with no phrases is a mistake. A singer who is in no row is only reported once every line is correct.
 - The same file, absent singers and effort always give the same answer, on any machine.

@@ -37,6 +37,7 @@ Times count from 0 at the start of the phrase, in steps of 0.25, up to a billion
 These slips are mistakes in the file. Each is reported with its line, and no plans are printed.
 
 - **A line that's left under a commented-out phrase.** A comment ends the phrase above it if, without its leading `#` signs and blanks, it would be a correct `phrase` line. From there to the next real phrase, comment out each `protect`, `rest` and `hold` too. Other comments change nothing, so after `# phrase Gloria` or `# phrase Gloria: 12 (cut)`, or if the `phrase` line is deleted, those lines still go to the phrase above.
+- **A singer who is in no row,** if the file has any, whether or not they're absent. Someone who stands alone needs a row of their own, such as `row: Bea`. A singer who is in one row can still be missing from another, and in a file with no rows nobody has neighbors.
 
 A phrase with no plan is named on standard error, and the others are still planned.
 

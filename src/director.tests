@@ -64,6 +64,13 @@ fn choir_lines(choir: Choir, edit rng: random.Rng) -> List<Text> {
     lines[lines.size - 1].add(",{mention(choir.singers[pair.right].name, edit rng)}")
   }
 
+  for at, singer in choir.singers {
+    stands_alone = not choir.neighbors.any(pair => pair.left == at or pair.right == at)
+    if stands_alone and not choir.neighbors.is_empty() {
+      lines.push("row:{mention(singer.name, edit rng)}")
+    }
+  }
+
   lines
 }
 

@@ -10,8 +10,11 @@ const singers = """
 
   """
 
+// These let a test leave singers out of its own rows.
+const rows_of_one = "\nrow: Ann Lee\nrow: Bea\nrow: Cleo\nrow: Dot\nrow: Zoë"
+
 fn read_lineup(rows: Str, absent: [Text]) -> Lineup {
-  (music, standing) = piece.parse_with_rows(singers + rows)
+  (music, standing) = piece.parse_with_rows(singers + rows + rows_of_one)
   Lineup(music.choir, standing, absent)
 }
 

@@ -253,6 +253,7 @@ test "a breath may end as a hold starts, or start as it ends" with scenarios {
     singer Bea: alto, lasts 10, breathes 1
     singer Gus: bass, lasts 7.5, breathes 1
     row: Ann, Bea
+    row: Gus
     phrase Amen: 16
       protect: 6 to 10
       hold alto: 0 to 8
@@ -269,6 +270,7 @@ test "a breath may end as a hold starts, or start as it ends" with scenarios {
     """
 
   expect_run(input, 0, output)
+  expect_run(input.replace("row: Gus\n", ""), 2, "", in_no_row(5, "Gus"))
 }
 
 test "a hold can leave no plan, and a breath may run into a long rest" with scenarios {
@@ -579,6 +581,11 @@ test "other comments change nothing, and a phrase's name may have a sharp or a n
   expect_run(ann_and_bea + phrases, 0, output)
 }
 
+fn in_no_row(line: Int, name: Str) -> Text {
+  "breaths: line {line}: {name} is in no row, "
+    + "and someone who stands alone needs a row of their own, such as \"row: {name}\"\n"
+}
+
 test "a singer who is in no row is a mistake, absent or not" with scenarios {
   input = """
     part alto: at least 1
@@ -591,11 +598,6 @@ test "a singer who is in no row is a mistake, absent or not" with scenarios {
       protect: 6 to 10
     """
 
-  message = "breaths: line 3: Bea is in no row, "
-    + "and someone who stands alone needs a row of their own, such as \"row: Bea\"\n"
-  if each(false, true) {
-    expect_absent("Bea", input, 2, "", message)
-  } else {
-    expect_run(input, 2, "", message)
-  }
+  expect_run(input, 2, "", in_no_row(3, "Bea"))
+  expect_absent("Bea", input, 2, "", in_no_row(3, "Bea"))
 }

@@ -18,6 +18,7 @@ pub BadLine is Shown {
 data Reader {
   parts: List<Part> = [],
   singers: List<Singer> = [],
+  singer_lines: List<Int> = [],  // The number of the line that lists each singer.
   neighbors: List<Neighbors> = [],
   rows: List<Row> = [],
   phrases: List<Phrase> = [],
@@ -64,14 +65,35 @@ pub fn parse_with_rows(text: Str) -> (Piece, List<Row>) fails BadLine {
     invariant every earlier in lines[..index] { entry.parse(earlier) succeeds }
     invariant reader.has_read(entries_of(lines[..index]))
 
-    reader.add(entry.parse(line)) catch e { fail BadLine { number: index + 1, problem: e.message } }
+    number = index + 1
+    reader.add(entry.parse(line), number) catch e { fail BadLine { number, problem: e.message } }
   }
 
-  Reader { parts, singers, neighbors, rows, phrases, .. } = take reader
+  Reader { parts, singers, singer_lines, neighbors, rows, phrases, .. } = take reader
+  if find_forgotten(singers.size, rows) is some(at) {
+    fail BadLine { number: singer_lines[at], problem: needs_a_row(singers[at].name) }
+  }
+
   (Piece { choir: Choir { parts, singers, neighbors }, phrases }, rows)
 }
 
-fn Reader.add(edit self, line: Entry) {
+// Returns the first singer who is in no row. In a file with no rows, nobody has been forgotten.
+fn find_forgotten(singer_count: Size, rows: [Row]) -> Size? {
+  if rows.is_empty() { return none }
+  var has_row = List.filled(singer_count, false)
+  for row in rows {
+    for singer in row { has_row[singer] = true }
+  }
+
+  has_row.find(false)
+}
+
+fn needs_a_row(name: Str) -> Text {
+  "{name} is in no row, and someone who stands alone needs a row of their own, "
+    + "such as \"row: {name}\""
+}
+
+fn Reader.add(edit self, line: Entry, number: Int) {
   claim every above: List<Entry> {
     if succeeds and (old self).has_read(above) { @has_read(above + [line]) }
   } by {
@@ -85,7 +107,7 @@ fn Reader.add(edit self, line: Entry) {
   match line {
     :blank => {}
     :part(part) => @add_part(part)
-    :singer(singer) => @add_singer(singer)
+    :singer(singer) => @add_singer(singer, number)
     :row(names) => @add_row(names)
     :phrase(phrase) => @add_phrase(phrase)
     :commented_phrase => @is_commented_out = true
@@ -100,8 +122,9 @@ fn Reader.add_part(edit self, part: PartEntry) {
   @parts.push(Part { name: part.name.typed, minimum: part.minimum })
 }
 
-fn Reader.add_singer(edit self, singer: SingerEntry) {
+fn Reader.add_singer(edit self, singer: SingerEntry, number: Int) {
   @singer_names.add(singer.name)
+  @singer_lines.push(number)
   @singers.push(Singer {
     name: singer.name.typed,
     part: @part_names.find(singer.part),

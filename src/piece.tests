@@ -104,10 +104,11 @@ const whole_lines: List<Text> = [
 
 test "whatever follows a whole line is refused, or changes nothing" {
   line = each(whole_lines)
-  meant = parse("{sample}\n{line}")
+  own_row = if line.starts_with("singer") { "\nrow: Di" } else { "" }
+  meant = parse("{sample}\n{line}{own_row}")
   for gap in [" ", " # ", "#", " // ", ", ", "; ", " (", ":"] {
     for remark in whole_lines + ["slow", "was: 8", "2: 8", "from 2:30", "see: 1 to 3"] {
-      expect is_refused_or_read_as(meant, "{sample}\n{line}{gap}{remark}")
+      expect is_refused_or_read_as(meant, "{sample}\n{line}{gap}{remark}{own_row}")
     }
   }
 }
