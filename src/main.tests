@@ -601,3 +601,55 @@ test "a singer who is in no row is a mistake, absent or not" with scenarios {
   expect_run(input, 2, "", in_no_row(3, "Bea"))
   expect_absent("Bea", input, 2, "", in_no_row(3, "Bea"))
 }
+
+test "only a phrase that gets new breaths is headed as planned afresh" with scenarios {
+  input = "{altos_for_a_ring}row: Ann, Bea, Cleo, Dot, Ann\n"
+    + "phrase Chord: 12\nprotect: 0 to 12\nphrase Amen: 16\nprotect: 6 to 10\nphrase Kyrie: 12"
+  output = """
+    Phrase 1, Chord (12 beats)
+      no plan
+
+    Phrase 2, Amen (16 beats), planned afresh
+      Ann   alto  absent
+      Bea   alto  5 to 6, 11 to 12
+      Cleo  alto  no breath
+      Dot   alto  8 to 9
+
+    Phrase 3, Kyrie (12 beats)
+      Ann   alto  absent
+      Bea   alto  7 to 8
+      Cleo  alto  no breath
+      Dot   alto  6 to 7
+
+    """
+
+  expect_absent("Ann", input, 1, output, bea_and_dot_clash)
+}
+
+test "a phrase that had no plan with everyone there is headed as planned afresh" with scenarios {
+  input = """
+    part alto: at least 1
+    singer Ann: alto, lasts 8, breathes 1
+    singer Bea: alto, lasts 8, breathes 1
+    singer Cleo: alto, lasts 20, breathes 1
+    row: Ann, Bea, Cleo
+    phrase Chord: 12
+      protect: 0 to 12
+    phrase Kyrie: 12
+    """
+
+  output = """
+    Phrase 1, Chord (12 beats), planned afresh
+      Ann   alto  absent
+      Bea   alto  7 to 8
+      Cleo  alto  no breath
+
+    Phrase 2, Kyrie (12 beats)
+      Ann   alto  absent
+      Bea   alto  6 to 7
+      Cleo  alto  no breath
+
+    """
+
+  expect_absent("Ann", input, 0, output)
+}
