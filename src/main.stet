@@ -12,7 +12,7 @@ import ./music { Phrase }
 import ./piece { Piece }
 import ./planner
 import ./report
-import ./rules { is_impossible, suits }
+import ./rules { is_impossible, keeps_usual_breaths, suits }
 
 const steps_per_effort = 1_000_000
 
@@ -84,9 +84,11 @@ fn print_phrase(index: Int, tonight: Lineup, phrase: Phrase, effort: Effort) -> 
   claim if result is :impossible { is_impossible(tonight.present, phrase) }
   claim if result is :planned {
     any planner.plan_for(_, _, _) returned plan {
+      usual = planner.plan(tonight.choir, phrase, effort * steps_per_effort) catch _ { none }
+      remark = if keeps_usual_breaths(tonight, usual, plan) { "" } else { ", planned afresh" }
       suits(tonight, phrase, plan)
         and io.printed()
-          == "{heading(index, phrase)}\n" + as_lines(report.breaths(tonight, phrase, plan))
+          == "{heading(index, phrase)}{remark}\n" + as_lines(report.breaths(tonight, phrase, plan))
     }
   } else {
     io.printed() == "{heading(index, phrase)}\n  no plan\n"

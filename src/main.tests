@@ -653,3 +653,26 @@ test "a phrase that had no plan with everyone there is headed as planned afresh"
 
   expect_absent("Ann", input, 0, output)
 }
+
+test "a plan is headed as planned afresh exactly when its breaths aren't the usual ones" (seed: u64)
+    with scenarios {
+  var rng = random.new(seed)
+  music = director.small_piece(edit rng)
+  input = director.write(music, edit rng)
+  names = List.filled_by(rng.between(1, 2), _ => "singer {rng.below(music.choir.singers.size)}")
+  options = names.map(name => "--absent '{name}'").join(" ")
+  with_tool(() => {
+    usual = run_command("-", input: input).stdout
+    tonight = run_command("{options} -", input: input).stdout
+    blocks = tonight.split_text("\n\n").list()
+    expect blocks.size == music.phrases.size
+    for index, block in usual.split_text("\n\n").list() {
+      before = block.lines()
+      after = blocks[index].lines()
+      has_moved = after[1] != "  no plan"
+        and (before[1] == "  no plan"
+          or after[1..].any(line => not line.ends_with("absent") and not before.has(line)))
+      expect after[0] == before[0] + if has_moved { ", planned afresh" } else { "" }
+    }
+  })
+}

@@ -123,6 +123,14 @@ pub spec fn suits(lineup: Lineup, phrase: Phrase, plan: Plan) -> Bool {
     and keeps_the_rules(lineup.present, phrase, lineup.for_present(plan))
 }
 
+// There's a usual plan, and everyone who is there has the same breaths as in it.
+pub spec fn keeps_usual_breaths(lineup: Lineup, usual: Plan?, plan: Plan) -> Bool {
+  usual is some(before)
+    and before.breaths.size == lineup.choir.singers.size
+    and plan.breaths.size == lineup.choir.singers.size
+    and every at, starts in plan.breaths { lineup.is_absent(at) or starts == before.breaths[at] }
+}
+
 // The rest of this file says what must never happen, without using the rules' own terms.
 
 pub spec fn spoils_no_hold(choir: Choir, phrase: Phrase, plan: Plan) -> Bool {
