@@ -11,7 +11,7 @@ None.
 5. When planning fails, the director is told which phrase it was.
 6. No breath overlaps a hold on its singer's part.
 7. An absent singer is never given a breath. Rules 1 to 6 hold of the singers who are there, as they stand once the gaps are closed. Neighbors in a ring never breathe in the same window, whoever is absent and wherever the ring is written from.
-8. A phrase keeps the breaths that it gets with nobody absent, unless those would break one of these rules.
+8. A phrase keeps the breaths that it gets with nobody absent, unless those would break one of these rules. A plan's heading says "planned afresh" exactly when those who are there don't keep them.
 9. With nobody absent, every answer is the same as if there were no such option, and as quick.
 10. A window, a rest or a hold under a commented-out phrase line is never given to another phrase.
 11. A file that has any row is refused unless every singer is in one. A choir that's built in the library needn't have rows for everyone.

@@ -62,6 +62,7 @@ Leave the file as it is, and name each singer who is away:
 - The others close up the gap in each `row` line, so those on either side of it become neighbors. A ring closes up all the way round. Each part's minimum stays the same.
 - A gap doesn't close from one `row` line to another, so write a whole row or ring on one line.
 - A phrase keeps the breaths that it gets without the option, if they still keep the rules. If they'd leave a part short, or have two new neighbors breathe in one window, or if the phrase had no plan, the whole phrase is planned afresh, as if the absent singers had been deleted from the file, and each ring written from its first singer who is there. Anyone's breaths in that phrase may then move, and it takes a second search.
+- If such a phrase gets a plan, its heading says so, as in `Phrase 1, Amen (16 beats), planned afresh`. Only those phrases need new pencil marks. The comparison is always with the same file and effort and nobody absent, and not with another night's absences.
 
 ## The library
 

@@ -117,7 +117,7 @@ pub fn plan_for(tonight: Lineup, phrase: Phrase, steps: Size = planner.default_s
     }
   }
 
-  planner.plan_for(tonight, phrase, steps)
+  planner.plan_for(tonight, phrase, steps).plan
 }
 
 // Checks a plan from elsewhere, for a night when some singers may be absent.

@@ -83,7 +83,8 @@ fn heading(index: Int, phrase: Phrase) -> Text {
 fn print_phrase(index: Int, tonight: Lineup, phrase: Phrase, effort: Effort) -> Outcome {
   claim if result is :impossible { is_impossible(tonight.present, phrase) }
   claim if result is :planned {
-    any planner.plan_for(_, _, _) returned plan {
+    any planner.plan_for(_, _, _) returned revision {
+      plan = revision.plan
       usual = planner.plan(tonight.choir, phrase, effort * steps_per_effort) catch _ { none }
       remark = if keeps_usual_breaths(tonight, usual, plan) { "" } else { ", planned afresh" }
       suits(tonight, phrase, plan)
@@ -94,14 +95,16 @@ fn print_phrase(index: Int, tonight: Lineup, phrase: Phrase, effort: Effort) -> 
     io.printed() == "{heading(index, phrase)}\n  no plan\n"
   }
 
-  Console.print(heading(index, phrase))
-  plan = planner.plan_for(tonight, phrase, effort * steps_per_effort) catch failure {
+  revision = planner.plan_for(tonight, phrase, effort * steps_per_effort) catch failure {
+    Console.print(heading(index, phrase))
     Console.print("  no plan")
     complain("{title(index, phrase)}: {failure.cause}")
     return if failure.cause is :impossible(_) { :impossible } else { :gave_up }
   }
 
-  print_lines(report.breaths(tonight, phrase, plan))
+  remark = if revision.is_afresh { ", planned afresh" } else { "" }
+  Console.print("{heading(index, phrase)}{remark}")
+  print_lines(report.breaths(tonight, phrase, revision.plan))
   :planned
 }
 

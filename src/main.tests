@@ -504,7 +504,7 @@ test "only the phrase where two who close a gap would clash is planned afresh" w
   // With Bea there, Cleo's breath in the Kyrie is 9 to 10, in the same window as Ann's.
   input = "{three_altos}phrase Kyrie: 14\nprotect: 5 to 10\nphrase Amen: 12"
   output = """
-    Phrase 1, Kyrie (14 beats)
+    Phrase 1, Kyrie (14 beats), planned afresh
       Ann   alto  8 to 9
       Bea   alto  absent
       Cleo  alto  4 to 5

@@ -49,25 +49,37 @@ pub fn plan(choir: Choir, phrase: Phrase, steps: Size = default_steps) -> Plan f
   proposed
 }
 
+// A plan for those who are there, and whether it replaces the one for the whole choir.
+pub data Revision { plan: Plan, is_afresh: Bool }
+
 // Plans a phrase for those who are there, and gives the absent no breaths. The others keep the
 // breaths that they'd have with nobody absent, if those still keep the rules.
-pub fn plan_for(lineup: Lineup, phrase: Phrase, steps: Size = default_steps) -> Plan fails NoPlan {
-  claim if succeeds { rules.suits(lineup, phrase, result) }
+pub fn plan_for(lineup: Lineup, phrase: Phrase, steps: Size = default_steps) -> Revision
+    fails NoPlan {
+  claim if succeeds { rules.suits(lineup, phrase, result.plan) }
   claim if fails NoPlan(failure) { failure.phrase == phrase.name }
   claim if fails NoPlan(failure) and failure.cause is :impossible(_) {
     rules.is_impossible(lineup.present, phrase)
   }
 
-  // Breaths change only when they have to.
+  // Breaths change only when they have to, and never without saying so.
   claim if (plan(lineup.choir, phrase, steps) catch _ { none }) is some(usual)
       and rules.keeps_the_rules(lineup.present, phrase, lineup.for_present(usual)) {
-    succeeds
-      and every at, starts in result.breaths { lineup.is_absent(at) or starts == usual.breaths[at] }
+    succeeds and rules.keeps_usual_breaths(lineup, usual, result.plan)
   }
 
-  if lineup.is_complete() { return plan(lineup.choir, phrase, steps) }
+  claim if succeeds {
+    usual = plan(lineup.choir, phrase, steps) catch _ { none }
+    result.is_afresh == not rules.keeps_usual_breaths(lineup, usual, result.plan)
+  }
+
+  if lineup.is_complete() {
+    return Revision { plan: plan(lineup.choir, phrase, steps), is_afresh: false }
+  }
+
   kept = keep_breaths(lineup, phrase, steps)
-  lineup.for_everyone(kept else plan(lineup.present, phrase, steps))
+  is_afresh = kept is none
+  Revision { plan: lineup.for_everyone(kept else plan(lineup.present, phrase, steps)), is_afresh }
 }
 
 fn keep_breaths(lineup: Lineup, phrase: Phrase, steps: Size) -> Plan? {

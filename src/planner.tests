@@ -255,7 +255,7 @@ test "the others keep their breaths, though they'd get different ones if planned
   phrase = Phrase { name: "Amen", length: 48 }
   [ann, _, cleo] = plan(lineup.choir, phrase).breaths else panic("there are three singers")
   expect plan(lineup.present, phrase).breaths != [ann, cleo]
-  expect plan_for(lineup, phrase).breaths == [ann, [], cleo]
+  expect plan_for(lineup, phrase).plan.breaths == [ann, [], cleo]
 }
 
 test "breaths aren't kept if they would leave a part short" {
@@ -279,14 +279,14 @@ test "a phrase has a plan once the singer who was in the way is absent" {
   lineup = trio(1, 8)
   phrase = Phrase { name: "Chord", length: 24, holds: [Stretch { start: 0, end: 24 }] }
   expect plan(lineup.choir, phrase) fails NoPlan { cause: :impossible(_), .. }
-  expect plan_for(lineup, phrase).breaths == [[], [], []]
+  expect plan_for(lineup, phrase).plan.breaths == [[], [], []]
 }
 
 test "a phrase has a plan once the singer who made the search give up is absent" {
   lineup = trio(1, 32, others_last: 4_000_000)
   phrase = Phrase { name: "Drone", length: 4_000_000 }
   expect plan(lineup.choir, phrase, steps: 100_000) fails NoPlan { cause: :gave_up, .. }
-  expect plan_for(lineup, phrase, steps: 100_000).breaths == [[], [], []]
+  expect plan_for(lineup, phrase, steps: 100_000).plan.breaths == [[], [], []]
 }
 
 fn answer(choir: Choir, phrase: Phrase) -> Plan? {
@@ -304,19 +304,20 @@ test "breaths are kept if the model accepts them, and else are as if the absent 
     absent = List.filled_by(rng.below(3), _ => choir.singers[rng.below(choir.singers.size)].name)
     present = model.without(choir, rows, absent)
     lineup = Lineup(choir, rows, absent)
-    planned = plan_for(lineup, phrase) catch e {
+    revision = plan_for(lineup, phrase) catch e {
       expect not model.has_plan(present, phrase) and e.text() == failure(present, phrase)
       continue
     }
 
-    sung = model.others(choir, planned, absent)
+    sung = model.others(choir, revision.plan, absent)
     expect model.accepts(present, phrase, sung)
     for at, singer in choir.singers {
-      expect not absent.has(singer.name) or planned.breaths[at].is_empty()
+      expect not absent.has(singer.name) or revision.plan.breaths[at].is_empty()
     }
 
     kept = answer(choir, phrase).map(usual => model.others(choir, usual, absent))
     can_keep = kept is some(breaths) and model.accepts(present, phrase, breaths)
     expect sung == if can_keep { kept } else { answer(present, phrase) }
+    expect revision.is_afresh == not can_keep
   }
 }
