@@ -676,3 +676,14 @@ test "a plan is headed as planned afresh exactly when its breaths aren't the usu
     }
   })
 }
+
+test "a remark can't give a phrase the length that its line lacks" with scenarios {
+  line = each("phrase Amen 16 # was: 8", "phrase Verse 1:16 #was: 8")
+  expect_run(
+    "{ann_and_bea}{line}\n",
+    2,
+    "",
+    "breaths: line 5: a word in a phrase's name can't start with #, unless a digit comes next, "
+      + "and a comment needs a line of its own\n",
+  )
+}
