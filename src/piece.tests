@@ -113,6 +113,37 @@ test "whatever follows a whole line is refused, or changes nothing" {
   }
 }
 
+test "a remark never makes a mistyped line correct" {
+  line = each(
+    "phrase Amen 16",
+    "phrase Amen",
+    "phrase",
+    "phrase Amen:",
+    "phrase Amen; 16",
+    "phrase Amen: sixteen",
+    "phrase Verse 1:16",
+    "phrase Hymn #12 16",
+    "phrase Mass in F# 16",
+    "protect 1 to 2",
+    "rest 1 to 2",
+    "hold alto 1 to 2",
+    "row Cal, Zoë",
+  )
+  for gap in [" ", "\t", "\u{a0}", "\u{3000}"] {
+    for remark in ["#", "# was", "#was", "##1", "# 2", "#(1)", "#é"] {
+      for details in ["8", "1 to 3", "Cal"] {
+        text = "{sample}\n{line}{gap}{remark}: {details}"
+        expect parse(text) fails BadLine { number: 13, .. }
+      }
+    }
+  }
+}
+
+test "a phrase's name may have a # inside a word, or before a digit" {
+  name = each("Mass in F# minor", "F#", "C#m", "Hymn #12", "#1", "#2b, #3", "Hymn #１２")
+  expect parse("phrase {name}: 4").phrases == [Phrase { name, length: 16 }]
+}
+
 test "a comment can't hide the window that an editor shows on the next line" {
   expect parse("phrase Amen: 16\n# exposed\u{2028}protect: 4 to 12") fails BadLine { number: 2, .. }
 }
