@@ -43,6 +43,7 @@ None.
 - A comment needs a line of its own.
 - A window, a rest or a hold with no real phrase anywhere above it is reported as that, even under a commented-out one.
 - Lines end with LF or CR LF. Any other line break between a line's words, such as a lone CR or U+2028, is a mistake, even in a comment.
-- A phrase's name may have colons, but none with a number after it, so `phrase Amen: 16 # was: 8` is refused. A colon right between two digits is always part of the name, so `phrase Psalm 23:4: 16` is accepted, and `phrase Psalm 23:4` is refused. A line with no length of its own can still take one from a remark: `phrase Amen 16 # was: 8` is a phrase of 8 beats, as its heading shows.
+- A phrase's name may have colons, but none with a number after it, so `phrase Amen: 16 # was: 8` is refused. A colon right between two digits is always part of the name, so `phrase Psalm 23:4: 16` is accepted, and `phrase Psalm 23:4` is refused.
+- Any Unicode space, such as a no-break one, starts a new word in a phrase's name, and counts as a blank before a commented-out phrase. A digit of any script may follow a `#`.
 - A mistake in the file is reported with its line, and no plans are printed. A file with no phrases is a mistake. A singer who is in no row is only reported once every line is correct.
 - The same file, absent singers and effort always give the same answer, on any machine.

@@ -38,6 +38,7 @@ These slips are mistakes in the file. Each is reported with its line, and no pla
 
 - **A line that's left under a commented-out phrase.** A comment ends the phrase above it if, without its leading `#` signs and blanks, it would be a correct `phrase` line. From there to the next real phrase, comment out each `protect`, `rest` and `hold` too. Other comments change nothing, so after `# phrase Gloria` or `# phrase Gloria: 12 (cut)`, or if the `phrase` line is deleted, those lines still go to the phrase above.
 - **A singer who is in no row,** if the file has any, whether or not they're absent. Someone who stands alone needs a row of their own, such as `row: Bea`. A singer who is in one row can still be missing from another, and in a file with no rows nobody has neighbors.
+- **A remark in a phrase's name.** A word there can't start with `#`, unless a digit comes right after it. So `phrase Amen 16 # was: 8` is refused, and `Mass in F# minor` and `Hymn #12` are names. A line that lacks its own length can still take one from a remark that's written another way: `phrase Amen 16 #2: 8` and `phrase Amen 16 // was: 8` are 8 beats, as their headings show.
 
 A phrase with no plan is named on standard error, and the others are still planned.
 
@@ -118,6 +119,6 @@ The proofs are about runs that finish, and take the claims of Stet's own librari
 - The command passes `--absent` and `--effort` on as they were typed, and keeps the same breaths as the library.
 - src/rules.stet says what SPEC.md and NOTES.md do. The check is compared with the model, which shares no code with it.
 - A correct file is accepted, and each line's words and numbers are read rightly. Generated files are run through the command, and the printed plans are read back and given to the model.
-- A remark after a correct line, or an unusual line break, is refused or changes nothing. But a mistyped line can take its length from a remark: `phrase Amen 16 # was: 8` is read as 8 beats.
+- A remark after a correct line, or an unusual line break, is refused or changes nothing. A word in a phrase's name that starts with `#` is refused, unless a digit comes next.
 - Names match whatever their case, in the file and in `--absent`. Accents count, and Turkish İ and ı don't match i and I.
 - The headings, the messages on standard error, and exit codes 2 and 3.

@@ -119,7 +119,21 @@ fn parse_phrase(line: Str, name: Str, details: Str) -> PhraseEntry {
     fail expected("a space between the colon and the phrase's length")
   }
 
+  // Otherwise `phrase Amen 16 # was: 8`, with no length of its own, would take the remark's.
+  if name.has('#') and unicode.words(name).any(word => starts_remark(word)) {
+    fail Problem {
+      message: "a word in a phrase's name can't start with #, unless a digit comes next, "
+        + "and a comment needs a line of its own",
+    }
+  }
+
   PhraseEntry { name, length }
+}
+
+// A # before a digit is part of a name, as in "Hymn #12".
+fn starts_remark(word: Str) -> Bool {
+  after = word.strip_prefix("#") else return false
+  not (after.chars.first() is some(next) and unicode.is_digit(next))
 }
 
 // A colon between two digits is part of a name, as in "Psalm 23:4".

@@ -203,6 +203,7 @@ test "a comment that wouldn't be a correct phrase line changes nothing" {
     "# phrase Gloria: slowly",
     "# phrase Gloria: 0",
     "# phrase Gloria: 12 # cut",
+    "# phrase Gloria 12 # was: 8",
     "# phrase Psalm 23:4",
     "# phrase: 12",
     "# phrases Gloria: 12",
