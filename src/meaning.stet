@@ -129,6 +129,26 @@ pub spec fn forgets_nobody(lines: [Entry]) -> Bool {
   }
 }
 
+pub spec fn has_row(rows: [Row], singer: Int) -> Bool {
+  any row in rows {
+    any placed in row { placed == singer }
+  }
+}
+
+pub proof fn rows_name_everyone(lines: [Entry], rows: [Row]) {
+  require has_rows(lines, rows)
+  require rows.is_empty() or every singer in 0..singers_in(lines).size { has_row(rows, singer) }
+  claim forgets_nobody(lines)
+
+  prove every at, singer in singers_in(lines) {
+    if has_row(rows, at) {
+      any row in rows_in(lines) {
+        any name in row { name.key == singer.name.key }
+      }
+    }
+  }
+}
+
 pub spec fn has_phrases(lines: [Entry], phrases: [Phrase]) -> Bool {
   listed = phrases_in(lines)
   windows_under(lines, 0).is_empty()

@@ -2,8 +2,8 @@
 import ./beats
 import ./entry { Entry, Name, PartEntry, PhraseEntry, Problem, SingerEntry, StretchEntry, expected }
 import ./meaning {
-  entries_of, has_holds, has_neighbors, has_parts, has_phrases, has_rests, has_rows, has_singers,
-  is_pair, pairs_of, parts_in, singers_in,
+  entries_of, has_holds, has_neighbors, has_parts, has_phrases, has_rests, has_row, has_rows,
+  has_singers, is_pair, pairs_of, parts_in, singers_in,
 }
 import ./music { Choir, Neighbors, Part, Phrase, Row, Singer, Stretch, Window }
 
@@ -74,18 +74,33 @@ pub fn parse_with_rows(text: Str) -> (Piece, List<Row>) fails BadLine {
     fail BadLine { number: singer_lines[at], problem: needs_a_row(singers[at].name) }
   }
 
+  proof meaning.rows_name_everyone(entries_of(lines), rows)
   (Piece { choir: Choir { parts, singers, neighbors }, phrases }, rows)
 }
 
 // Returns the first singer who is in no row. In a file with no rows, nobody has been forgotten.
 fn find_forgotten(singer_count: Size, rows: [Row]) -> Size? {
-  if rows.is_empty() { return none }
-  var has_row = List.filled(singer_count, false)
-  for row in rows {
-    for singer in row { has_row[singer] = true }
+  claim (result is none)
+    == (rows.is_empty() or every singer in 0..singer_count { has_row(rows, singer) })
+  claim if result is some(first) {
+    not has_row(rows, first) and every singer in 0..first { has_row(rows, singer) }
   }
 
-  has_row.find(false)
+  if rows.is_empty() { return none }
+  var is_placed = List.filled(singer_count, false)
+  for at, row in rows {
+    invariant every singer in 0..singer_count { is_placed[singer] == has_row(rows[..at], singer) }
+
+    for place, placed in row {
+      invariant every singer in 0..singer_count {
+        is_placed[singer] == (has_row(rows[..at], singer) or row[..place].has(singer))
+      }
+
+      is_placed[placed] = true
+    }
+  }
+
+  is_placed.find(false)
 }
 
 fn needs_a_row(name: Str) -> Text {
@@ -102,6 +117,12 @@ fn Reader.add(edit self, line: Entry, number: Int) {
     prove meaning.rows_in(above + [line])
       == meaning.rows_in(above) + if line is :row(names) { [names] } else { [] }
     prove line is :singer(_) or singers_in(above + [line]) == singers_in(above)
+    prove parts_in(above + [line])
+      == parts_in(above) + if line is :part(part) { [part] } else { [] }
+    prove meaning.phrases_in(above + [line])
+      == meaning.phrases_in(above) + if line is :phrase(phrase) { [phrase] } else { [] }
+    prove has_rests(above + [line], @phrases)
+    prove has_holds(above + [line], @phrases)
   }
 
   match line {
@@ -200,6 +221,16 @@ fn Reader.add_window(edit self, window: Window) {
 }
 
 fn Reader.add_rest(edit self, line: StretchEntry) {
+  claim every above: List<Entry> {
+    if succeeds and (old self).has_read(above) { has_rests(above + [Entry.rest(line)], @phrases) }
+  } by {
+    prove parts_in(above + [Entry.rest(line)]) == parts_in(above)
+    prove every count: Int {
+      meaning.rests_under(above + [Entry.rest(line)], count)
+        == meaning.rests_under(above, count) + if count == @phrases.size { [line] } else { [] }
+    }
+  }
+
   at = @phrase_above("rest")
   rest = @stretch_of(line)
   edit phrase = @phrases[at]
@@ -208,6 +239,16 @@ fn Reader.add_rest(edit self, line: StretchEntry) {
 }
 
 fn Reader.add_hold(edit self, line: StretchEntry) {
+  claim every above: List<Entry> {
+    if succeeds and (old self).has_read(above) { has_holds(above + [Entry.hold(line)], @phrases) }
+  } by {
+    prove parts_in(above + [Entry.hold(line)]) == parts_in(above)
+    prove every count: Int {
+      meaning.holds_under(above + [Entry.hold(line)], count)
+        == meaning.holds_under(above, count) + if count == @phrases.size { [line] } else { [] }
+    }
+  }
+
   at = @phrase_above("hold")
   hold = @stretch_of(line)
   edit phrase = @phrases[at]
@@ -220,6 +261,10 @@ fn past_the_end(phrase: Phrase) -> Problem {
 }
 
 fn Reader.stretch_of(self, line: StretchEntry) -> Stretch {
+  claim every above: List<Entry> {
+    if succeeds and @has_read(above) { meaning.is_stretch(parts_in(above), result, line) }
+  }
+
   parts = line.parts.map(name => @part_names.find(name))
   Stretch { parts, start: line.time.start, end: line.time.end }
 }
