@@ -14,6 +14,7 @@ pub spec fn says(lines: [Entry], music: Piece) -> Bool {
     and has_rests(lines, music.phrases)
     and has_holds(lines, music.phrases)
     and forgets_nobody(lines)
+    and has_no_strays(lines)
 }
 
 pub spec fn entries_of(lines: [Str]) -> [Entry] {
@@ -158,6 +159,23 @@ pub spec fn has_phrases(lines: [Entry], phrases: [Phrase]) -> Bool {
         and phrase.length == listed[at].length
         and phrase.windows == windows_under(lines, at + 1)
     }
+}
+
+// One of the lines is a commented-out phrase, and no real one comes after it.
+pub spec fn ends_commented_out(lines: [Entry]) -> Bool {
+  any at in 0..lines.size {
+    lines[at] is :commented_phrase
+      and every later in at + 1..lines.size { lines[later] is not :phrase(_) }
+  }
+}
+
+pub spec fn needs_a_phrase(line: Entry) -> Bool { line is :protect(_) | :rest(_) | :hold(_) }
+
+// No window, rest or hold is left under a commented-out phrase.
+pub spec fn has_no_strays(lines: [Entry]) -> Bool {
+  every at, line in lines {
+    not (needs_a_phrase(line) and ends_commented_out(lines[..at]))
+  }
 }
 
 // The stretch has the line's times, and is for just the parts that it names.

@@ -64,6 +64,8 @@ pub fn parse_with_rows(text: Str) -> (Piece, List<Row>) fails BadLine {
   for index, line in lines {
     invariant every earlier in lines[..index] { entry.parse(earlier) succeeds }
     invariant reader.has_read(entries_of(lines[..index]))
+    invariant reader.is_commented_out == meaning.ends_commented_out(entries_of(lines[..index]))
+    invariant meaning.has_no_strays(entries_of(lines[..index]))
 
     number = index + 1
     reader.add(entry.parse(line), number) catch e { fail BadLine { number, problem: e.message } }
@@ -123,6 +125,13 @@ fn Reader.add(edit self, line: Entry, number: Int) {
       == meaning.phrases_in(above) + if line is :phrase(phrase) { [phrase] } else { [] }
     prove has_rests(above + [line], @phrases)
     prove has_holds(above + [line], @phrases)
+  }
+
+  claim every above: List<Entry> {
+    if succeeds and old @is_commented_out == meaning.ends_commented_out(above) {
+      @is_commented_out == meaning.ends_commented_out(above + [line])
+        and if meaning.has_no_strays(above) { meaning.has_no_strays(above + [line]) }
+    }
   }
 
   match line {
