@@ -146,6 +146,23 @@ check(chorus, 42, exposed, absent=[7, 99])
 stadium = [(parts[n % 4], 8, 1) for n in range(20_000)]
 check(stadium, 2_500, [(64, [(4, 8)])], absent=range(0, 20_000, 3))
 
+# A ring of that size, whose first and last singers are absent. The two who then meet are the only
+# ones who have to breathe, and they'd both like to do it in the window.
+lines = ["part alto: at least 0"]
+lines += [f"singer s{n}: alto, lasts {8 if n in (1, 19_998) else 20}, breathes 1" for n in range(20_000)]
+amen = ["phrase Amen: 16", "protect: 6 to 10"]
+ring = "row: " + ", ".join(f"s{n}" for n in [*range(20_000), 0])
+result = run("\n".join([*lines, ring, *amen]), absent=[0, 19_999])
+heading, *rows = result.stdout.splitlines()
+assert result.returncode == 0 and heading == "Phrase 1, Amen (16 beats), planned afresh", heading
+assert not all(any(a < 10 and 6 < b for a, b in read_breaths(n, rows[n])) for n in (1, 19_998))
+
+# A slip is found at the far end of a long file.
+result = run("\n".join([*lines, *(f"row: s{n}" for n in range(19_999)), *amen]))
+assert result.returncode == 2 and "line 20001: s19999 is in no row" in result.stderr, result.stderr
+result = run("\n".join([*amen, *["# phrase Hymn #12: 16"] * 200_000, "rest: 7 to 9"]))
+assert result.returncode == 2 and "line 200003: " in result.stderr, result.stderr
+
 # That length with ordinary lungs would need too many breaths to hold.
 result = run("part alto: at least 0\nsinger Ann: alto, lasts 8, breathes 1\nphrase Om: 1000000000")
 assert result.returncode == 3 and "Om: the search gave up" in result.stderr, result.stderr

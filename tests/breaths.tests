@@ -52,6 +52,23 @@ test "a caller can read a director's file" {
   expect breaths.parse("{file}\noops") fails BadLine { number: 7, problem: "expected a colon" }
 }
 
+test "a file with a slip that would mislead the choir is refused" {
+  (ending, number) = each(
+    ("phrase Amen: 16\n# phrase Gloria: 12\nrest: 7 to 9", 6),
+    ("row: Ann", 3),
+    ("phrase Amen 16 # was: 8", 4),
+  )
+  file = "part alto: at least 1\nsinger Ann: alto, lasts 8, breathes 1\n"
+    + "singer Bea: alto, lasts 8, breathes 1\n{ending}"
+  expect breaths.parse(file) fails BadLine(bad) and bad.number == number
+  expect breaths.parse_with_rows(file) fails BadLine(bad) and bad.number == number
+}
+
+test "a caller's own choir needn't have everyone in a row" {
+  tonight = breaths.line_up(Choir { ..duet(), neighbors: [] }, [[0]], [])
+  expect breaths.is_valid_for(tonight, kyrie(5), breaths.plan_for(tonight, kyrie(5)))
+}
+
 test "a caller can read, plan and check rests and holds" {
   rest = Stretch { parts: [0], start: 2 * beat, end: 3 * beat }
   phrase = Phrase { ..kyrie(5), rests: [rest], holds: [Stretch { start: 0, end: 5 * beat }] }
