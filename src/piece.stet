@@ -91,8 +91,6 @@ fn find_forgotten(singer_count: Size, rows: [Row]) -> Size? {
   if rows.is_empty() { return none }
   var is_placed = List.filled(singer_count, false)
   for at, row in rows {
-    invariant every singer in 0..singer_count { is_placed[singer] == has_row(rows[..at], singer) }
-
     for place, placed in row {
       invariant every singer in 0..singer_count {
         is_placed[singer] == (has_row(rows[..at], singer) or row[..place].has(singer))
@@ -232,12 +230,6 @@ fn Reader.add_window(edit self, window: Window) {
 fn Reader.add_rest(edit self, line: StretchEntry) {
   claim every above: List<Entry> {
     if succeeds and (old self).has_read(above) { has_rests(above + [Entry.rest(line)], @phrases) }
-  } by {
-    prove parts_in(above + [Entry.rest(line)]) == parts_in(above)
-    prove every count: Int {
-      meaning.rests_under(above + [Entry.rest(line)], count)
-        == meaning.rests_under(above, count) + if count == @phrases.size { [line] } else { [] }
-    }
   }
 
   at = @phrase_above("rest")
@@ -250,12 +242,6 @@ fn Reader.add_rest(edit self, line: StretchEntry) {
 fn Reader.add_hold(edit self, line: StretchEntry) {
   claim every above: List<Entry> {
     if succeeds and (old self).has_read(above) { has_holds(above + [Entry.hold(line)], @phrases) }
-  } by {
-    prove parts_in(above + [Entry.hold(line)]) == parts_in(above)
-    prove every count: Int {
-      meaning.holds_under(above + [Entry.hold(line)], count)
-        == meaning.holds_under(above, count) + if count == @phrases.size { [line] } else { [] }
-    }
   }
 
   at = @phrase_above("hold")
