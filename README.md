@@ -104,7 +104,7 @@ With singers absent, a valid plan gives them no breaths, and keeps those rules f
 - With someone absent, neighbors who are both there stay neighbors. Two singers in one `row` line are also neighbors if everyone between them is absent, which in a ring may be either way round. Nobody else is.
 - If the breaths that `breaths.plan` gives a phrase are still valid for those who are there, `breaths.plan_for` gives them the same ones, at the same effort.
 - If a file is accepted, no part, singer, row, pair of neighbors, phrase, window, rest or hold is lost or made up (src/meaning.stet). Each singer is in the part that they name, each rest and hold is for the parts that it names, and each window, rest and hold is on the phrase above it. Only empty lines and comments are passed over. If the file has any row, every singer is in one, and no window, rest or hold is under a commented-out phrase. Reading the words and numbers within a line is only tested, and so is telling which comments are phrases.
-- The command prints each of the file's phrases once, in order. Under its heading is either "no plan", or the table of a plan that's valid for the singers who are there. A plan's heading says "planned afresh" if, and only if, they don't all have the breaths that `breaths.plan` gives them at the same effort.
+- The command prints each of the file's phrases once, in order. Under its heading is either "no plan", or the table of a plan that's valid for the singers who are there. A plan's heading says "planned afresh" if, and only if, `breaths.plan` at the same effort gives one of them other breaths, or finds no plan.
 - A table lists every singer. It says "absent" for those who are, and gives the exact start and end of everyone else's breaths. For a singer with none, it says "rests" if their part rests throughout, and otherwise "no breath". Lining up the columns is only tested.
 - If the command plans a file and exits with 0, every phrase got a plan. If it exits with 1, some phrase of the file has no valid plan for those who are there.
 
@@ -121,4 +121,4 @@ The proofs are about runs that finish, and take the claims of Stet's own librari
 - A correct file is accepted, and each line's words and numbers are read rightly. Generated files are run through the command, and the printed plans are read back and given to the model.
 - A remark after a correct line, or an unusual line break, is refused or changes nothing. A word in a phrase's name that starts with `#` is refused, unless a digit comes next.
 - Names match whatever their case, in the file and in `--absent`. Accents count, and Turkish İ and ı don't match i and I.
-- The headings, the messages on standard error, and exit codes 2 and 3.
+- The number, name and length in a heading, the messages on standard error and the lines that they give, and exit codes 2 and 3.
