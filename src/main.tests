@@ -4,16 +4,22 @@ import server/scenarios { CommandResult, run_command, start_command, write_file 
 import ./director
 import ./model
 
-const duet = """
+const ann_and_bea = """
   part alto: at least 1
-  singer Ann: alto, lasts 2, breathes 1
-  singer Bea: alto, lasts 3, breathes 1
+  singer Ann: alto, lasts 8, breathes 1
+  singer Bea: alto, lasts 10, breathes 1
   row: Ann, Bea
 
   """
 
+fn expect_run(input: Str, exit_code: u8, stdout: Str, stderr: Str = "", options: Str = "") {
+  with_tool(() => {
+    expect run_command("{options} -", input: input) == CommandResult { exit_code, stdout, stderr }
+  })
+}
+
 fn with_tool(scene: fn()) {
-  scenarios.run(main, autostart: false, files: [("in", "{duet}phrase Amen: 2")], scene)
+  scenarios.run(main, autostart: false, files: [("in", "{ann_and_bea}phrase Amen: 2")], scene)
 }
 
 const short_amen = "Amen (2 beats)\n  Ann  alto  no breath\n  Bea  alto  no breath\n"
@@ -21,17 +27,17 @@ const short_amen = "Amen (2 beats)\n  Ann  alto  no breath\n  Bea  alto  no brea
 test "a file is read by name or from standard input" with scenarios {
   with_tool(() => {
     expect run_command("in") == CommandResult { stdout: "Phrase 1, {short_amen}" }
-    expect run_command("-", input: "{duet}phrase Amen: 2") == run_command("in")
+    expect run_command("-", input: "{ann_and_bea}phrase Amen: 2") == run_command("in")
   })
 }
 
 test "each singer's breaths are printed" with scenarios {
   // Ann has to breathe in the window, which leaves Bea just the beat after it.
-  with_tool(() => {
-    expect run_command("-", input: "{duet}phrase Kyrie: 5\nprotect: 0 to 3") == CommandResult {
-      stdout: "Phrase 1, Kyrie (5 beats)\n  Ann  alto  2 to 3\n  Bea  alto  3 to 4\n",
-    }
-  })
+  expect_run(
+    "{ann_and_bea}phrase Kyrie: 17\nprotect: 0 to 10",
+    0,
+    "Phrase 1, Kyrie (17 beats)\n  Ann  alto  8 to 9\n  Bea  alto  10 to 11\n",
+  )
 }
 
 test "each printed plan keeps the rules that the director meant, or there is none" (seed: u64)
@@ -63,13 +69,13 @@ test "each printed plan keeps the rules that the director meant, or there is non
   })
 }
 
-const impossible = "phrase Gloria: 3.5\nprotect: 0.5 to 3\n"
+const impossible = "phrase Gloria: 10.5\nprotect: 0.5 to 10\n"
 
 test "an impossible phrase is named, and the others are still planned" with scenarios {
   with_tool(() => {
-    expect run_command("-", input: "{duet}{impossible}phrase Amen: 2") == CommandResult {
+    expect run_command("-", input: "{ann_and_bea}{impossible}phrase Amen: 2") == CommandResult {
       exit_code: 1,
-      stdout: "Phrase 1, Gloria (3.5 beats)\n  no plan\n\nPhrase 2, {short_amen}",
+      stdout: "Phrase 1, Gloria (10.5 beats)\n  no plan\n\nPhrase 2, {short_amen}",
       stderr: "breaths: Phrase 1, Gloria: impossible: "
         + "there is no way to fit in the breaths of Ann and Bea\n",
     }
@@ -79,14 +85,14 @@ test "an impossible phrase is named, and the others are still planned" with scen
 test "giving up has its own message and exit code" with scenarios {
   endless = "phrase Drone: 1000000000\n"
   with_tool(() => {
-    expect run_command("--effort 1 -", input: duet + endless) == CommandResult {
+    expect run_command("--effort 1 -", input: ann_and_bea + endless) == CommandResult {
       exit_code: 3,
       stdout: "Phrase 1, Drone (1000000000 beats)\n  no plan\n",
       stderr: "breaths: Phrase 1, Drone: the search gave up, so there may still be a plan\n",
     }
 
     for phrases in [endless + impossible, impossible + endless] {
-      expect run_command("--effort 1 -", input: duet + phrases).exit_code == 1
+      expect run_command("--effort 1 -", input: ann_and_bea + phrases).exit_code == 1
     }
   })
 }
@@ -95,9 +101,9 @@ test "bad input prints no plans" with scenarios {
   with_tool(() => {
     expect run_command("x")
       == CommandResult { exit_code: 2, stderr: "breaths: \"x\": no such file or folder\n" }
-    expect run_command("-", input: "{duet}phrase Amen: 2\noops")
+    expect run_command("-", input: "{ann_and_bea}phrase Amen: 2\noops")
       == CommandResult { exit_code: 2, stderr: "breaths: line 6: expected a colon\n" }
-    expect run_command("-", input: duet)
+    expect run_command("-", input: ann_and_bea)
       == CommandResult { exit_code: 2, stderr: "breaths: the file has no phrases\n" }
     write_file("latin1", [0xeb])
     expect run_command("latin1")
@@ -120,12 +126,6 @@ test "a reader that goes away ends the tool with 141" with scenarios {
     process = start_command("in")
     process.close_output()
     expect process.wait_for_exit(1m) == 141
-  })
-}
-
-fn expect_run(input: Str, exit_code: u8, stdout: Str, stderr: Str = "") {
-  with_tool(() => {
-    expect run_command("-", input: input) == CommandResult { exit_code, stdout, stderr }
   })
 }
 
@@ -274,11 +274,7 @@ test "a breath may end as a hold starts, or start as it ends" with scenarios {
 }
 
 test "a hold can leave no plan, and a breath may run into a long rest" with scenarios {
-  input = """
-    part alto: at least 1
-    singer Ann: alto, lasts 8, breathes 1
-    singer Bea: alto, lasts 10, breathes 1
-    row: Ann, Bea
+  input = ann_and_bea + """
     phrase Chord: 9
       hold: 0.5 to 9
     phrase Sanctus: 20
@@ -305,7 +301,7 @@ test "a hold can leave no plan, and a breath may run into a long rest" with scen
 }
 
 test "a mistake in a rest or a hold is reported with its line" with scenarios {
-  amen = "{duet}phrase Amen: 16\n"
+  amen = "{ann_and_bea}phrase Amen: 16\n"
   (line, problem) = each(
     ("rest alto, Ann: 0 to 4", `no part named "Ann" is listed above`),
     ("hold alto: 12 to 16.25", "the phrase ends at 16, before this does"),
@@ -359,13 +355,6 @@ const altos_and_basses = """
 
   """
 
-fn expect_absent(names: Str, input: Str, exit_code: u8, stdout: Str, stderr: Str = "") {
-  with_tool(() => {
-    options = names.split(',').map(name => "--absent '{name}'").join(" ")
-    expect run_command("{options} -", input: input) == CommandResult { exit_code, stdout, stderr }
-  })
-}
-
 test "an absent singer keeps their place, and the others keep their breaths" with scenarios {
   input = "{four_altos}phrase Amen: 16"
   output = """
@@ -377,7 +366,7 @@ test "an absent singer keeps their place, and the others keep their breaths" wit
 
     """
 
-  expect_absent("Bea", input, 0, output)
+  expect_run(input, 0, output, options: "--absent Bea")
 }
 
 test "the singer at the end of a row may be absent" with scenarios {
@@ -390,7 +379,7 @@ test "the singer at the end of a row may be absent" with scenarios {
 
     """
 
-  expect_absent("Cleo", input, 0, output)
+  expect_run(input, 0, output, options: "--absent Cleo")
 }
 
 test "several may be absent, and be named twice or in any case" with scenarios {
@@ -416,7 +405,7 @@ test "several may be absent, and be named twice or in any case" with scenarios {
 
     """
 
-  expect_absent("cleo,GUS,Cleo", input, 0, output)
+  expect_run(input, 0, output, options: "--absent cleo --absent GUS --absent Cleo")
 }
 
 test "an absent singer is shown as absent even where their part rests" with scenarios {
@@ -442,7 +431,7 @@ test "an absent singer is shown as absent even where their part rests" with scen
 
     """
 
-  expect_absent("Hal", input, 0, output)
+  expect_run(input, 0, output, options: "--absent Hal")
 }
 
 test "a phrase that's impossible without the absent singer is named, and the rest are kept"
@@ -459,24 +448,27 @@ test "a phrase that's impossible without the absent singer is named, and the res
 
     """
 
-  expect_absent(
-    "Bea",
+  expect_run(
     input,
     1,
     output,
     "breaths: Phrase 1, Chord: impossible: there is no way to fit in the breaths of Ann\n",
+    options: "--absent Bea",
   )
 }
 
 test "an absent name that isn't a singer's is a mistake" with scenarios {
-  (names, unknown) =
-    each(("Bea,Zoe", `"Zoe"`), ("Bea,alto", `"alto"`), ("Zoe,Al,zoe", `"Zoe" or "Al"`))
-  expect_absent(
-    names,
+  (options, unknown) = each(
+    ("--absent Bea --absent Zoe", `"Zoe"`),
+    ("--absent Bea --absent alto", `"alto"`),
+    ("--absent Zoe --absent Al --absent zoe", `"Zoe" or "Al"`),
+  )
+  expect_run(
     "{four_altos}phrase Amen: 16",
     2,
     "",
     "breaths: there is no singer named {unknown}\n",
+    options: options,
   )
 }
 
@@ -490,14 +482,13 @@ test "an absent name can't send control characters to the terminal" with scenari
 }
 
 test "a search for those who are there may give up too" with scenarios {
-  with_tool(() => {
-    expect run_command("--absent Bea --effort 1 -", input: "{three_altos}phrase Drone: 1000000000")
-      == CommandResult {
-        exit_code: 3,
-        stdout: "Phrase 1, Drone (1000000000 beats)\n  no plan\n",
-        stderr: "breaths: Phrase 1, Drone: the search gave up, so there may still be a plan\n",
-      }
-  })
+  expect_run(
+    "{three_altos}phrase Drone: 1000000000",
+    3,
+    "Phrase 1, Drone (1000000000 beats)\n  no plan\n",
+    "breaths: Phrase 1, Drone: the search gave up, so there may still be a plan\n",
+    options: "--absent Bea --effort 1",
+  )
 }
 
 test "only the phrase where two who close a gap would clash is planned afresh" with scenarios {
@@ -516,7 +507,7 @@ test "only the phrase where two who close a gap would clash is planned afresh" w
 
     """
 
-  expect_absent("Bea", input, 0, output)
+  expect_run(input, 0, output, options: "--absent Bea")
 }
 
 const altos_for_a_ring = """
@@ -534,16 +525,14 @@ const bea_and_dot_clash = "breaths: Phrase 1, Chord: impossible: "
 test "a ring closes up over absent singers where it joins" with scenarios {
   input = "{altos_for_a_ring}singer Eve: alto, lasts 20, breathes 1\n"
     + "row: Ann, Bea, Cleo, Dot, Eve, Ann\nphrase Chord: 12\nprotect: 0 to 12"
-  expect_absent("Ann,Eve", input, 1, "Phrase 1, Chord (12 beats)\n  no plan\n", bea_and_dot_clash)
+  expect_run(
+    input,
+    1,
+    "Phrase 1, Chord (12 beats)\n  no plan\n",
+    bea_and_dot_clash,
+    options: "--absent Ann --absent Eve",
+  )
 }
-
-const ann_and_bea = """
-  part alto: at least 1
-  singer Ann: alto, lasts 8, breathes 1
-  singer Bea: alto, lasts 10, breathes 1
-  row: Ann, Bea
-
-  """
 
 test "a rest under a phrase that's commented out is a mistake" with scenarios {
   expect_run(
@@ -599,7 +588,7 @@ test "a singer who is in no row is a mistake, absent or not" with scenarios {
     """
 
   expect_run(input, 2, "", in_no_row(3, "Bea"))
-  expect_absent("Bea", input, 2, "", in_no_row(3, "Bea"))
+  expect_run(input, 2, "", in_no_row(3, "Bea"), options: "--absent Bea")
 }
 
 test "only a phrase that gets new breaths is headed as planned afresh" with scenarios {
@@ -623,7 +612,7 @@ test "only a phrase that gets new breaths is headed as planned afresh" with scen
 
     """
 
-  expect_absent("Ann", input, 1, output, bea_and_dot_clash)
+  expect_run(input, 1, output, bea_and_dot_clash, options: "--absent Ann")
 }
 
 test "a phrase that had no plan with everyone there is headed as planned afresh" with scenarios {
@@ -651,7 +640,7 @@ test "a phrase that had no plan with everyone there is headed as planned afresh"
 
     """
 
-  expect_absent("Ann", input, 0, output)
+  expect_run(input, 0, output, options: "--absent Ann")
 }
 
 test "a plan is headed as planned afresh exactly when its breaths aren't the usual ones" (seed: u64)
