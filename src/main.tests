@@ -1,7 +1,7 @@
 // These tests run the real main on a simulated machine. They cover its input, output and exit
 // codes, and those in command/ use the same helpers for one subject each.
 import random
-import server/scenarios { CommandResult, run_command, start_command }
+import server/scenarios { CommandResult, run_command, start_command, write_file }
 import ./director
 import ./model
 
@@ -33,6 +33,30 @@ test "a file is read by name or from standard input" with scenarios {
   with_tool(() => {
     expect run_command("in") == CommandResult { stdout: "Phrase 1, {short_amen}" }
     expect run_command("-", input: "{ann_and_bea}phrase Amen: 2") == run_command("in")
+  })
+}
+
+test "a file from Windows, with accents and quarter beats, is planned" with scenarios {
+  lines = """
+    part alto: at least 1
+    singer Ann Lee: alto, lasts 2.25, breathes 0.75
+    singer Zoë: alto, lasts 3.25, breathes 0.25
+    row: Ann Lee, Zoë
+    phrase Psalm 23:4: 5.25
+      protect: 0 to 3.25
+
+    """
+
+  output = """
+    Phrase 1, Psalm 23:4 (5.25 beats)
+      Ann Lee  alto  2.25 to 3
+      Zoë      alto  3.25 to 3.5
+
+    """
+
+  with_tool(() => {
+    write_file("psalm.txt", "\u{feff}" + lines.replace("\n", "\r\n"))
+    expect run_command("psalm.txt") == CommandResult { stdout: output }
   })
 }
 
@@ -98,6 +122,29 @@ test "giving up has its own message and exit code" with scenarios {
       expect run_command("--effort 1 -", input: ann_and_bea + phrases).exit_code == 1
     }
   })
+}
+
+test "the phrases after one that gave up are still planned" with scenarios {
+  expect_run(
+    "{ann_and_bea}phrase Drone: 1000000000\nphrase Amen: 8\n",
+    3,
+    "Phrase 1, Drone (1000000000 beats)\n  no plan\n\n"
+      + "Phrase 2, Amen (8 beats)\n  Ann  alto  no breath\n  Bea  alto  no breath\n",
+    "breaths: Phrase 1, Drone: the search gave up, so there may still be a plan\n",
+    options: "--effort 1",
+  )
+}
+
+test "a phrase that's impossible and one that gave up are both reported" with scenarios {
+  expect_run(
+    "{ann_and_bea}phrase Chord: 12\n  protect: 0 to 12\nphrase Drone: 1000000000\n",
+    1,
+    "Phrase 1, Chord (12 beats)\n  no plan\n\nPhrase 2, Drone (1000000000 beats)\n  no plan\n",
+    "breaths: Phrase 1, Chord: impossible: "
+      + "Ann and Bea stand together, and neither can last the window from 0 to 12\n"
+      + "breaths: Phrase 2, Drone: the search gave up, so there may still be a plan\n",
+    options: "--effort 1",
+  )
 }
 
 test "a name can't send control characters to the terminal" with scenarios {

@@ -47,6 +47,15 @@ const altos_for_a_ring = """
 
   """
 
+const altos_for_two_rows = """
+  part alto: at least 1
+  singer Ann: alto, lasts 8, breathes 1
+  singer Bea: alto, lasts 20, breathes 1
+  singer Cleo: alto, lasts 8, breathes 1
+  singer Dot: alto, lasts 20, breathes 1
+
+  """
+
 const bea_and_dot_clash = "breaths: Phrase 1, Chord: impossible: "
   + "Dot and Bea stand together, and neither can last the window from 0 to 12\n"
 
@@ -157,6 +166,21 @@ test "an absent singer is shown as absent even where their part rests" with scen
   expect_run(input, 0, output, options: "--absent Hal")
 }
 
+test "a gap doesn't close from one row to another" with scenarios {
+  input =
+    "{altos_for_two_rows}row: Ann, Bea\nrow: Bea, Cleo, Dot\nphrase Amen: 17\nprotect: 0 to 17"
+  output = """
+    Phrase 1, Amen (17 beats)
+      Ann   alto  8 to 9
+      Bea   alto  absent
+      Cleo  alto  8 to 9
+      Dot   alto  no breath
+
+    """
+
+  expect_run(input, 0, output, options: "--absent Bea")
+}
+
 // Phrases that have no plan for those who are there.
 
 test "a phrase that's impossible without the absent singer is named, and the rest are kept"
@@ -189,6 +213,17 @@ test "a search for those who are there may give up too" with scenarios {
     "Phrase 1, Drone (1000000000 beats)\n  no plan\n",
     "breaths: Phrase 1, Drone: the search gave up, so there may still be a plan\n",
     options: "--absent Bea --effort 1",
+  )
+}
+
+test "a gap closes in the second of an absent singer's rows too" with scenarios {
+  expect_run(
+    "{altos_for_two_rows}row: Dot, Bea\nrow: Ann, Bea, Cleo\nphrase Amen: 17\nprotect: 0 to 17",
+    1,
+    "Phrase 1, Amen (17 beats)\n  no plan\n",
+    "breaths: Phrase 1, Amen: impossible: "
+      + "Ann and Cleo stand together, and neither can last the window from 0 to 17\n",
+    options: "--absent Bea",
   )
 }
 

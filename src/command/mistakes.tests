@@ -22,6 +22,15 @@ test "bad input prints no plans" with scenarios {
   })
 }
 
+test "a time that's between two quarter beats is reported with its line" with scenarios {
+  expect_run(
+    "{ann_and_bea}phrase Amen: 16\n  protect: 6 to 10.1\n",
+    2,
+    "",
+    "breaths: line 6: expected 0 to 1,000,000,000 beats in steps of 0.25, and not \"10.1\"\n",
+  )
+}
+
 test "a mistake in a rest or a hold is reported with its line" with scenarios {
   amen = "{ann_and_bea}phrase Amen: 16\n"
   (line, problem) = each(

@@ -119,6 +119,35 @@ test "a short rest gives no air, except at the phrase's ends" with scenarios {
   )
 }
 
+test "a part that's too small is impossible, except where it rests throughout" with scenarios {
+  input = """
+    part alto: at least 1
+    part bass: at least 2
+    singer Ann: alto, lasts 8, breathes 1
+    singer Gus: bass, lasts 8, breathes 1
+    phrase Kyrie: 4
+    phrase Solo: 4
+      rest bass: 0 to 4
+    """
+
+  output = """
+    Phrase 1, Kyrie (4 beats)
+      no plan
+
+    Phrase 2, Solo (4 beats)
+      Ann  alto  no breath
+      Gus  bass  rests
+
+    """
+
+  expect_run(
+    input,
+    1,
+    output,
+    "breaths: Phrase 1, Kyrie: impossible: the bass part has fewer singers than its minimum\n",
+  )
+}
+
 test "a rest for every part covers one that's listed later, and is too small" with scenarios {
   input =
     "phrase Tacet: 4\nrest: 0 to 4\npart bass: at least 2\nsinger Gus: bass, lasts 1, breathes 8"
@@ -177,6 +206,25 @@ test "a hold can leave no plan, and a breath may run into a long rest" with scen
     1,
     output,
     "breaths: Phrase 1, Chord: impossible: there is no way to fit in the breaths of Ann\n",
+  )
+}
+
+test "a long last chord can leave too few spare voices just before it" with scenarios {
+  input = """
+    part alto: at least 2
+    singer Ann: alto, lasts 8, breathes 1
+    singer Bea: alto, lasts 8, breathes 1
+    singer Cleo: alto, lasts 8, breathes 1
+    phrase Amen: 21
+      hold: 14 to 21
+    """
+
+  expect_run(
+    input,
+    1,
+    "Phrase 1, Amen (21 beats)\n  no plan\n",
+    "breaths: Phrase 1, Amen: impossible: "
+      + "the alto part has too few spare voices for the breaths it needs by beat 21\n",
   )
 }
 
