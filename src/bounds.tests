@@ -1,13 +1,14 @@
 import random
+import ./altos
 import ./marks { Marks }
 import ./model
-import ./music { Choir, Part, Phrase, Singer }
+import ./music { Phrase }
 
 type Small = Int where 1 <= it <= 5
 
 test "moving a breath earlier pulls the later ones along, and adds one if it's needed" {
   var budget = Budget { steps_left: 10_000 }
-  singer = Singer { name: "Ann", part: 0, capacity: 8, breath: 2 }
+  singer = altos.choir([8], breath: 2).singers[0]
   phrase = Phrase { name: "Amen", length: 25 }
   own = Marks.new(phrase, 0)
   course = Course.new(own, singer)
@@ -23,8 +24,8 @@ test "the bounds cover every way to sing, and the latest starts are one" (
   seed: u64,
 ) {
   var budget = Budget { steps_left: 1_000_000 }
-  singer = Singer { name: "Ann", part: 0, capacity, breath }
-  choir = Choir { parts: [Part { name: "alto", minimum: 0 }], singers: [singer], neighbors: [] }
+  choir = altos.choir([capacity], breath)
+  singer = choir.singers[0]
   var rng = random.new(seed)
   plain = List.filled_by(10, at => Phrase { name: "Amen", length: at + 1 })
   for phrase in plain + plain.map(each => model.marked(choir, each, edit rng)) {

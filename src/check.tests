@@ -1,4 +1,5 @@
 import random
+import ./altos
 import ./budget { Budget }
 import ./model
 import ./music { Neighbors, Part, Stretch, Window }
@@ -56,8 +57,7 @@ fn is_valid_for_solo(
   holds: [(Ticks, Ticks)] = [],
   minimum: Size = 0,
 ) -> Bool {
-  ann = Singer { name: "Ann", part: 0, capacity: 8, breath: 2 }
-  choir = Choir { parts: [Part { name: "alto", minimum }], singers: [ann], neighbors: [] }
+  choir = altos.choir([8], breath: 2, minimum: minimum)
   phrase = Phrase { name: "Amen", length: 18, rests: stretches(rests), holds: stretches(holds) }
   is_valid(choir, phrase, Plan { breaths: [starts] })
 }

@@ -1,8 +1,9 @@
 import random
+import ./altos
 import ./course
 import ./marks
 import ./model
-import ./music { Part, Phrase, Singer, Stretch }
+import ./music { Phrase, Stretch }
 import ./negotiation
 
 fn is_crowded(choir: Choir, phrase: Phrase) -> Bool {
@@ -15,12 +16,8 @@ fn is_crowded(choir: Choir, phrase: Phrase) -> Bool {
 // Checks that the part has room for just `most` altos, who last 8 and breathe for 2 with 5 to
 // spare.
 fn expect_room_for(most: Size, phrase: Phrase) {
-  [full, crowded] = [most, most + 1].map(count => Choir {
-    parts: [Part { name: "alto", minimum: count - 5 }],
-    singers: List.filled(count, Singer { name: "Ann", part: 0, capacity: 8, breath: 2 }),
-    neighbors: [],
-  }) else panic("there are two choirs")
-
+  full = altos.choir(List.filled(most, 8), breath: 2, minimum: most - 5)
+  crowded = altos.choir(List.filled(most + 1, 8), breath: 2, minimum: most + 1 - 5)
   expect not is_crowded(full, phrase) and is_crowded(crowded, phrase)
   planned = negotiation.search(full, phrase, Budget { steps_left: 100_000_000 })
   expect model.accepts(full, phrase, planned)

@@ -1,31 +1,24 @@
+import ./altos
 import ./budget { OutOfSteps }
 import ./model
-import ./music { Neighbors, Part, Singer }
 
 fn answer(choir: Choir, phrase: Phrase) -> Answer {
   var budget = Budget { steps_left: 10_000_000 }
   search(choir, phrase, edit budget)
 }
 
-fn altos(count: Size, minimum: Size, take neighbors: List<Neighbors>) -> Choir {
-  Choir {
-    parts: [Part { name: "alto", minimum }],
-    singers: List.filled(count, Singer { name: "Ann", part: 0, capacity: 7, breath: 1 }),
-    neighbors,
-  }
-}
-
 test "eight singers can take turns with no tick to spare" {
-  choir = altos(8, 7, [])
+  choir = altos.choir(List.filled(8, 7), breath: 1, minimum: 7)
   phrase = Phrase { name: "Amen", length: 40 }
   expect answer(choir, phrase) is :found(plan) and model.accepts(choir, phrase, plan)
 }
 
 test "three neighbors can't share two windows, and the other singers aren't blamed" {
-  triangle = [(9, 10), (10, 11), (9, 11)].map(((left, right)) => Neighbors { left, right })
+  choir =
+    altos.choir(List.filled(12, 7), breath: 1, minimum: 9, neighbors: [(9, 10), (10, 11), (9, 11)])
   windows = [Window { start: 0, end: 5 }, Window { start: 5, end: 10 }]
   phrase = Phrase { name: "Amen", length: 10, windows }
-  expect answer(altos(12, 9, triangle), phrase) == :no_plan([9, 10, 11])
+  expect answer(choir, phrase) == :no_plan([9, 10, 11])
 }
 
 test "every plan is right, and so is every refusal" (seed: u64) {

@@ -1,3 +1,4 @@
+import ./altos
 import ./budget { OutOfSteps }
 import ./model
 
@@ -20,12 +21,7 @@ test "a large choir that's known to have a plan gets one" {
 
 // Four altos who need only one voice, and would all run out of breath at 12.
 fn smoothed_altos(length: Ticks, take windows: List<Window>) -> List<Ticks> {
-  choir = Choir {
-    parts: [music.Part { name: "alto", minimum: 1 }],
-    singers: List.filled(4, Singer { name: "Ann", part: 0, capacity: 12, breath: 1 }),
-    neighbors: [],
-  }
-
+  choir = altos.choir([12, 12, 12, 12], breath: 1, minimum: 1)
   phrase = Phrase { name: "Amen", length, windows }
   crowded = Plan { breaths: [[12], [12], [12], [0, 11]] }
   smooth(choir, phrase, crowded, Budget { steps_left: 1_000_000 }).breaths.flat_map(each => each)

@@ -1,20 +1,10 @@
 import random
+import ./altos
 import ./model
-import ./music { Neighbors, Part, Singer }
 
 // The first two of these altos stand together. Each lasts 7 beats, and breathes for 2.
 fn explain(count: Size, minimum: Size, length: Ticks, take windows: List<Window> = []) -> Text? {
-  choir = Choir {
-    parts: [Part { name: "alto", minimum }],
-    singers: List.filled_by(count, at => Singer {
-      name: "A{at}",
-      part: 0,
-      capacity: 28,
-      breath: 8,
-    }),
-    neighbors: [Neighbors { left: 0, right: 1 }],
-  }
-
+  choir = altos.choir(List.filled(count, 28), breath: 8, minimum: minimum, neighbors: [(0, 1)])
   var budget = Budget { steps_left: 1_000_000 }
   find(choir, Phrase { name: "Amen", length, windows }, edit budget).map(found => found.text())
 }
@@ -34,7 +24,7 @@ test "each spare voice covers four whole breaths in nine beats, and not four and
 test "neighbors who can't last a window are named" {
   expect explain(2, 0, 100, [Window { start: 10, end: 38 }]) is none
   expect explain(2, 0, 100, [Window { start: 10, end: 39 }])
-    == "A0 and A1 stand together, and neither can last the window from 2.5 to 9.75"
+    == "Ann and Bea stand together, and neither can last the window from 2.5 to 9.75"
 }
 
 test "a phrase with an obstacle has no plan" (seed: u64) {

@@ -1,14 +1,11 @@
 import random
+import ./altos
+import ./beats { Length, Ticks }
 import ./model
-import ./music { Neighbors, Part, Singer, Stretch, Window }
-import ./beats { Ticks }
+import ./music { Neighbors, Singer, Stretch, Window }
 
 fn duet(minimum: Size) -> Choir {
-  Choir {
-    parts: [Part { name: "alto", minimum }],
-    singers: ["Ann", "Bea"].map(name => Singer { name, part: 0, capacity: 24, breath: 4 }),
-    neighbors: [Neighbors { left: 0, right: 1 }],
-  }
+  altos.choir([24, 24], breath: 4, minimum: minimum, neighbors: [(0, 1)])
 }
 
 fn failure(choir: Choir, phrase: Phrase, steps: Size = default_steps) -> Text {
@@ -180,12 +177,7 @@ test "a large choir that's known to have a plan gets one, with no needless breat
 
 // Plans for altos who last 32 ticks and breathe for 4, of whom one at a time may be missed.
 fn starts_with_rests(count: Size, length: Ticks, rests: [(Ticks, Ticks)]) -> List<Ticks> {
-  choir = Choir {
-    parts: [Part { name: "alto", minimum: count - 1 }],
-    singers: List.filled(count, Singer { name: "Ann", part: 0, capacity: 32, breath: 4 }),
-    neighbors: [],
-  }
-
+  choir = altos.choir(List.filled(count, 32), breath: 4, minimum: count - 1)
   phrase = Phrase {
     name: "Amen",
     length,
@@ -214,17 +206,7 @@ test "breaths keep away from a part's entries and endings, however short an open
 }
 
 test "a passage that's impossible is still shown to be when easy ones come before it" {
-  choir = Choir {
-    parts: [Part { name: "alto", minimum: 4 }],
-    singers: [6, 6, 8, 8, 8].map(lasts => Singer {
-      name: "Ann",
-      part: 0,
-      capacity: lasts * 4,
-      breath: 8,
-    }),
-    neighbors: [],
-  }
-
+  choir = altos.choir([24, 24, 32, 32, 32], breath: 8, minimum: 4)
   rests = [Stretch { start: 48, end: 64 }, Stretch { start: 112, end: 128 }]
   expect plan(choir, Phrase { name: "Amen", length: 192, rests }, steps: 20_000_000) fails NoPlan {
     cause: :impossible(:breaths_clash(_)),
@@ -233,20 +215,9 @@ test "a passage that's impossible is still shown to be when easy ones come befor
 }
 
 // Bea is absent, from between Ann and Cleo.
-fn trio(minimum: Size, bea_lasts: Ticks, others_last: Ticks = 32) -> Lineup {
-  choir = Choir {
-    parts: [Part { name: "alto", minimum }],
-    singers: ["Ann", "Bea", "Cleo"].map(name => {
-      Singer {
-        name,
-        part: 0,
-        capacity: if name == "Bea" { bea_lasts } else { others_last },
-        breath: 4,
-      }
-    }),
-    neighbors: [Neighbors { left: 0, right: 1 }, Neighbors { left: 1, right: 2 }],
-  }
-
+fn trio(minimum: Size, bea_lasts: Length, others_last: Length = 32) -> Lineup {
+  capacities = [others_last, bea_lasts, others_last]
+  choir = altos.choir(capacities, breath: 4, minimum: minimum, neighbors: [(0, 1), (1, 2)])
   Lineup(choir, [[0, 1, 2]], ["Bea"])
 }
 

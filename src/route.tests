@@ -1,7 +1,8 @@
 import random
+import ./altos
 import ./marks { Marks }
 import ./model
-import ./music { Choir, Part, Phrase, Singer }
+import ./music { Phrase }
 
 fn total(starts: [Ticks], costs: [Cost]) -> (Int, Int, Int, Int) {
   (
@@ -13,7 +14,7 @@ fn total(starts: [Ticks], costs: [Cost]) -> (Int, Int, Int, Int) {
 }
 
 test "an extra breath is taken to avoid a clash, but not to avoid a blemish" {
-  singer = Singer { name: "Ann", part: 0, capacity: 4, breath: 1 }
+  singer = altos.choir([4], breath: 1).singers[0]
   phrase = Phrase { name: "Amen", length: 9 }
   own = Marks.new(phrase, 0)
   course = Course.new(own, singer)
@@ -23,7 +24,8 @@ test "an extra breath is taken to avoid a clash, but not to avoid a blemish" {
 
 test "no way to sing is cheaper" (seed: u64) {
   var rng = random.new(seed)
-  singer = Singer { name: "Ann", part: 0, capacity: rng.between(1, 5), breath: rng.between(1, 5) }
+  choir = altos.choir([rng.between(1, 5)], breath: rng.between(1, 5))
+  singer = choir.singers[0]
   length = rng.between(1, 10)
   costs = List.filled_by(length, _ => Cost {
     clashes: rng.below(2),
@@ -33,7 +35,6 @@ test "no way to sing is cheaper" (seed: u64) {
   })
 
   plain = Phrase { name: "Amen", length }
-  choir = Choir { parts: [Part { name: "alto", minimum: 0 }], singers: [singer], neighbors: [] }
   phrase = each(plain, model.marked(choir, plain, edit rng))
   ways = model.ways_to_sing(phrase, singer)
   starts = cheapest(Course.new(Marks.new(phrase, 0), singer), at => costs[at]) else {
