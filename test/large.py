@@ -5,6 +5,30 @@ import random
 import subprocess
 from collections import Counter
 
+RNG = random.Random(1)
+PARTS = ["soprano", "alto", "tenor", "bass"]
+
+# An oratorio has 200 singers and 100 phrases.
+CHORUS = [(PARTS[n // 50], RNG.randint(7, 14), RNG.choice([0.5, 0.75, 1, 1.5])) for n in range(200)]
+LENGTHS = [RNG.randint(8, 64) for _ in range(100)]
+ORATORIO = [(n, [(at, at + 4) for at in range(2, n - 4, 8)]) for n in LENGTHS]
+
+STADIUM = [(PARTS[n % 4], 8, 1) for n in range(20_000)]
+ANTHEM = [(64, [(4, 8)])]
+
+TRIO = [("alto", 8, 1)] * 3
+DRONE = [(100_000, [])]
+
+GIANTS = [("alto", 600_000_000, 0.25)] * 3
+LONGEST_PHRASE = [(1_000_000_000, [(0, 500_000_000)])]
+
+# Of these 20,000 altos, only the second and the last but one have to breathe in the Amen, and
+# they'd both like to do it in its window.
+ALTO_LINES = ["part alto: at least 0"] + [
+    f"singer s{n}: alto, lasts {8 if n in (1, 19_998) else 20}, breathes 1" for n in range(20_000)
+]
+AMEN_LINES = ["phrase Amen: 16", "protect: 6 to 10"]
+
 
 def run(text, absent=()):
     options = [f"--absent=s{number}" for number in absent]
@@ -12,7 +36,9 @@ def run(text, absent=()):
     return subprocess.run(command, input=text, text=True, capture_output=True, timeout=120)
 
 
-def check(singers, minimum, phrases, rests=lambda length: [], holds=lambda length: [], absent=()):
+def plan_and_check(
+    singers, minimum, phrases, rests=lambda length: [], holds=lambda length: [], absent=()
+):
     """Plans for one row of (part, capacity, breath), and phrases of (length, windows).
 
     The rests and holds are for every part. Each kind is in order, and doesn't touch itself.
@@ -92,77 +118,106 @@ def most_at_once(breaths, stretches, is_inside):
     return most
 
 
-rng = random.Random(1)
-parts = ["soprano", "alto", "tenor", "bass"]
+def test_an_oratorio():
+    plan_and_check(CHORUS, 42, ORATORIO)
 
-# An oratorio: 200 singers and 100 phrases.
-chorus = [(parts[n // 50], rng.randint(7, 14), rng.choice([0.5, 0.75, 1, 1.5])) for n in range(200)]
-lengths = [rng.randint(8, 64) for _ in range(100)]
-check(chorus, 42, [(n, [(at, at + 4) for at in range(2, n - 4, 8)]) for n in lengths])
 
-# A stadium, a drone, and the longest phrase that a file can have.
-check([(parts[n % 4], 8, 1) for n in range(20_000)], 4_000, [(64, [(4, 8)])])
-check([("alto", 8, 1)] * 3, 2, [(100_000, [])])
-check([("alto", 600_000_000, 0.25)] * 3, 2, [(1_000_000_000, [(0, 500_000_000)])])
+def test_an_oratorio_with_rests_and_holds():
+    plan_and_check(
+        CHORUS,
+        42,
+        ORATORIO,
+        rests=lambda length: [(0, 2)] + [(at, at + 0.5) for at in range(7, length - 2, 12)],
+        holds=lambda length: [(2, 3), (length - 2, length)],
+    )
 
-# The same sizes with a late entry, short rests and holds.
-check(
-    chorus,
-    42,
-    [(n, [(at, at + 4) for at in range(2, n - 4, 8)]) for n in lengths],
-    rests=lambda length: [(0, 2)] + [(at, at + 0.5) for at in range(7, length - 2, 12)],
-    holds=lambda length: [(2, 3), (length - 2, length)],
-)
-check(
-    [(parts[n % 4], 8, 1) for n in range(20_000)],
-    4_000,
-    [(64, [(4, 8)])],
-    rests=lambda length: [(0, 2), (30, 32), (40, 40.5)],
-    holds=lambda length: [(62, 64)],
-)
-check(
-    [("alto", 8, 1)] * 3,
-    2,
-    [(100_000, [])],
-    rests=lambda length: [(at, at + 0.5) for at in range(1, length, 2)],
-    holds=lambda length: [(at, at + 2) for at in range(3, length - 9, 10)],
-)
-check(
-    [("alto", 600_000_000, 0.25)] * 3,
-    2,
-    [(1_000_000_000, [(0, 500_000_000)])],
-    rests=lambda length: [(0, 1_000)],
-    holds=lambda length: [(700_000_000, length)],
-)
 
-# Absences. With voices to spare and no windows, nobody's breaths have to move.
-plain = [(n, []) for n in lengths]
-usual = check(chorus, 30, plain)
-assert check(chorus, 30, plain, absent=range(0, 200, 50)) == [
-    [own for number, own in enumerate(plan) if number % 50] for plan in usual
-]
-exposed = [(n, [(at, at + 4) for at in range(2, n - 4, 8)]) for n in lengths]
-check(chorus, 42, exposed, absent=[7, 99])
-stadium = [(parts[n % 4], 8, 1) for n in range(20_000)]
-check(stadium, 2_500, [(64, [(4, 8)])], absent=range(0, 20_000, 3))
+def test_an_oratorio_with_absences():
+    plan_and_check(CHORUS, 42, ORATORIO, absent=[7, 99])
 
-# A ring of that size, whose first and last singers are absent. The two who then meet are the only
-# ones who have to breathe, and they'd both like to do it in the window.
-lines = ["part alto: at least 0"]
-lines += [f"singer s{n}: alto, lasts {8 if n in (1, 19_998) else 20}, breathes 1" for n in range(20_000)]
-amen = ["phrase Amen: 16", "protect: 6 to 10"]
-ring = "row: " + ", ".join(f"s{n}" for n in [*range(20_000), 0])
-result = run("\n".join([*lines, ring, *amen]), absent=[0, 19_999])
-heading, *rows = result.stdout.splitlines()
-assert result.returncode == 0 and heading == "Phrase 1, Amen (16 beats), planned afresh", heading
-assert not all(any(a < 10 and 6 < b for a, b in read_breaths(n, rows[n])) for n in (1, 19_998))
 
-# A slip is found at the far end of a long file.
-result = run("\n".join([*lines, *(f"row: s{n}" for n in range(19_999)), *amen]))
-assert result.returncode == 2 and "line 20001: s19999 is in no row" in result.stderr, result.stderr
-result = run("\n".join([*amen, *["# phrase Hymn #12: 16"] * 200_000, "rest: 7 to 9"]))
-assert result.returncode == 2 and "line 200003: " in result.stderr, result.stderr
+def test_absences_move_no_breath_if_there_are_voices_to_spare_and_no_windows():
+    phrases = [(n, []) for n in LENGTHS]
+    usual = plan_and_check(CHORUS, 30, phrases)
+    assert plan_and_check(CHORUS, 30, phrases, absent=range(0, 200, 50)) == [
+        [own for number, own in enumerate(plan) if number % 50] for plan in usual
+    ]
 
-# That length with ordinary lungs would need too many breaths to hold.
-result = run("part alto: at least 0\nsinger Ann: alto, lasts 8, breathes 1\nphrase Om: 1000000000")
-assert result.returncode == 3 and "Om: the search gave up" in result.stderr, result.stderr
+
+def test_a_stadium():
+    plan_and_check(STADIUM, 4_000, ANTHEM)
+
+
+def test_a_stadium_with_rests_and_holds():
+    plan_and_check(
+        STADIUM,
+        4_000,
+        ANTHEM,
+        rests=lambda length: [(0, 2), (30, 32), (40, 40.5)],
+        holds=lambda length: [(62, 64)],
+    )
+
+
+def test_a_stadium_with_absences():
+    plan_and_check(STADIUM, 2_500, ANTHEM, absent=range(0, 20_000, 3))
+
+
+def test_a_drone():
+    plan_and_check(TRIO, 2, DRONE)
+
+
+def test_a_drone_with_rests_and_holds():
+    plan_and_check(
+        TRIO,
+        2,
+        DRONE,
+        rests=lambda length: [(at, at + 0.5) for at in range(1, length, 2)],
+        holds=lambda length: [(at, at + 2) for at in range(3, length - 9, 10)],
+    )
+
+
+def test_the_longest_phrase():
+    plan_and_check(GIANTS, 2, LONGEST_PHRASE)
+
+
+def test_the_longest_phrase_with_a_rest_and_a_hold():
+    plan_and_check(
+        GIANTS,
+        2,
+        LONGEST_PHRASE,
+        rests=lambda length: [(0, 1_000)],
+        holds=lambda length: [(700_000_000, length)],
+    )
+
+
+def test_the_longest_phrase_has_too_many_breaths_to_hold_for_ordinary_lungs():
+    lines = ["part alto: at least 0", "singer Ann: alto, lasts 8, breathes 1"]
+    result = run("\n".join([*lines, "phrase Om: 1000000000"]))
+    assert result.returncode == 3 and "Om: the search gave up" in result.stderr, result.stderr
+
+
+def test_a_large_ring_closes_over_its_first_and_last_singers():
+    ring = "row: " + ", ".join(f"s{n}" for n in [*range(20_000), 0])
+    result = run("\n".join([*ALTO_LINES, ring, *AMEN_LINES]), absent=[0, 19_999])
+    heading, *rows = result.stdout.splitlines()
+    assert result.returncode == 0, result.stderr
+    assert heading == "Phrase 1, Amen (16 beats), planned afresh", heading
+    assert not all(any(a < 10 and 6 < b for a, b in read_breaths(n, rows[n])) for n in (1, 19_998))
+
+
+def test_the_last_of_many_singers_is_found_to_be_in_no_row():
+    result = run("\n".join([*ALTO_LINES, *(f"row: s{n}" for n in range(19_999)), *AMEN_LINES]))
+    assert result.returncode == 2, result.stderr
+    assert "line 20001: s19999 is in no row" in result.stderr, result.stderr
+
+
+def test_a_rest_is_found_under_the_last_of_many_commented_out_phrases():
+    result = run("\n".join([*AMEN_LINES, *["# phrase Hymn #12: 16"] * 200_000, "rest: 7 to 9"]))
+    assert result.returncode == 2 and "line 200003: " in result.stderr, result.stderr
+
+
+if __name__ == "__main__":
+    for name, test in list(globals().items()):
+        if name.startswith("test_"):
+            test()
+            print(f"passed: {name}")
