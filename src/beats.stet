@@ -9,6 +9,9 @@ pub const max_beats = 1_000_000_000
 pub type Ticks = Int where 0 <= it <= max_beats * ticks_per_beat
 pub type Length = Ticks where it > 0
 
+// Any run of moments in a phrase, whatever happens in it. It includes its start, and not its end.
+pub data Span { start: Ticks, end: Ticks } where start < end
+
 type Beats = Decimal(2)
 
 const hundredths_per_tick = 100 / ticks_per_beat

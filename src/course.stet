@@ -2,14 +2,14 @@
 // far each breath takes them.
 part proofs/course
 
-import ./beats { Length, Ticks }
+import ./beats { Length, Span, Ticks }
 import ./budget { Budget }
 import ./marks { Marks, are_for_each_part }
 import ./moments { Moments, meets }
-import ./music { Choir, Phrase, Singer, Window }
+import ./music { Choir, Phrase, Singer }
 import ./rules { has_relief, is_marked, is_resting, rests_through }
 
-// The stretch that starts at `from`, and is one tick too long for the singer, needs a breath in it.
+// The span that starts at `from`, and is one tick too long for the singer, needs a breath in it.
 pub spec fn needs_breath(phrase: Phrase, singer: Singer, from: Int) -> Bool {
   0 <= from < phrase.length - singer.capacity
     and not has_relief(phrase, singer, from, from + singer.capacity + 1)
@@ -29,7 +29,7 @@ pub type Course {
   pub readonly phrase: read Phrase,
   pub readonly singer: read Singer,
   pub readonly starts: Moments,  // Where a breath may start.
-  needs: Moments,                // Where a stretch that needs a breath starts.
+  needs: Moments,                // Where a span that needs a breath starts.
 }
   claim every start: Int { @starts.has(start) == may_start(@phrase, @singer, start) }
   claim every from: Int { @needs.has(from) == needs_breath(@phrase, @singer, from) }
@@ -66,7 +66,7 @@ fn needs_of(marks: Marks, singer: Singer) -> Moments {
 }
 
 // Returns the rests that have room for a whole breath.
-fn long_rests(marks: Marks, breath: Length) -> List<Window> {
+fn long_rests(marks: Marks, breath: Length) -> List<Span> {
   claim every from: Ticks, to: Ticks {
     if from < to {
       meets(result, from, to) == meets_long_rest(marks.phrase, marks.part, breath, from, to)
@@ -81,7 +81,7 @@ fn long_rests(marks: Marks, breath: Length) -> List<Window> {
   }
 
   prove every span in unheard.spans { unheard.has(span.end - 1) }
-  rests = unheard.spans.map(starts => Window { start: starts.start, end: starts.end - 1 + breath })
+  rests = unheard.spans.map(starts => Span { start: starts.start, end: starts.end - 1 + breath })
   prove every from: Ticks, to: Ticks {
     if from < to {
       meets(rests, from, to) == meets_long_rest(marks.phrase, marks.part, breath, from, to)

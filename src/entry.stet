@@ -1,8 +1,7 @@
 // Reads one line of a director's file, without regard to the others. README.md describes the
 // layout.
 import unicode
-import ./beats { Length, Ticks }
-import ./music { Window }
+import ./beats { Length, Span, Ticks }
 
 pub type Entry =
   | commented_phrase  // A comment that would be a correct phrase line without its # signs.
@@ -11,14 +10,14 @@ pub type Entry =
   | singer(SingerEntry)
   | row(List<Name>)
   | phrase(PhraseEntry)
-  | protect(Window)
+  | protect(Span)
   | rest(StretchEntry)
   | hold(StretchEntry)
 
 pub data PartEntry { name: Name, minimum: Size }
 pub data SingerEntry { name: Name, part: Name, capacity: Length, breath: Length }
 pub data PhraseEntry { name: Text, length: Length }
-pub data StretchEntry { parts: List<Name>, time: Window }
+pub data StretchEntry { parts: List<Name>, time: Span }
 
 // Names are compared by their keys, which ignore case and the way that an accent was typed.
 pub type Name { pub readonly typed: Text, pub readonly key: Text }
@@ -71,7 +70,7 @@ fn parse_statement(line: Str) -> Entry {
     ("singer", false) => :singer(parse_singer(name, details))
     ("row", true) => :row(details.split(',').map(singer => Name(singer)))
     ("phrase", false) => :phrase(parse_phrase(line, name, details))
-    ("protect", true) => :protect(parse_window(details, "window", "protect"))
+    ("protect", true) => :protect(parse_span(details, "window", "protect"))
     ("rest", _) => :rest(parse_stretch(keyword, name, details))
     ("hold", _) => :hold(parse_stretch(keyword, name, details))
     else => fail expected(
@@ -147,12 +146,12 @@ fn is_colon_before_length(line: Str, at: Size) -> Bool {
 fn is_digit_at(text: Str, at: Int) -> Bool { text.get(at) is some(byte) and byte.is_digit() }
 
 fn parse_stretch(keyword: Str, names: Str, details: Str) -> StretchEntry {
-  time = parse_window(details, keyword, "{keyword} PARTS")
+  time = parse_span(details, keyword, "{keyword} PARTS")
   if names.is_empty() { return StretchEntry { parts: [], time } }
   StretchEntry { parts: names.split(',').map(part => Name(part)), time }
 }
 
-fn parse_window(details: Str, kind: Str, head: Str) -> Window {
+fn parse_span(details: Str, kind: Str, head: Str) -> Span {
   [from, "to", to] = details.words().list() else fail expected("{head}: BEAT to BEAT")
   start = parse_time(from)
   end = parse_time(to)
@@ -160,7 +159,7 @@ fn parse_window(details: Str, kind: Str, head: Str) -> Window {
     fail Problem { message: "a {kind} has to end after it starts" }
   }
 
-  Window { start, end }
+  Span { start, end }
 }
 
 fn parse_count(text: Str) -> Size? { Size.of(try text.to_int()) }

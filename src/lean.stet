@@ -60,7 +60,7 @@ pub proof fn each_breath_is_heard(phrase: Phrase, singer: Singer, starts: [Ticks
   claim not rests_through(phrase, singer.part, starts[at], starts[at] + singer.breath)
 }
 
-// A stretch that needs a breath has one that starts where the singer may.
+// A span that needs a breath has one that starts where the singer may.
 pub proof fn need_is_met(phrase: Phrase, singer: Singer, starts: [Ticks], from: Int) {
   require gets_through(phrase, singer, starts), needs_breath(phrase, singer, from)
   claim any start in from - singer.breath + 1..=from + singer.capacity {

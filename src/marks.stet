@@ -1,7 +1,8 @@
 // Gathers the rests and holds of one part, so that its singers needn't each go through them all.
+import ./beats { Span }
 import ./budget { Budget }
 import ./moments { Moments }
-import ./music { Choir, Phrase, Stretch, Window }
+import ./music { Choir, Phrase, Stretch }
 import ./rules { is_marked, is_resting }
 
 pub type Marks {
@@ -34,13 +35,13 @@ fn outside(stretches: [Stretch], part: Size, phrase: Phrase) -> Moments {
 
   spans = stretches
     .filter(stretch => stretch.parts.is_empty() or stretch.parts.has(part))
-    .map(stretch => Window { start: stretch.start, end: stretch.end })
+    .map(stretch => Span { start: stretch.start, end: stretch.end })
   Moments.clear_of(spans, 1, 0, phrase.length)
 }
 
 // Whether the part has no rests and no holds.
 pub fn Marks.is_empty(self) -> Bool {
-  @held.spans.is_empty() and @sung.spans == [Window { start: 0, end: @phrase.length }]
+  @held.spans.is_empty() and @sung.spans == [Span { start: 0, end: @phrase.length }]
 }
 
 pub fn Marks.rests_throughout(self) -> Bool {

@@ -53,7 +53,11 @@ pub spec fn windows_under(lines: [Entry], count: Int) -> [Window] {
   last = lines.last() else return []
   above = lines[..lines.size - 1]
   windows_under(above, count)
-    + if last is :protect(window) and phrases_in(above).size == count { [window] } else { [] }
+    + if last is :protect(time) and phrases_in(above).size == count {
+      [Window { start: time.start, end: time.end }]
+    } else {
+      []
+    }
 }
 
 // The rests that have exactly `count` phrases above them.

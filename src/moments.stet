@@ -1,19 +1,18 @@
-// A set of moments in a phrase, which takes no more room when its stretches are long.
-import ./beats { Ticks }
-import ./music { Window }
+// A set of moments in a phrase, which takes no more room when its spans are long.
+import ./beats { Span, Ticks }
 
-pub type Moments { pub readonly spans: List<Window> }
+pub type Moments { pub readonly spans: List<Span> }
   claim are_apart(@spans)
 
 // The spans are in order, and no two touch.
-pub spec fn are_apart(spans: [Window]) -> Bool {
+pub spec fn are_apart(spans: [Span]) -> Bool {
   every later in 0..spans.size {
     every earlier in 0..later { spans[earlier].end < spans[later].start }
   }
 }
 
 // Whether any of the spans has a moment from `from` up to `to`.
-pub spec fn meets(spans: [Window], from: Int, to: Int) -> Bool {
+pub spec fn meets(spans: [Span], from: Int, to: Int) -> Bool {
   any span in spans { span.start < to and from < span.end }
 }
 
@@ -31,7 +30,7 @@ pub proof fn meets_a_moment(set: Moments, from: Int, to: Int) {
 
 // Returns the moments at which something that takes `length` could start, and lie between `from`
 // and `to` without meeting any of the spans. Those may overlap, and be in any order.
-pub fn Moments.clear_of(take spans: List<Window>, length: Int, from: Ticks, to: Ticks) -> Moments {
+pub fn Moments.clear_of(take spans: List<Span>, length: Int, from: Ticks, to: Ticks) -> Moments {
   proved require length > 0
   claim every start: Int {
     result.has(start)
@@ -39,7 +38,7 @@ pub fn Moments.clear_of(take spans: List<Window>, length: Int, from: Ticks, to: 
   }
 
   spans.sort_by_int(span => span.start)
-  var clear = List<Window>(), start = from
+  var clear = List<Span>(), start = from
   for at, span in spans {
     invariant from <= start and are_apart(clear) and clear.size <= start
     invariant every earlier in clear { earlier.end < start }
@@ -50,16 +49,16 @@ pub fn Moments.clear_of(take spans: List<Window>, length: Int, from: Ticks, to: 
     }
 
     end = min(span.start, to) - length + 1
-    if start < end { clear.push(Window { start, end }) }
+    if start < end { clear.push(Span { start, end }) }
     start = max(start, span.end)
   }
 
-  if length <= to - start { clear.push(Window { start, end: to - length + 1 }) }
+  if length <= to - start { clear.push(Span { start, end: to - length + 1 }) }
   Moments { spans: clear }
 }
 
 // Returns the span that has the moment, or else the first one after it.
-pub fn Moments.span_from(self, moment: Int) -> Window? {
+pub fn Moments.span_from(self, moment: Int) -> Span? {
   claim match result {
     some(span) => moment < span.end
       and every other in moment..span.end { @has(other) == (span.start <= other) }

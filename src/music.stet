@@ -22,10 +22,11 @@ pub data Choir { parts: List<Part>, singers: List<Singer>, neighbors: List<Neigh
   where every singer in singers { singer.part < parts.size },
     every pair in neighbors { pair.left < singers.size and pair.right < singers.size }
 
-// A protected window. It includes its start, and not its end.
+// A protected window, in which two neighbors may not both breathe. It includes its start, and not
+// its end.
 pub data Window { start: Ticks, end: Ticks } where start < end
 
-// A rest or a hold. It includes its start, and not its end.
+// A rest or a hold, for some of the parts. It includes its start, and not its end.
 pub data Stretch {
   parts: List<Size> = [],  // Positions in the choir's parts. With none, it's for every part.
   start: Ticks,

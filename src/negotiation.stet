@@ -4,7 +4,7 @@
 // a price, which rises for as long as it lasts, until someone would rather breathe elsewhere. Once
 // there is a plan, more turns spread its breaths out.
 import random
-import ./beats { Ticks }
+import ./beats { Span, Ticks }
 import ./budget { Budget, OutOfSteps }
 import ./course { Course }
 import ./marks { Marks }
@@ -194,7 +194,7 @@ fn Negotiation.add_blemishes(self, voice: Singer, edit costs: [Cost]) {
 // Returns how far a breath is from the part's nearest entry or ending, given the passage that it
 // ends in or before. One that runs over an entry
 // is the closest of all, since coming in late is easier to hear than leaving early.
-fn clearance(next_passage: Window?, start: Int, end: Int) -> Int {
+fn clearance(next_passage: Span?, start: Int, end: Int) -> Int {
   passage = next_passage else return 0
   if end <= passage.start { return 0 }
   if start < passage.start { return -1 }

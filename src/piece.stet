@@ -1,5 +1,5 @@
 // Reads a director's file, by putting its lines together.
-import ./beats
+import ./beats { Span }
 import ./entry { Entry, Name, PartEntry, PhraseEntry, Problem, SingerEntry, StretchEntry, expected }
 import ./meaning {
   entries_of, has_holds, has_neighbors, has_parts, has_phrases, has_rests, has_row, has_rows,
@@ -139,7 +139,7 @@ fn Reader.add(edit self, line: Entry, number: Int) {
     :row(names) => @add_row(names)
     :phrase(phrase) => @add_phrase(phrase)
     :commented_phrase => @is_commented_out = true
-    :protect(window) => @add_window(window)
+    :protect(time) => @add_window(time)
     :rest(rest) => @add_rest(rest)
     :hold(hold) => @add_hold(hold)
   }
@@ -220,11 +220,11 @@ fn Reader.phrase_above(self, kind: Str) -> Size {
   @phrases.size - 1
 }
 
-fn Reader.add_window(edit self, window: Window) {
+fn Reader.add_window(edit self, time: Span) {
   at = @phrase_above("window")
   edit phrase = @phrases[at]
-  if window.end > phrase.length { fail past_the_end(phrase) }
-  phrase.windows.push(window)
+  if time.end > phrase.length { fail past_the_end(phrase) }
+  phrase.windows.push(Window { start: time.start, end: time.end })
 }
 
 fn Reader.add_rest(edit self, line: StretchEntry) {

@@ -45,7 +45,7 @@ pub spec fn has_relief(phrase: Phrase, singer: Singer, from: Int, to: Int) -> Bo
     }
 }
 
-// Every stretch of the phrase that's too long for the singer has a breath in it, or such a rest.
+// Every span of the phrase that's too long for the singer has a breath in it, or such a rest.
 pub spec fn never_outlasts(phrase: Phrase, singer: Singer, starts: [Ticks]) -> Bool {
   every from in 0..phrase.length - singer.capacity {
     breathes_in(singer, starts, from, from + singer.capacity + 1)

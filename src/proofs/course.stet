@@ -29,7 +29,7 @@ proof fn meets_lengthened(
   marks: Marks,
   breath: Length,
   unheard: Moments,
-  rests: [Window],
+  rests: [Span],
   from: Ticks,
   to: Ticks,
 ) {
