@@ -10,14 +10,21 @@ pub type Entry =
   | singer(SingerEntry)
   | row(List<Name>)
   | phrase(PhraseEntry)
-  | protect(Span)
-  | rest(StretchEntry)
-  | hold(StretchEntry)
+  | span(SpanEntry)
 
 pub data PartEntry { name: Name, minimum: Size }
 pub data SingerEntry { name: Name, part: Name, capacity: Length, breath: Length }
 pub data PhraseEntry { name: Text, length: Length }
-pub data StretchEntry { parts: List<Name>, time: Span }
+
+// A window, a rest or a hold, in the phrase above it. A window names no parts.
+pub data SpanEntry { kind: SpanKind, parts: List<Name>, time: Span }
+
+// The head is what comes before the line's colon.
+pub table SpanKind | head: Str {
+  window           | "protect"
+  rest             | "rest PARTS"
+  hold             | "hold PARTS"
+}
 
 // Names are compared by their keys, which ignore case and the way that an accent was typed.
 pub type Name { pub readonly typed: Text, pub readonly key: Text }
@@ -70,9 +77,9 @@ fn parse_statement(line: Str) -> Entry {
     ("singer", false) => :singer(parse_singer(name, details))
     ("row", true) => :row(details.split(',').map(singer => Name(singer)))
     ("phrase", false) => :phrase(parse_phrase(line, name, details))
-    ("protect", true) => :protect(parse_span(details, "window", "protect"))
-    ("rest", _) => :rest(parse_stretch(keyword, name, details))
-    ("hold", _) => :hold(parse_stretch(keyword, name, details))
+    ("protect", true) => :span(parse_span(:window, name, details))
+    ("rest", _) => :span(parse_span(:rest, name, details))
+    ("hold", _) => :span(parse_span(:hold, name, details))
     else => fail expected(
       "part NAME, singer NAME, row, phrase NAME, protect, rest or hold before the colon"
     )
@@ -145,21 +152,16 @@ fn is_colon_before_length(line: Str, at: Size) -> Bool {
 
 fn is_digit_at(text: Str, at: Int) -> Bool { text.get(at) is some(byte) and byte.is_digit() }
 
-fn parse_stretch(keyword: Str, names: Str, details: Str) -> StretchEntry {
-  time = parse_span(details, keyword, "{keyword} PARTS")
-  if names.is_empty() { return StretchEntry { parts: [], time } }
-  StretchEntry { parts: names.split(',').map(part => Name(part)), time }
-}
-
-fn parse_span(details: Str, kind: Str, head: Str) -> Span {
-  [from, "to", to] = details.words().list() else fail expected("{head}: BEAT to BEAT")
+fn parse_span(kind: SpanKind, names: Str, details: Str) -> SpanEntry {
+  [from, "to", to] = details.words().list() else fail expected("{kind.head}: BEAT to BEAT")
   start = parse_time(from)
   end = parse_time(to)
   if start >= end {
-    fail Problem { message: "a {kind} has to end after it starts" }
+    fail Problem { message: "a {kind.name} has to end after it starts" }
   }
 
-  Span { start, end }
+  parts = if names.is_empty() { [] } else { names.split(',').map(part => Name(part)) }
+  SpanEntry { kind, parts, time: Span { start, end } }
 }
 
 fn parse_count(text: Str) -> Size? { Size.of(try text.to_int()) }

@@ -1,6 +1,6 @@
 // States what the lines of a director's file say, for the claims about reading one. Nothing here
 // runs.
-import ./entry { Entry, Name, PartEntry, PhraseEntry, SingerEntry, StretchEntry }
+import ./entry { Entry, Name, PartEntry, PhraseEntry, SingerEntry, SpanEntry, SpanKind }
 import ./music { Neighbors, Part, Phrase, Row, Singer, Stretch, Window }
 import ./piece { Piece }
 
@@ -11,6 +11,7 @@ pub spec fn says(lines: [Entry], music: Piece) -> Bool {
     and has_singers(lines, music.choir.singers)
     and has_neighbors(lines, music.choir.neighbors)
     and has_phrases(lines, music.phrases)
+    and has_windows(lines, music.phrases)
     and has_rests(lines, music.phrases)
     and has_holds(lines, music.phrases)
     and forgets_nobody(lines)
@@ -46,38 +47,18 @@ pub spec fn pairs_in(lines: [Entry]) -> [(Name, Name)] {
   lines.flat_map(line => if line is :row(row) { pairs_of(row) } else { [] })
 }
 
-// The windows that have exactly `count` phrases above them.
-pub spec fn windows_under(lines: [Entry], count: Int) -> [Window] {
+// The windows, the rests or the holds that have exactly `count` phrases above them.
+pub spec fn spans_under(lines: [Entry], kind: SpanKind, count: Int) -> [SpanEntry] {
   claim count <= phrases_in(lines).size or result.is_empty()
 
   last = lines.last() else return []
   above = lines[..lines.size - 1]
-  windows_under(above, count)
-    + if last is :protect(time) and phrases_in(above).size == count {
-      [Window { start: time.start, end: time.end }]
+  spans_under(above, kind, count)
+    + if last is :span(span) and span.kind == kind and phrases_in(above).size == count {
+      [span]
     } else {
       []
     }
-}
-
-// The rests that have exactly `count` phrases above them.
-pub spec fn rests_under(lines: [Entry], count: Int) -> [StretchEntry] {
-  claim count <= phrases_in(lines).size or result.is_empty()
-
-  last = lines.last() else return []
-  above = lines[..lines.size - 1]
-  rests_under(above, count)
-    + if last is :rest(rest) and phrases_in(above).size == count { [rest] } else { [] }
-}
-
-// The holds that have exactly `count` phrases above them.
-pub spec fn holds_under(lines: [Entry], count: Int) -> [StretchEntry] {
-  claim count <= phrases_in(lines).size or result.is_empty()
-
-  last = lines.last() else return []
-  above = lines[..lines.size - 1]
-  holds_under(above, count)
-    + if last is :hold(hold) and phrases_in(above).size == count { [hold] } else { [] }
 }
 
 pub spec fn has_parts(lines: [Entry], parts: [Part]) -> Bool {
@@ -134,7 +115,7 @@ pub spec fn forgets_nobody(lines: [Entry]) -> Bool {
   }
 }
 
-pub spec fn has_row(rows: [Row], singer: Int) -> Bool {
+pub spec fn is_in_a_row(rows: [Row], singer: Int) -> Bool {
   any row in rows {
     any placed in row { placed == singer }
   }
@@ -142,11 +123,11 @@ pub spec fn has_row(rows: [Row], singer: Int) -> Bool {
 
 pub proof fn rows_name_everyone(lines: [Entry], rows: [Row]) {
   require has_rows(lines, rows)
-  require rows.is_empty() or every singer in 0..singers_in(lines).size { has_row(rows, singer) }
+  require rows.is_empty() or every singer in 0..singers_in(lines).size { is_in_a_row(rows, singer) }
   claim forgets_nobody(lines)
 
   prove every at, singer in singers_in(lines) {
-    if has_row(rows, at) {
+    if is_in_a_row(rows, at) {
       any row in rows_in(lines) {
         any name in row { name.key == singer.name.key }
       }
@@ -156,13 +137,48 @@ pub proof fn rows_name_everyone(lines: [Entry], rows: [Row]) {
 
 pub spec fn has_phrases(lines: [Entry], phrases: [Phrase]) -> Bool {
   listed = phrases_in(lines)
-  windows_under(lines, 0).is_empty()
-    and phrases.size == listed.size
-    and every at, phrase in phrases {
-      phrase.name == listed[at].name
-        and phrase.length == listed[at].length
-        and phrase.windows == windows_under(lines, at + 1)
+  phrases.size == listed.size and every at, phrase in phrases {
+    phrase.name == listed[at].name and phrase.length == listed[at].length
+  }
+}
+
+pub spec fn are_windows(windows: [Window], listed: [SpanEntry]) -> Bool {
+  windows.size == listed.size and every at, window in windows {
+    window.start == listed[at].time.start and window.end == listed[at].time.end
+  }
+}
+
+pub spec fn has_windows(lines: [Entry], phrases: [Phrase]) -> Bool {
+  spans_under(lines, :window, 0).is_empty() and every at, phrase in phrases {
+    are_windows(phrase.windows, spans_under(lines, :window, at + 1))
+  }
+}
+
+// The stretch has the line's times, and is for just the parts that it names.
+pub spec fn is_stretch(parts: [PartEntry], stretch: Stretch, line: SpanEntry) -> Bool {
+  stretch.start == line.time.start
+    and stretch.end == line.time.end
+    and stretch.parts.size == line.parts.size
+    and every at, part in stretch.parts {
+      part < parts.size and parts[part].name.key == line.parts[at].key
     }
+}
+
+pub spec fn are_stretches(parts: [PartEntry], stretches: [Stretch], listed: [SpanEntry]) -> Bool {
+  stretches.size == listed.size
+    and every at, stretch in stretches { is_stretch(parts, stretch, listed[at]) }
+}
+
+pub spec fn has_rests(lines: [Entry], phrases: [Phrase]) -> Bool {
+  spans_under(lines, :rest, 0).is_empty() and every at, phrase in phrases {
+    are_stretches(parts_in(lines), phrase.rests, spans_under(lines, :rest, at + 1))
+  }
+}
+
+pub spec fn has_holds(lines: [Entry], phrases: [Phrase]) -> Bool {
+  spans_under(lines, :hold, 0).is_empty() and every at, phrase in phrases {
+    are_stretches(parts_in(lines), phrase.holds, spans_under(lines, :hold, at + 1))
+  }
 }
 
 // One of the lines is a commented-out phrase, and no real one comes after it.
@@ -173,42 +189,7 @@ pub spec fn ends_commented_out(lines: [Entry]) -> Bool {
   }
 }
 
-pub spec fn needs_a_phrase(line: Entry) -> Bool { line is :protect(_) | :rest(_) | :hold(_) }
-
 // No window, rest or hold is left under a commented-out phrase.
 pub spec fn has_no_strays(lines: [Entry]) -> Bool {
-  every at, line in lines {
-    not (needs_a_phrase(line) and ends_commented_out(lines[..at]))
-  }
-}
-
-// The stretch has the line's times, and is for just the parts that it names.
-pub spec fn is_stretch(parts: [PartEntry], stretch: Stretch, line: StretchEntry) -> Bool {
-  stretch.start == line.time.start
-    and stretch.end == line.time.end
-    and stretch.parts.size == line.parts.size
-    and every at, part in stretch.parts {
-      part < parts.size and parts[part].name.key == line.parts[at].key
-    }
-}
-
-pub spec fn are_stretches(
-  parts: [PartEntry],
-  stretches: [Stretch],
-  listed: [StretchEntry],
-) -> Bool {
-  stretches.size == listed.size
-    and every at, stretch in stretches { is_stretch(parts, stretch, listed[at]) }
-}
-
-pub spec fn has_rests(lines: [Entry], phrases: [Phrase]) -> Bool {
-  rests_under(lines, 0).is_empty() and every at, phrase in phrases {
-    are_stretches(parts_in(lines), phrase.rests, rests_under(lines, at + 1))
-  }
-}
-
-pub spec fn has_holds(lines: [Entry], phrases: [Phrase]) -> Bool {
-  holds_under(lines, 0).is_empty() and every at, phrase in phrases {
-    are_stretches(parts_in(lines), phrase.holds, holds_under(lines, at + 1))
-  }
+  every at, line in lines { not (line is :span(_) and ends_commented_out(lines[..at])) }
 }

@@ -1,9 +1,9 @@
 // Reads a director's file, by putting its lines together.
 import ./beats { Span }
-import ./entry { Entry, Name, PartEntry, PhraseEntry, Problem, SingerEntry, StretchEntry, expected }
+import ./entry { Entry, Name, PartEntry, PhraseEntry, Problem, SingerEntry, SpanEntry, expected }
 import ./meaning {
-  entries_of, has_holds, has_neighbors, has_parts, has_phrases, has_rests, has_row, has_rows,
-  has_singers, is_pair, pairs_of, parts_in, singers_in,
+  entries_of, has_holds, has_neighbors, has_parts, has_phrases, has_rests, has_rows, has_singers,
+  has_windows, is_in_a_row, pairs_of, parts_in, singers_in,
 }
 import ./music { Choir, Neighbors, Part, Phrase, Row, Singer, Stretch, Window }
 
@@ -34,6 +34,7 @@ spec fn Reader.has_read(self, lines: [Entry]) -> Bool {
     and has_neighbors(lines, @neighbors)
     and has_rows(lines, @rows)
     and has_phrases(lines, @phrases)
+    and has_windows(lines, @phrases)
     and has_rests(lines, @phrases)
     and has_holds(lines, @phrases)
     and @part_names.lists(parts_in(lines).map(part => part.name))
@@ -83,9 +84,9 @@ pub fn parse_with_rows(text: Str) -> (Piece, List<Row>) fails BadLine {
 // Returns the first singer who is in no row. In a file with no rows, nobody has been forgotten.
 fn find_forgotten(singer_count: Size, rows: [Row]) -> Size? {
   claim (result is none)
-    == (rows.is_empty() or every singer in 0..singer_count { has_row(rows, singer) })
+    == (rows.is_empty() or every singer in 0..singer_count { is_in_a_row(rows, singer) })
   claim if result is some(first) {
-    not has_row(rows, first) and every singer in 0..first { has_row(rows, singer) }
+    not is_in_a_row(rows, first) and every singer in 0..first { is_in_a_row(rows, singer) }
   }
 
   if rows.is_empty() { return none }
@@ -93,7 +94,7 @@ fn find_forgotten(singer_count: Size, rows: [Row]) -> Size? {
   for at, row in rows {
     for place, placed in row {
       invariant every singer in 0..singer_count {
-        is_placed[singer] == (has_row(rows[..at], singer) or row[..place].has(singer))
+        is_placed[singer] == (is_in_a_row(rows[..at], singer) or row[..place].has(singer))
       }
 
       is_placed[placed] = true
@@ -121,6 +122,7 @@ fn Reader.add(edit self, line: Entry, number: Int) {
       == parts_in(above) + if line is :part(part) { [part] } else { [] }
     prove meaning.phrases_in(above + [line])
       == meaning.phrases_in(above) + if line is :phrase(phrase) { [phrase] } else { [] }
+    prove has_windows(above + [line], @phrases)
     prove has_rests(above + [line], @phrases)
     prove has_holds(above + [line], @phrases)
   }
@@ -139,9 +141,7 @@ fn Reader.add(edit self, line: Entry, number: Int) {
     :row(names) => @add_row(names)
     :phrase(phrase) => @add_phrase(phrase)
     :commented_phrase => @is_commented_out = true
-    :protect(time) => @add_window(time)
-    :rest(rest) => @add_rest(rest)
-    :hold(hold) => @add_hold(hold)
+    :span(span) => @add_span(span)
   }
 }
 
@@ -207,9 +207,17 @@ fn Reader.add_phrase(edit self, phrase: PhraseEntry) {
   @is_commented_out = false
 }
 
-// Returns the position of the phrase that a window, a rest or a hold on the next line is for.
-fn Reader.phrase_above(self, kind: Str) -> Size {
-  if @phrases.is_empty() { fail expected("a phrase above this {kind}") }
+// Gives a window, a rest or a hold to the phrase above it.
+fn Reader.add_span(edit self, line: SpanEntry) {
+  claim every above: List<Entry> {
+    if succeeds and (old self).has_read(above) {
+      has_windows(above + [Entry.span(line)], @phrases)
+        and has_rests(above + [Entry.span(line)], @phrases)
+        and has_holds(above + [Entry.span(line)], @phrases)
+    }
+  }
+
+  if @phrases.is_empty() { fail expected("a phrase above this {line.kind.name}") }
   if @is_commented_out {
     fail Problem {
       message: "this line is under a commented-out phrase, "
@@ -217,51 +225,18 @@ fn Reader.phrase_above(self, kind: Str) -> Size {
     }
   }
 
-  @phrases.size - 1
-}
-
-fn Reader.add_window(edit self, time: Span) {
-  at = @phrase_above("window")
-  edit phrase = @phrases[at]
-  if time.end > phrase.length { fail past_the_end(phrase) }
-  phrase.windows.push(Window { start: time.start, end: time.end })
-}
-
-fn Reader.add_rest(edit self, line: StretchEntry) {
-  claim every above: List<Entry> {
-    if succeeds and (old self).has_read(above) { has_rests(above + [Entry.rest(line)], @phrases) }
-  }
-
-  at = @phrase_above("rest")
-  rest = @stretch_of(line)
-  edit phrase = @phrases[at]
-  if rest.end > phrase.length { fail past_the_end(phrase) }
-  phrase.rests.push(rest)
-}
-
-fn Reader.add_hold(edit self, line: StretchEntry) {
-  claim every above: List<Entry> {
-    if succeeds and (old self).has_read(above) { has_holds(above + [Entry.hold(line)], @phrases) }
-  }
-
-  at = @phrase_above("hold")
-  hold = @stretch_of(line)
-  edit phrase = @phrases[at]
-  if hold.end > phrase.length { fail past_the_end(phrase) }
-  phrase.holds.push(hold)
-}
-
-fn past_the_end(phrase: Phrase) -> Problem {
-  Problem { message: "the phrase ends at {beats.format(phrase.length)}, before this does" }
-}
-
-fn Reader.stretch_of(self, line: StretchEntry) -> Stretch {
-  claim every above: List<Entry> {
-    if succeeds and @has_read(above) { meaning.is_stretch(parts_in(above), result, line) }
-  }
-
   parts = line.parts.map(name => @part_names.find(name))
-  Stretch { parts, start: line.time.start, end: line.time.end }
+  Span { start, end } = line.time
+  edit phrase = @phrases[@phrases.size - 1]
+  if end > phrase.length {
+    fail Problem { message: "the phrase ends at {beats.format(phrase.length)}, before this does" }
+  }
+
+  match line.kind {
+    :window => phrase.windows.push(Window { start, end })
+    :rest => phrase.rests.push(Stretch { parts, start, end })
+    :hold => phrase.holds.push(Stretch { parts, start, end })
+  }
 }
 
 // Finds the parts or the singers by name.
