@@ -43,9 +43,7 @@ pub spec fn pairs_of(row: [Name]) -> [(Name, Name)] {
   range_list(1, row.size).map(at => (row[at - 1], row[at]))
 }
 
-pub spec fn pairs_in(lines: [Entry]) -> [(Name, Name)] {
-  lines.flat_map(line => if line is :row(row) { pairs_of(row) } else { [] })
-}
+pub spec fn pairs_in(rows: [List<Name>]) -> [(Name, Name)] { rows.flat_map(row => pairs_of(row)) }
 
 // The windows, the rests or the holds that have exactly `count` phrases above them.
 pub spec fn spans_under(lines: [Entry], kind: SpanKind, count: Int) -> [SpanEntry] {
@@ -89,10 +87,17 @@ pub spec fn is_pair(singers: [SingerEntry], pair: Neighbors, names: (Name, Name)
     and singers[pair.right].name.key == names.1.key
 }
 
-pub spec fn has_neighbors(lines: [Entry], neighbors: [Neighbors]) -> Bool {
-  listed = pairs_in(lines)
+pub spec fn are_pairs(
+  singers: [SingerEntry],
+  neighbors: [Neighbors],
+  listed: [(Name, Name)],
+) -> Bool {
   neighbors.size == listed.size
-    and every at, pair in neighbors { is_pair(singers_in(lines), pair, listed[at]) }
+    and every at, pair in neighbors { is_pair(singers, pair, listed[at]) }
+}
+
+pub spec fn has_neighbors(lines: [Entry], neighbors: [Neighbors]) -> Bool {
+  are_pairs(singers_in(lines), neighbors, pairs_in(rows_in(lines)))
 }
 
 pub spec fn is_row(singers: [SingerEntry], row: [Size], names: [Name]) -> Bool {

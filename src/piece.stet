@@ -2,8 +2,8 @@
 import ./beats { Span }
 import ./entry { Entry, Name, PartEntry, PhraseEntry, Problem, SingerEntry, SpanEntry, expected }
 import ./meaning {
-  entries_of, has_holds, has_neighbors, has_parts, has_phrases, has_rests, has_rows, has_singers,
-  has_windows, is_in_a_row, pairs_of, parts_in, singers_in,
+  are_pairs, entries_of, has_holds, has_neighbors, has_parts, has_phrases, has_rests, has_rows,
+  has_singers, has_windows, is_in_a_row, pairs_in, rows_in, parts_in, singers_in,
 }
 import ./music { Choir, Neighbors, Part, Phrase, Row, Singer, Stretch, Window }
 
@@ -19,7 +19,6 @@ data Reader {
   parts: List<Part> = [],
   singers: List<Singer> = [],
   singer_lines: List<Int> = [],  // The number of the line that lists each singer.
-  neighbors: List<Neighbors> = [],
   rows: List<Row> = [],
   phrases: List<Phrase> = [],
   is_commented_out: Bool = false,  // Whether the latest phrase line was in a comment.
@@ -31,7 +30,6 @@ data Reader {
 spec fn Reader.has_read(self, lines: [Entry]) -> Bool {
   has_parts(lines, @parts)
     and has_singers(lines, @singers)
-    and has_neighbors(lines, @neighbors)
     and has_rows(lines, @rows)
     and has_phrases(lines, @phrases)
     and has_windows(lines, @phrases)
@@ -72,13 +70,44 @@ pub fn parse_with_rows(text: Str) -> (Piece, List<Row>) fails BadLine {
     reader.add(entry.parse(line), number) catch e { fail BadLine { number, problem: e.message } }
   }
 
-  Reader { parts, singers, singer_lines, neighbors, rows, phrases, .. } = take reader
+  Reader { parts, singers, singer_lines, rows, phrases, .. } = take reader
   if find_forgotten(singers.size, rows) is some(at) {
     fail BadLine { number: singer_lines[at], problem: needs_a_row(singers[at].name) }
   }
 
   proof meaning.rows_name_everyone(entries_of(lines), rows)
-  (Piece { choir: Choir { parts, singers, neighbors }, phrases }, rows)
+  (Piece { choir: Choir { parts, singers, neighbors: neighbors_in(rows) }, phrases }, rows)
+}
+
+// Pairs each singer in a row with the next.
+fn neighbors_in(rows: [Row]) -> List<Neighbors> {
+  claim every lines: List<Entry> {
+    if has_rows(lines, rows) { has_neighbors(lines, result) }
+  }
+
+  var neighbors = List<Neighbors>()
+  for done, row in rows {
+    invariant every lines: List<Entry> {
+      if has_rows(lines, rows) {
+        are_pairs(singers_in(lines), neighbors, pairs_in(rows_in(lines)[..done]))
+      }
+    }
+
+    spec earlier = neighbors
+    for at in 1..row.size {
+      invariant neighbors.size == earlier.size + at - 1 and every place, pair in neighbors {
+        if place < earlier.size {
+          pair == earlier[place]
+        } else {
+          pair.left == row[place - earlier.size] and pair.right == row[place - earlier.size + 1]
+        }
+      }
+
+      neighbors.push(Neighbors { left: row[at - 1], right: row[at] })
+    }
+  }
+
+  neighbors
 }
 
 // Returns the first singer who is in no row. In a file with no rows, nobody has been forgotten.
@@ -113,10 +142,7 @@ fn Reader.add(edit self, line: Entry, number: Int) {
   claim every above: List<Entry> {
     if succeeds and (old self).has_read(above) { @has_read(above + [line]) }
   } by {
-    prove meaning.pairs_in(above + [line])
-      == meaning.pairs_in(above) + if line is :row(names) { pairs_of(names) } else { [] }
-    prove meaning.rows_in(above + [line])
-      == meaning.rows_in(above) + if line is :row(names) { [names] } else { [] }
+    prove rows_in(above + [line]) == rows_in(above) + if line is :row(names) { [names] } else { [] }
     prove line is :singer(_) or singers_in(above + [line]) == singers_in(above)
     prove parts_in(above + [line])
       == parts_in(above) + if line is :part(part) { [part] } else { [] }
@@ -163,21 +189,6 @@ fn Reader.add_singer(edit self, singer: SingerEntry, number: Int) {
 
 fn Reader.add_row(edit self, names: [Name]) {
   claim if succeeds {
-    @neighbors.size == old @neighbors.size + max(0, names.size - 1)
-  }
-
-  claim @neighbors.size >= old @neighbors.size and every at, pair in @neighbors {
-    place = at - old @neighbors.size
-    if place < 0 {
-      pair == (old @neighbors)[at]
-    } else {
-      place + 1 < names.size
-        and @singer_names.positions.get(names[place].key) == pair.left
-        and @singer_names.positions.get(names[place + 1].key) == pair.right
-    }
-  }
-
-  claim if succeeds {
     @rows.size == old @rows.size + 1 and every at, row in @rows {
       if at < old @rows.size {
         row == (old @rows)[at]
@@ -190,13 +201,9 @@ fn Reader.add_row(edit self, names: [Name]) {
 
   row = names.map(name => @singer_names.find(name))
   for at in 1..row.size {
-    left = row[at - 1]
-    right = row[at]
-    if left == right {
-      fail Problem { message: "{@singers[left].name} is beside themself" }
+    if row[at - 1] == row[at] {
+      fail Problem { message: "{@singers[row[at]].name} is beside themself" }
     }
-
-    @neighbors.push(Neighbors { left, right })
   }
 
   @rows.push(row)
