@@ -103,7 +103,7 @@ With singers absent, a valid plan gives them no breaths, and keeps those rules f
 - The singers who are named are absent, and nobody else is. None of them is given a breath. The names are refused if, and only if, one isn't a singer's.
 - With someone absent, neighbors who are both there stay neighbors. Two singers in one `row` line are also neighbors if everyone between them is absent, which in a ring may be either way round. Nobody else is.
 - If the breaths that `breaths.plan` gives a phrase are still valid for those who are there, `breaths.plan_for` gives them the same ones, at the same effort.
-- If a file is accepted, no part, singer, row, pair of neighbors, phrase, window, rest or hold is lost or made up (src/meaning.stet). Each singer is in the part that they name, each rest and hold is for the parts that it names, and each window, rest and hold is on the phrase above it. Only empty lines and comments are passed over. If the file has any row, every singer is in one, and no window, rest or hold is under a commented-out phrase. Reading the words and numbers within a line is only tested, and so is telling which comments are phrases.
+- If a file is accepted, no part, singer, row, pair of neighbors, phrase, window, rest or hold is lost or made up (src/proofs/meaning.stet). Each singer is in the part that they name, each rest and hold is for the parts that it names, and each window, rest and hold is on the phrase above it. Only empty lines and comments are passed over. If the file has any row, every singer is in one, and no window, rest or hold is under a commented-out phrase. Reading the words and numbers within a line is only tested, and so is telling which comments are phrases.
 - The command prints each of the file's phrases once, in order. Under its heading is either "no plan", or the table of a plan that's valid for the singers who are there. A plan's heading says "planned afresh" if, and only if, `breaths.plan` at the same effort gives one of them other breaths, or finds no plan.
 - A table lists every singer. It says "absent" for those who are, and gives the exact start and end of everyone else's breaths. For a singer with none, it says "rests" if their part rests throughout, and otherwise "no breath". Lining up the columns is only tested.
 - If the command plans a file and exits with 0, every phrase got a plan. If it exits with 1, some phrase of the file has no valid plan for those who are there.

@@ -5,7 +5,7 @@ import ./src/beats
 import ./src/check
 import ./src/entry
 import ./src/lineup
-import ./src/meaning
+import ./src/proofs/meaning
 import ./src/music
 import ./src/obstacles
 import ./src/piece

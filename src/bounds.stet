@@ -5,7 +5,7 @@
 import ./beats { Ticks }
 import ./budget { Budget }
 import ./course { Course }
-import ./lean { is_lean }
+import ./proofs/lean { is_lean }
 
 // The lists have an item for each breath that the singer is sure to need. Breathing at the latest
 // moments always gets them through the phrase. Moving a breath earlier may make another necessary.

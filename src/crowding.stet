@@ -8,8 +8,8 @@ part proofs/crowding
 import ./beats { Ticks }
 import ./budget { Budget }
 import ./course { Course, are_for_each_singer }
-import ./lean { gets_through, is_lean_plan, resumes_at }
-import ./limits { is_silent, spare_voices }
+import ./proofs/lean { gets_through, is_lean_plan, resumes_at }
+import ./proofs/limits { is_silent, spare_voices }
 import ./marks { Marks }
 import ./music { Choir, Plan, Singer }
 import ./rules { breathes_in, is_impossible, is_in_order, is_resting }

@@ -10,8 +10,8 @@ import ./beats { Ticks }
 import ./bounds { Bounds }
 import ./budget { Budget }
 import ./course { Course, are_for_each_singer }
-import ./lean { is_lean_plan }
-import ./limits { is_silent, spare_voices }
+import ./proofs/lean { is_lean_plan }
+import ./proofs/limits { is_silent, spare_voices }
 import ./marks { Marks, are_for_each_part }
 import ./music { Choir, Phrase, Plan, Window }
 import ./rules { breathes_in, is_impossible, is_resting, rests_through }

@@ -6,8 +6,8 @@ import ./bounds { Bounds }
 import ./budget { Budget, OutOfSteps }
 import ./course { Course, are_for_each_singer }
 import ./crowding
-import ./lean { is_lean_plan }
-import ./limits { is_silent, spare_voices }
+import ./proofs/lean { is_lean_plan }
+import ./proofs/limits { is_silent, spare_voices }
 import ./marks { Marks, are_for_each_part }
 import ./music { Choir, Phrase, Plan, Window }
 import ./rules { is_impossible, keeps_the_rules }

@@ -20,25 +20,14 @@ spec fn has_breath(bounds: [Bounds], singer: Size, number: Size) -> Bool {
   singer < bounds.size and number < bounds[singer].latest.size
 }
 
-// A valid plan that keeps the clash's singers within their bounds makes at least one of these
-// moves.
-spec fn needs_one_of(
-  choir: Choir,
-  phrase: Phrase,
-  bounds: [Bounds],
-  clash: [Move],
-  moves: [Move],
-) -> Bool {
+// A valid plan that keeps the clash's singers within their bounds makes at least one of its moves.
+spec fn is_clash(choir: Choir, phrase: Phrase, bounds: [Bounds], clash: [Move]) -> Bool {
   every plan: Plan {
     if is_lean_plan(choir, phrase, plan)
         and every move in clash { is_within(bounds, plan, move.singer) } {
-      any move in moves { makes(plan, move) }
+      any move in clash { makes(plan, move) }
     }
   }
-}
-
-spec fn is_clash(choir: Choir, phrase: Phrase, bounds: [Bounds], clash: [Move]) -> Bool {
-  needs_one_of(choir, phrase, bounds, clash, clash)
 }
 
 spec fn Search.are_clashes(self, clashes: [Clash]) -> Bool {

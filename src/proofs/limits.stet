@@ -1,7 +1,7 @@
 // What the rules imply for every valid plan, in the forms that the refusals rely on. Nothing here
 // runs.
-import ./music { Choir, Phrase, Plan }
-import ./rules { breathes_in, is_resting, keeps_the_rules, voices }
+import ../music { Choir, Phrase, Plan }
+import ../rules { breathes_in, is_resting, keeps_the_rules, voices }
 
 pub spec fn is_silent(choir: Choir, plan: Plan, singer: Int, moment: Int) -> Bool {
   0 <= singer < min(choir.singers.size, plan.breaths.size)

@@ -1,8 +1,8 @@
 // States what the lines of a director's file say, for the claims about reading one. Nothing here
 // runs.
-import ./entry { Entry, Name, PartEntry, PhraseEntry, SingerEntry, SpanEntry, SpanKind }
-import ./music { Neighbors, Part, Phrase, Row, Singer, Stretch, Window }
-import ./piece { Piece }
+import ../entry { Entry, Name, PartEntry, PhraseEntry, SingerEntry, SpanEntry, SpanKind }
+import ../music { Neighbors, Part, Phrase, Row, Singer, Stretch, Window }
+import ../piece { Piece }
 
 // The piece has all that the lines list, in their order, and nothing else. The lines have none of
 // the slips that would make it mislead the choir.

@@ -1,9 +1,9 @@
 // Proves that a phrase with a plan has a lean one, in which no breath is needless. So a search only
 // has to rule those out. Nothing here runs.
-import ./beats { Ticks }
-import ./course { lasts, may_start, needs_breath }
-import ./music { Choir, Phrase, Plan, Singer }
-import ./rules {
+import ../beats { Ticks }
+import ../course { lasts, may_start, needs_breath }
+import ../music { Choir, Phrase, Plan, Singer }
+import ../rules {
   breathes_in, is_in_order, is_impossible, keeps_holds, keeps_minimum, keeps_neighbors_apart,
   keeps_the_rules, never_outlasts, rests_through, voices,
 }
