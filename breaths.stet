@@ -5,11 +5,12 @@ import ./src/beats
 import ./src/check
 import ./src/entry
 import ./src/lineup
-import ./src/proofs/meaning
 import ./src/music
 import ./src/obstacles
 import ./src/piece
 import ./src/planner
+import ./src/proofs/harms
+import ./src/proofs/meaning
 import ./src/rules
 
 // All times are in ticks.
@@ -41,9 +42,9 @@ pub type BadLine = piece.BadLine
 pub fn plan(choir: Choir, phrase: Phrase, steps: Size = planner.default_steps) -> Plan
     fails NoPlan {
   claim if succeeds { rules.keeps_the_rules(choir, phrase, result) }
-  claim if succeeds { rules.spoils_no_hold(choir, phrase, result) }
-  claim if succeeds { rules.strands_nobody(choir, phrase, result) } by {
-    rules.short_rests_give_no_air(choir, phrase, result)
+  claim if succeeds { harms.spoils_no_hold(choir, phrase, result) }
+  claim if succeeds { harms.strands_nobody(choir, phrase, result) } by {
+    harms.short_rests_give_no_air(choir, phrase, result)
   }
 
   claim if fails NoPlan(failure) { failure.phrase == phrase.name }
