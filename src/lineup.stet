@@ -1,4 +1,6 @@
 // Works out who sings on a night when some of the choir are absent, and who stands beside whom.
+part proofs/lineup
+
 import unicode
 import ./music { Choir, Neighbors, Plan, Row, Singer }
 
@@ -20,84 +22,6 @@ pub type Lineup {
   claim if @positions.size == @places.size {
     @present == @choir and every place, at in @positions { place == at }
   }
-
-spec fn are_inverse(places: [Size?], positions: [Size]) -> Bool {
-  (every place, at in positions { at < places.size and places[at] == place })
-    and every at, found in places {
-      if found is some(place) { place < positions.size and positions[place] == at }
-    }
-}
-
-pub spec fn is_named(singer: Singer, names: [Text]) -> Bool {
-  any name in names { unicode.name_key(name) == unicode.name_key(singer.name) }
-}
-
-pub spec fn are_singers(choir: Choir, names: [Text]) -> Bool {
-  every name in names {
-    any singer in choir.singers { unicode.name_key(name) == unicode.name_key(singer.name) }
-  }
-}
-
-spec fn place_of(places: [Size?], singer: Int) -> Size? {
-  if 0 <= singer < places.size { places[singer] } else { none }
-}
-
-// The row has the two, who are given by their places, with only absent singers between them.
-spec fn closes_up(row: [Size], places: [Size?], pair: Neighbors) -> Bool {
-  any last in 0..row.size {
-    place_of(places, row[last]) == pair.right and comes_last(row, places, last, pair.left)
-  }
-}
-
-// Of the row's first `count` singers, the last who is there has this place.
-spec fn comes_last(row: [Size], places: [Size?], count: Int, place: Int) -> Bool {
-  count <= row.size and any at in 0..count {
-    place_of(places, row[at]) == place
-      and every later in at + 1..count { place_of(places, row[later]) is none }
-  }
-}
-
-spec fn comes_first(row: [Size], places: [Size?], count: Int, place: Int) -> Bool {
-  count <= row.size and any at in 0..count {
-    place_of(places, row[at]) == place
-      and every earlier in 0..at { place_of(places, row[earlier]) is none }
-  }
-}
-
-// The row is a ring, and the two are the last and the first in it who are there.
-spec fn joins_up(row: [Size], places: [Size?], pair: Neighbors) -> Bool {
-  row.first() == row.last()
-    and comes_last(row, places, row.size, pair.left)
-    and comes_first(row, places, row.size, pair.right)
-}
-
-spec fn stand_together(row: [Size], places: [Size?], pair: Neighbors) -> Bool {
-  closes_up(row, places, pair) or joins_up(row, places, pair)
-}
-
-spec fn were_neighbors(neighbors: [Neighbors], places: [Size?], pair: Neighbors) -> Bool {
-  any usual in neighbors {
-    place_of(places, usual.left) == pair.left and place_of(places, usual.right) == pair.right
-  }
-}
-
-// Just the named singers are absent. The others have the neighbors that they had, and those whom
-// a closed gap brings them, and no more.
-pub spec fn Lineup.is_for(self, choir: Choir, rows: [Row], absent: [Text]) -> Bool {
-  @choir == choir
-    and (every at, singer in choir.singers {
-      (place_of(@places, at) is none) == is_named(singer, absent)
-    })
-    and if absent.is_empty() {
-      @present == choir
-    } else {
-      every pair: Neighbors {
-        @present.neighbors.has(pair)
-          == (were_neighbors(choir.neighbors, @places, pair)
-            or any row in rows { stand_together(row, @places, pair) })
-      }
-    }
-}
 
 pub data UnknownSingers { names: List<Text> }
 
@@ -196,13 +120,14 @@ fn close_gaps(choir: Choir, rows: [Row], places: [Size?]) -> List<Neighbors> {
   claim every pair: Neighbors {
     result.has(pair)
       == (were_neighbors(choir.neighbors, places, pair)
-        or any row in rows { stand_together(row, places, pair) })
+        or any row in rows { are_neighbors_in_row(row, places, pair) })
   }
 
   var neighbors = List<Neighbors>()
   for at, row in rows {
     invariant every pair: Neighbors {
-      neighbors.has(pair) == any earlier in rows[..at] { stand_together(earlier, places, pair) }
+      neighbors.has(pair)
+        == any earlier in rows[..at] { are_neighbors_in_row(earlier, places, pair) }
     }
 
     add_row(row, places, edit neighbors)
@@ -225,7 +150,7 @@ fn close_gaps(choir: Choir, rows: [Row], places: [Size?]) -> List<Neighbors> {
 
 fn add_row(row: [Size], places: [Size?], edit neighbors: List<Neighbors>) {
   claim every pair: Neighbors {
-    neighbors.has(pair) == ((old neighbors).has(pair) or stand_together(row, places, pair))
+    neighbors.has(pair) == ((old neighbors).has(pair) or are_neighbors_in_row(row, places, pair))
   }
 
   var first: Size? = none, previous: Size? = none
@@ -257,46 +182,84 @@ fn add_row(row: [Size], places: [Size?], edit neighbors: List<Neighbors>) {
   }
 }
 
-pub proof fn gap_is_closed(
-  lineup: Lineup,
-  rows: [Row],
-  absent: [Text],
-  row: Row,
-  first: Int,
-  last: Int,
-) {
-  require lineup.is_for(lineup.choir, rows, absent), not absent.is_empty(), rows.has(row)
-  require 0 <= first < last < row.size, row[first] != row[last]
-  require every at in row { at < lineup.places.size }
-  require lineup.places[row[first]] is not none, lineup.places[row[last]] is not none
-  require every between in first + 1..last { lineup.places[row[between]] is none }
-  claim any pair in lineup.present.neighbors {
-    lineup.places[row[first]] == pair.left and lineup.places[row[last]] == pair.right
-  }
+// The rest of this file states what a lineup has to be, for the claims above. None of it runs.
 
-  if lineup.places[row[first]] is some(left) and lineup.places[row[last]] is some(right) {
-    prove closes_up(row, lineup.places, Neighbors { left, right })
+// Just the named singers are absent. The others have the neighbors that they had, and those whom
+// a closed gap brings them, and no more.
+pub spec fn Lineup.is_for(self, choir: Choir, rows: [Row], absent: [Text]) -> Bool {
+  @choir == choir
+    and (every at, singer in choir.singers {
+      (place_of(@places, at) is none) == is_named(singer, absent)
+    })
+    and if absent.is_empty() {
+      @present == choir
+    } else {
+      every pair: Neighbors {
+        @present.neighbors.has(pair)
+          == (were_neighbors(choir.neighbors, @places, pair)
+            or any row in rows { are_neighbors_in_row(row, @places, pair) })
+      }
+    }
+}
+
+pub spec fn is_named(singer: Singer, names: [Text]) -> Bool {
+  any name in names { unicode.name_key(name) == unicode.name_key(singer.name) }
+}
+
+pub spec fn are_singers(choir: Choir, names: [Text]) -> Bool {
+  every name in names {
+    any singer in choir.singers { unicode.name_key(name) == unicode.name_key(singer.name) }
   }
 }
 
-pub proof fn ring_is_closed(
-  lineup: Lineup,
-  rows: [Row],
-  absent: [Text],
-  row: Row,
-  first: Int,
-  last: Int,
-) {
-  require lineup.is_for(lineup.choir, rows, absent), not absent.is_empty(), rows.has(row)
-  require 0 <= first < last < row.size, row[first] != row[last], row[0] == row[row.size - 1]
-  require every at in row { at < lineup.places.size }
-  require lineup.places[row[first]] is not none, lineup.places[row[last]] is not none
-  require every at in 0..row.size { first <= at <= last or lineup.places[row[at]] is none }
-  claim any pair in lineup.present.neighbors {
-    lineup.places[row[last]] == pair.left and lineup.places[row[first]] == pair.right
+// The two, who are given by their places, are neighbors when nobody is absent.
+spec fn were_neighbors(neighbors: [Neighbors], places: [Size?], pair: Neighbors) -> Bool {
+  any usual in neighbors {
+    place_of(places, usual.left) == pair.left and place_of(places, usual.right) == pair.right
   }
+}
 
-  if lineup.places[row[last]] is some(left) and lineup.places[row[first]] is some(right) {
-    prove joins_up(row, lineup.places, Neighbors { left, right })
+// The row makes the two neighbors, in either of the ways below.
+spec fn are_neighbors_in_row(row: [Size], places: [Size?], pair: Neighbors) -> Bool {
+  meet_along_row(row, places, pair) or meet_at_ring_join(row, places, pair)
+}
+
+// The row has the two, with only absent singers between them.
+spec fn meet_along_row(row: [Size], places: [Size?], pair: Neighbors) -> Bool {
+  any last in 0..row.size {
+    place_of(places, row[last]) == pair.right and comes_last(row, places, last, pair.left)
   }
+}
+
+// The row is a ring, and the two are the last and the first in it who are there.
+spec fn meet_at_ring_join(row: [Size], places: [Size?], pair: Neighbors) -> Bool {
+  row.first() == row.last()
+    and comes_last(row, places, row.size, pair.left)
+    and comes_first(row, places, row.size, pair.right)
+}
+
+// Of the row's first `count` singers, the last who is there has this place.
+spec fn comes_last(row: [Size], places: [Size?], count: Int, place: Int) -> Bool {
+  count <= row.size and any at in 0..count {
+    place_of(places, row[at]) == place
+      and every later in at + 1..count { place_of(places, row[later]) is none }
+  }
+}
+
+spec fn comes_first(row: [Size], places: [Size?], count: Int, place: Int) -> Bool {
+  count <= row.size and any at in 0..count {
+    place_of(places, row[at]) == place
+      and every earlier in 0..at { place_of(places, row[earlier]) is none }
+  }
+}
+
+spec fn place_of(places: [Size?], singer: Int) -> Size? {
+  if 0 <= singer < places.size { places[singer] } else { none }
+}
+
+spec fn are_inverse(places: [Size?], positions: [Size]) -> Bool {
+  (every place, at in positions { at < places.size and places[at] == place })
+    and every at, found in places {
+      if found is some(place) { place < positions.size and positions[place] == at }
+    }
 }
