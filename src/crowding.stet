@@ -8,23 +8,18 @@ part proofs/crowding
 import ./beats { Ticks }
 import ./budget { Budget }
 import ./course { Course, are_for_each_singer }
-import ./proofs/lean { gets_through, is_lean_plan, resumes_at }
-import ./proofs/limits { is_silent, spare_voices }
 import ./marks { Marks }
 import ./music { Choir, Plan, Singer }
+import ./proofs/lean { gets_through, is_lean_plan, resumes_at }
+import ./proofs/limits { is_silent, spare_voices }
+import ./roster { Roster }
 import ./rules { breathes_in, is_impossible, is_in_order, is_resting }
 
 // One part's singers. Each of their breathing times is a multiple of `unit`.
-type Section {
-  choir: read Choir,
-  marks: read Marks,
-  courses: [Course],
-  members: List<Size>,
-  unit: Int,
-}
+type Section { choir: read Choir, marks: read Marks, courses: [Course], roster: Roster, unit: Int }
   claim @marks.part < @choir.parts.size and are_for_each_singer(@courses, @choir, @marks.phrase)
-  claim @members == @choir.members_among(@marks.part, @choir.singers.size)
-  claim @unit > 0 and every member in @members { @choir.singers[member].breath % @unit == 0 }
+  claim @roster.is_for(@choir, @marks.part)
+  claim @unit > 0 and every member in @roster.members { @choir.singers[member].breath % @unit == 0 }
 
 type Direction = forward | back
 
@@ -36,11 +31,12 @@ pub fn find(choir: Choir, marks: Marks, courses: [Course], edit budget: Budget) 
   proved require marks.part < choir.parts.size and are_for_each_singer(courses, choir, marks.phrase)
   claim if succeeds and result is not none { is_impossible(choir, marks.phrase) }
 
-  members = choir.members(marks.part)
+  roster = Roster.new(choir, marks.part)
   var unit = 0
-  for at, member in members {
-    invariant unit >= 0
-      and every earlier in members[..at] { unit > 0 and choir.singers[earlier].breath % unit == 0 }
+  for at, member in roster.members {
+    invariant unit >= 0 and every earlier in roster.members[..at] {
+      unit > 0 and choir.singers[earlier].breath % unit == 0
+    }
 
     unit = unit.gcd(choir.singers[member].breath)
   }
@@ -48,7 +44,7 @@ pub fn find(choir: Choir, marks: Marks, courses: [Course], edit budget: Budget) 
   if unit == 0 { return none }
 
   // A time is tightest when it starts or ends where the singers' freedom to breathe does.
-  section = Section { choir, marks, courses, members, unit }
+  section = Section { choir, marks, courses, roster, unit }
   for passage in marks.sung.spans {
     if section.widen(passage.start, :forward, edit budget) is some(end) { return end }
     if section.widen(passage.end, :back, edit budget) is some(end) { return end }
@@ -69,7 +65,7 @@ fn Section.widen(self, edge: Ticks, direction: Direction, edit budget: Budget) -
     lean.lean_plans_are_enough(@choir, @marks.phrase)
   }
 
-  one_breath_each = @members.sum(member => @choir.singers[member].breath / @unit)
+  one_breath_each = @roster.members.sum(member => @choir.singers[member].breath / @unit)
   var first = if direction is :forward { edge + @unit - 1 } else { edge }
   var count = 0, room = 0
   loop {
@@ -113,7 +109,7 @@ fn Section.room_at(self, moment: Int) -> Int {
     minimum_is_kept(self, plan)
   }
 
-  spare = @members.size - @choir.parts[@marks.part].minimum
+  spare = @roster.spare
   if @marks.sung.includes(moment) { return spare }
 
   // A breath that's needed in a rest is heard just before the rest or just after it.
@@ -143,10 +139,11 @@ fn Section.units_needed(self, to: Int, count: Int, edit budget: Budget) -> Int {
 
   from = to - (count + 1) * @unit + 1
   var needed = 0
-  for done, member in @members {
+  for done, member in @roster.members {
     invariant every plan: Plan {
       if @is_lean(plan) {
-        needed <= @members[..done].sum(other => units_met(@choir, plan, other, @unit, to, count))
+        needed
+          <= @roster.members[..done].sum(other => units_met(@choir, plan, other, @unit, to, count))
       }
     }
 

@@ -10,10 +10,11 @@ import ./beats { Ticks }
 import ./bounds { Bounds }
 import ./budget { Budget }
 import ./course { Course, are_for_each_singer }
-import ./proofs/lean { is_lean_plan }
-import ./proofs/limits { is_silent, spare_voices }
 import ./marks { Marks, are_for_each_part }
 import ./music { Choir, Phrase, Plan, Window }
+import ./proofs/lean { is_lean_plan }
+import ./proofs/limits { is_silent, spare_voices }
+import ./roster { Roster }
 import ./rules { breathes_in, is_impossible, is_resting, rests_through }
 
 // `no_plan` lists singers who would have no plan even if nobody else ever had to breathe.
@@ -38,18 +39,16 @@ type Search {
   phrase: read Phrase,
   marks: [Marks],                    // For each part.
   courses: [Course],                 // For each singer.
-  members: List<List<Size>>,         // For each part.
+  rosters: List<Roster>,             // For each part.
   bounds: List<Bounds>,              // For each singer.
   trouble: List<Int>,                // For each singer, how many dead ends they have been in.
   trail: List<(Size, Bounds)> = [],  // Singers' earlier bounds, for undoing moves.
   rng: random.Rng = random.new(1),
 }
-  claim @bounds.size == @choir.singers.size and @members.size == @choir.parts.size
+  claim @bounds.size == @choir.singers.size and @rosters.size == @choir.parts.size
   claim are_for_each_part(@marks, @choir, @phrase)
     and are_for_each_singer(@courses, @choir, @phrase)
-  claim every part, members in @members {
-    members == @choir.members_among(part, @choir.singers.size)
-  }
+  claim every part, roster in @rosters { roster.is_for(@choir, part) }
 
 const first_patience = 50
 
@@ -81,7 +80,7 @@ pub fn search(choir: Choir, phrase: Phrase, edit budget: Budget) -> Answer {
     phrase,
     marks: by_part,
     courses,
-    members: List.filled_by(choir.parts.size, part => choir.members(part)),
+    rosters: List.filled_by(choir.parts.size, part => Roster.new(choir, part)),
     bounds,
     trouble: List.filled(choir.singers.size, 1),
   }
@@ -276,7 +275,7 @@ fn Search.tightest_clash(self, edit budget: Budget) -> Clash? {
 
   var clashes = List<Clash>()
   for window in @phrase.windows { @add_window_clashes(window, edit clashes, edit budget) }
-  for part in 0..@members.size { @add_part_clashes(part, edit clashes, edit budget) }
+  for part in 0..@rosters.size { @add_part_clashes(part, edit clashes, edit budget) }
   clashes.min_by(clash => {
     ways_out = clash.count(move => @slack(move) >= 0)
     F64(ways_out - 1) / F64(clash.sum(move => @trouble[move.singer]))
@@ -322,8 +321,8 @@ fn Search.add_part_clashes(self, part: Size, edit clashes: List<Clash>, edit bud
   proved require part < @choir.parts.size and @are_clashes(clashes)
   claim @are_clashes(clashes)
 
-  spare = @members[part].size - @choir.parts[part].minimum
-  breaths = @latest_breaths(part, spare, edit budget)
+  spare = @rosters[part].spare
+  breaths = @latest_breaths(part, edit budget)
   var together = List<Breath>()
   for at, breath in breaths {
     invariant @are_clashes(clashes) and are_latest(@choir, @phrase, @bounds, part, together)
@@ -347,15 +346,15 @@ fn Search.add_part_clashes(self, part: Size, edit clashes: List<Clash>, edit bud
 }
 
 // Lists a part's breaths in order of their latest starts.
-fn Search.latest_breaths(self, part: Size, spare: Int, edit budget: Budget) -> List<Breath> {
+fn Search.latest_breaths(self, part: Size, edit budget: Budget) -> List<Breath> {
   proved require part < @choir.parts.size
   claim if succeeds { are_latest(@choir, @phrase, @bounds, part, result) }
 
+  Roster { members, spare } = @rosters[part]
   var breaths = List<Breath>()
-  for done, singer in @members[part] {
+  for done, singer in members {
     invariant every breath in breaths {
-      is_latest(@choir, @phrase, @bounds, part, breath)
-        and @members[part][..done].has(breath.singer)
+      is_latest(@choir, @phrase, @bounds, part, breath) and members[..done].has(breath.singer)
     }
 
     invariant breaths.all_distinct(breath => (breath.singer, breath.number))
@@ -364,7 +363,7 @@ fn Search.latest_breaths(self, part: Size, spare: Int, edit budget: Budget) -> L
     for number, start in @bounds[singer].latest {
       invariant every breath in breaths {
         is_latest(@choir, @phrase, @bounds, part, breath)
-          and (@members[part][..done].has(breath.singer)
+          and (members[..done].has(breath.singer)
             or (breath.singer == singer and breath.number < number))
       }
 

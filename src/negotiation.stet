@@ -10,6 +10,7 @@ import ./course { Course }
 import ./marks { Marks }
 import ./moments { Moments }
 import ./music { Choir, Phrase, Plan, Singer, Window }
+import ./roster { Roster }
 import ./route { Cost }
 
 // One part at one moment. Its price is 0 while the part rests, since no minimum applies there.
@@ -89,7 +90,7 @@ fn Negotiation.new(choir: Choir, phrase: Phrase, edit budget: Budget) -> Negotia
   Negotiation {
     choir,
     phrase,
-    spare: List.filled_by(choir.parts.size, at => choir.members(at).size - choir.parts[at].minimum),
+    spare: List.filled_by(choir.parts.size, part => Roster.new(choir, part).spare),
     beside,
     breaths: List.filled(choir.singers.size, List<Ticks>()),
     slots: by_part.map(own => empty_slots(own)),

@@ -6,10 +6,11 @@ import ./bounds { Bounds }
 import ./budget { Budget, OutOfSteps }
 import ./course { Course, are_for_each_singer }
 import ./crowding
-import ./proofs/lean { is_lean_plan }
-import ./proofs/limits { is_silent, spare_voices }
 import ./marks { Marks, are_for_each_part }
 import ./music { Choir, Phrase, Plan, Window }
+import ./proofs/lean { is_lean_plan }
+import ./proofs/limits { is_silent, spare_voices }
+import ./roster { Roster }
 import ./rules { is_impossible, keeps_the_rules }
 
 pub type Obstacle =
@@ -67,7 +68,7 @@ fn find_small_part(choir: Choir, phrase: Phrase, by_part: [Marks]) -> Obstacle? 
   claim result is none or is_impossible(choir, phrase)
 
   for position, part in choir.parts {
-    if choir.members(position).size >= part.minimum { continue }
+    if Roster.new(choir, position).spare >= 0 { continue }
     _entry = by_part[position].sung.first_from(0) else continue
     prove every plan: Plan { not keeps_the_rules(choir, phrase, plan) } by {
       limits.only_spare_voices_are_silent(choir, phrase, plan, position, _entry)
@@ -118,7 +119,7 @@ fn count_breaths(
   }
 
   part = own.part
-  members = choir.members(part)
+  Roster { members, spare } = Roster.new(choir, part)
   var breaths = List<Due>()
   for done, member in members {
     invariant every plan: Plan {
@@ -135,7 +136,6 @@ fn count_breaths(
     add_due_breaths(choir, member, bounds, edit breaths)
   }
 
-  spare = members.size - choir.parts[part].minimum
   spec due = breaths
   by = try first_overflow(breaths, spare)
   opening = try own.sung.span_from(0)

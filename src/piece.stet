@@ -1,11 +1,11 @@
 // Reads a director's file, by putting its lines together.
 import ./beats { Span }
 import ./entry { Entry, Name, PartEntry, PhraseEntry, Problem, SingerEntry, SpanEntry, expected }
+import ./music { Choir, Neighbors, Part, Phrase, Row, Singer, Stretch, Window }
 import ./proofs/meaning {
   are_pairs, entries_of, has_holds, has_neighbors, has_parts, has_phrases, has_rests, has_rows,
   has_singers, has_windows, is_in_a_row, pairs_in, rows_in, parts_in, singers_in,
 }
-import ./music { Choir, Neighbors, Part, Phrase, Row, Singer, Stretch, Window }
 
 pub data Piece { choir: Choir, phrases: List<Phrase> }
 

@@ -5,7 +5,7 @@ part of crowding
 spec fn Section.is_lean(self, plan: Plan) -> Bool { is_lean_plan(@choir, @marks.phrase, plan) }
 
 spec fn Section.silent_at(self, plan: Plan, moment: Int) -> Int {
-  @members.count(member => is_silent(@choir, plan, member, moment))
+  @roster.members.count(member => is_silent(@choir, plan, member, moment))
 }
 
 // At how many of `count` moments the singer is breathing. The last is a unit before `to`.
@@ -19,7 +19,7 @@ spec fn units_met(choir: Choir, plan: Plan, singer: Int, unit: Int, to: Int, cou
 }
 
 spec fn Section.silences(self, plan: Plan, to: Int, count: Int) -> Int {
-  @members.sum(member => units_met(@choir, plan, member, @unit, to, count))
+  @roster.members.sum(member => units_met(@choir, plan, member, @unit, to, count))
 }
 
 proof fn earliest_unit(choir: Choir, plan: Plan, singer: Int, unit: Int, to: Int, count: Int) {
@@ -42,7 +42,7 @@ proof fn one_more_unit(section: Section, plan: Plan, to: Int, count: Int) {
   claim section.silences(plan, to, count)
     == section.silences(plan, to, count - 1) + section.silent_at(plan, to - count * section.unit)
 
-  prove every member in section.members {
+  prove every member in section.roster.members {
     units_met(section.choir, plan, member, section.unit, to, count)
       == units_met(section.choir, plan, member, section.unit, to, count - 1)
         + Int(is_silent(section.choir, plan, member, to - count * section.unit))
@@ -65,7 +65,7 @@ proof fn minimum_is_kept(section: Section, plan: Plan) {
   claim section.keeps_minimum(plan)
 
   phrase = section.marks.phrase
-  prove every member in section.members {
+  prove every member in section.roster.members {
     not is_silent(section.choir, plan, member, -1)
       and not is_silent(section.choir, plan, member, phrase.length)
   }
@@ -92,7 +92,7 @@ proof fn breaths_leave_the_rest(
     <= section.silent_at(plan, before) + section.silent_at(plan, after)
 
   choir = section.choir
-  prove every member in section.members {
+  prove every member in section.roster.members {
     Int(is_silent(choir, plan, member, moment))
       <= Int(is_silent(choir, plan, member, before)) + Int(is_silent(choir, plan, member, after))
   } by {
