@@ -3,7 +3,7 @@ part proofs/obstacles
 
 import ./beats { Length, Ticks }
 import ./bounds { Bounds }
-import ./budget { Budget, OutOfSteps }
+import ./budget { Budget }
 import ./course { Course, are_for_each_singer }
 import ./crowding
 import ./marks { Marks, are_for_each_part }
@@ -51,16 +51,8 @@ pub fn find(choir: Choir, phrase: Phrase, edit budget: Budget) -> Obstacle? {
 
   // The searches may well settle a phrase that's too long for this, so it gets only some of the
   // steps.
-  var allowance = budget.share(percent: 10)
-  given = allowance.steps_left
-  for own in by_part {
-    if own.is_empty() { continue }
-    found = crowding.find(choir, own, courses, edit allowance) catch OutOfSteps(_) { break }
-    if found is some(by) { return :too_few_spare_voices(choir.parts[own.part].name, by) }
-  }
-
-  budget.pay_for(allowance, given)
-  none
+  loan = budget.share(:crowding)
+  budget.lend(loan, (edit lent) => find_crowded_part(choir, phrase, by_part, courses, edit lent))
 }
 
 fn find_small_part(choir: Choir, phrase: Phrase, by_part: [Marks]) -> Obstacle? {
@@ -94,6 +86,26 @@ fn find_long_window(choir: Choir, phrase: Phrase, courses: [Course]) -> Obstacle
 
       return :window_too_long([left.singer.name, right.singer.name], window)
     }
+  }
+
+  none
+}
+
+fn find_crowded_part(
+  choir: Choir,
+  phrase: Phrase,
+  by_part: [Marks],
+  courses: [Course],
+  edit budget: Budget,
+) -> Obstacle? {
+  proved require are_for_each_part(by_part, choir, phrase)
+    and are_for_each_singer(courses, choir, phrase)
+  claim if succeeds { result is none or is_impossible(choir, phrase) }
+
+  for own in by_part {
+    if own.is_empty() { continue }
+    by = crowding.find(choir, own, courses, edit budget) else continue
+    return :too_few_spare_voices(choir.parts[own.part].name, by)
   }
 
   none

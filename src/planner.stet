@@ -93,17 +93,18 @@ fn propose(choir: Choir, phrase: Phrase, steps: Size) -> Plan {
   var budget = Budget { steps_left: steps }
   if obstacles.find(choir, phrase, edit budget) is some(obstacle) { fail obstacle }
   grid = Grid.new(choir, phrase)
-  found = search(grid.choir, grid.phrase, budget.share(percent: 95))
-  grid.to_ticks(negotiation.smooth(grid.choir, grid.phrase, found, budget.share(percent: 5)))
+  found = search(grid.choir, grid.phrase, budget.share(:search))
+  grid.to_ticks(negotiation.smooth(grid.choir, grid.phrase, found, budget.share(:smoothing)))
 }
 
 // A short exhaustive search settles small phrases either way. Negotiation is far better at finding
-// a plan for a large or tight one, so if that fails too, the phrase is probably impossible, and a
-// long exhaustive search tries to show it.
+// a plan for a large or tight one, so if that fails too, the phrase is probably impossible. The
+// last resort tries to show that, first from the parts' entries after their rests, and then by a
+// long exhaustive search of the whole phrase, which may still find a plan.
 fn search(choir: Choir, phrase: Phrase, budget: Budget) -> Plan {
-  search_exhaustively(choir, phrase, budget.share(percent: 1)) catch OutOfSteps(_) {
-    negotiation.search(choir, phrase, budget.share(percent: 60)) catch OutOfSteps(_) {
-      var last_share = budget.share(percent: 39)
+  search_exhaustively(choir, phrase, budget.share(:short_exhaustive)) catch OutOfSteps(_) {
+    negotiation.search(choir, phrase, budget.share(:negotiation)) catch OutOfSteps(_) {
+      var last_share = budget.share(:last_resort)
       if reentry.refute(choir, phrase, edit last_share) is some(singers) {
         fail clash_of(choir, singers)
       }

@@ -3,7 +3,7 @@
 // The exhaustive search would rule out such a passage again for every number of breaths that each
 // singer could take before it. So this has the parts rest until then, which loses no plan.
 import ./beats { Ticks }
-import ./budget { Budget, OutOfSteps }
+import ./budget { Budget }
 import ./exhaustive
 import ./music { Choir, Phrase, Plan, Stretch }
 import ./rules { has_relief, is_impossible, is_resting, keeps_the_rules }
@@ -11,7 +11,8 @@ import ./rules { has_relief, is_impossible, is_resting, keeps_the_rules }
 // The steps that are charged for each window, rest or hold that's copied.
 const steps_per_copy = 64
 
-// Returns singers who have no plan, whatever the others do. It uses at most half of the budget.
+// Returns singers who have no plan, whatever the others do. It uses at most its stage's share
+// of the budget, which it divides equally among the entries.
 pub fn refute(choir: Choir, phrase: Phrase, edit budget: Budget) -> List<Size>? {
   claim result is none or is_impossible(choir, phrase)
 
@@ -19,12 +20,10 @@ pub fn refute(choir: Choir, phrase: Phrase, edit budget: Budget) -> List<Size>? 
     phrase.rests.filter(rest => rest.start > 0 and rest.end < phrase.length).map(rest => rest.end)
   ).keys()
   if entries.is_empty() { return none }
-  given = budget.steps_left / 2 / entries.size
+  loan = Budget { steps_left: budget.share(:reentry).steps_left / entries.size }
   for entry in entries {
-    var allowance = Budget { steps_left: given }
-    blamed = refute_from(choir, phrase, entry, edit allowance) catch OutOfSteps(_) { none }
+    blamed = budget.lend(loan, (edit lent) => refute_from(choir, phrase, entry, edit lent))
     if blamed is not none { return blamed }
-    budget.pay_for(allowance, given)
   }
 
   none
