@@ -13,10 +13,8 @@ import ./music { Choir, Phrase, Plan, Singer, Window }
 import ./roster { Roster }
 import ./route { Cost }
 
-// One part at one moment. Its price is 0 while the part rests, since no minimum applies there.
-data Slot { silent: Int = 0, price: Int = 0 }
-
-fn Slot.is_sung(self) -> Bool { @price > 0 }
+// One part at one moment. No minimum applies unless it's sung.
+data Slot { is_sung: Bool = false, silent: Int = 0, price: Int = 1 }
 
 // A neighbor, and the position of the pair in the choir's list.
 data Beside { singer: Size, pair: Size }
@@ -102,7 +100,7 @@ fn Negotiation.new(choir: Choir, phrase: Phrase, edit budget: Budget) -> Negotia
 fn empty_slots(own: Marks) -> List<Slot> {
   var slots = List.filled(own.phrase.length, Slot {})
   for span in own.sung.spans {
-    for edit slot in slots[span.start..span.end] { slot.price = 1 }
+    for edit slot in slots[span.start..span.end] { slot.is_sung = true }
   }
 
   slots
@@ -186,15 +184,15 @@ fn Negotiation.add_blemishes(self, voice: Singer, edit costs: [Cost]) {
     others_silent -= slots[start].missed_voices()
   }
 
-  if sung.spans.size > 1 { add_exposure(sung, voice, edit costs) }
+  add_exposure(sung, voice, edit costs)
   for window in @phrase.windows {
     add_inside(window, voice, Cost { blemishes: blemish_in_window * voice.breath }, edit costs)
   }
 }
 
 // Returns how far a breath is from the part's nearest entry or ending, given the passage that it
-// ends in or before. One that runs over an entry
-// is the closest of all, since coming in late is easier to hear than leaving early.
+// ends in or before. One that runs over an entry is the closest of all, since coming in late is
+// easier to hear than leaving early.
 fn clearance(next_passage: Span?, start: Int, end: Int) -> Int {
   passage = next_passage else return 0
   if end <= passage.start { return 0 }
@@ -205,6 +203,10 @@ fn clearance(next_passage: Span?, start: Int, end: Int) -> Int {
 // Only a short rest counts as hiding a breath. To overlap any other would spoil an entry or an
 // ending, for air that the rest gives anyway.
 fn add_exposure(sung: Moments, voice: Singer, edit costs: [Cost]) {
+  // With no rest between two passages, every breath is equally exposed. Counting that would take
+  // time, and couldn't change which of two routes with as many breaths is the cheaper.
+  if sung.spans.size < 2 { return }
+
   var hidden = List.filled(costs.size + voice.breath, false)
   for at in 1..sung.spans.size {
     start = sung.spans[at - 1].end
@@ -221,11 +223,11 @@ fn add_exposure(sung: Moments, voice: Singer, edit costs: [Cost]) {
 }
 
 fn Slot.missed_voices(self) -> Int {
-  if @is_sung() { @silent } else { 0 }
+  if @is_sung { @silent } else { 0 }
 }
 
 fn Slot.price_of_silence(self, spare: Int) -> Int {
-  if @silent >= spare { @price } else { 0 }
+  if @is_sung and @silent >= spare { @price } else { 0 }
 }
 
 fn Negotiation.breathes_in(self, singer: Size, window: Window) -> Bool {
@@ -239,7 +241,7 @@ fn Negotiation.raise_prices_of_clashes(edit self) -> Bool {
   var has_clash = false
   for part, spare in @spare {
     for edit slot in @slots[part] {
-      if slot.silent <= spare or not slot.is_sung() { continue }
+      if slot.silent <= spare or not slot.is_sung { continue }
       slot.price += 1
       has_clash = true
     }
