@@ -9,6 +9,7 @@ import ./negotiation
 import ./obstacles { Obstacle }
 import ./reentry
 import ./rules
+import ./smoothing
 
 pub type Cause = impossible(Obstacle) | gave_up
 pub data NoPlan { phrase: Text, cause: Cause }
@@ -94,7 +95,7 @@ fn propose(choir: Choir, phrase: Phrase, steps: Size) -> Plan {
   if obstacles.find(choir, phrase, edit budget) is some(obstacle) { fail obstacle }
   grid = Grid.new(choir, phrase)
   found = search(grid.choir, grid.phrase, budget.share(:search))
-  grid.to_ticks(negotiation.smooth(grid.choir, grid.phrase, found, budget.share(:smoothing)))
+  grid.to_ticks(smoothing.smooth(grid.choir, grid.phrase, found, budget.share(:smoothing)))
 }
 
 // A short exhaustive search settles small phrases either way. Negotiation is far better at finding

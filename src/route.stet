@@ -2,40 +2,27 @@
 import ./beats { Ticks }
 import ./course { Course }
 
-// Costs are compared field by field, so any number of blemishes is better than one more breath.
-pub data Cost {
-  clashes: Int = 0,
-  breaths: Int = 0,
-  exposed: Int = 0,  // The time in those breaths that no short rest hides.
-  blemishes: Int = 0,
-}
-
-pub Cost is Ordered
-
-pub fn Cost.plus(self, other: Cost) -> Cost {
-  Cost {
-    clashes: @clashes + other.clashes,
-    breaths: @breaths + other.breaths,
-    exposed: @exposed + other.exposed,
-    blemishes: @blemishes + other.blemishes,
-  }
+// What a breath costs. A route costs the sum of its breaths.
+pub trait RouteCost: Ordered + Plain {
+  zero() -> Self
+  plus(self, other: Self) -> Self
 }
 
 // The cheapest way to reach a moment, and when the breath before that moment ended, or else 0.
-data Arrival { cost: Cost, resumed: Int }
+data Arrival<Cost> { cost: Cost, resumed: Int }
 
 // Returns the starts of the singer's breaths, or none if they can't get through the phrase.
-pub fn cheapest(course: Course, cost_at: fn(Ticks) -> Cost) -> List<Ticks>? {
+pub fn cheapest<Cost: RouteCost>(course: Course, cost_at: fn(Ticks) -> Cost) -> List<Ticks>? {
   breath = course.singer.breath
   length = course.phrase.length
 
   // For each moment at which a breath could start, with the cost of that breath included.
-  var arrivals = List<Arrival?>.filled(length, none)
+  var arrivals = List<Arrival<Cost>?>.filled(length, none)
 
   // From `front` on, the breaths that the singer could last from, earliest and cheapest first.
-  var in_reach = List<Arrival>(), front = 0
+  var in_reach = List<Arrival<Cost>>(), front = 0
   in_reach.reserve(length + 1)
-  in_reach.push(Arrival { cost: Cost {}, resumed: 0 })
+  in_reach.push(Arrival { cost: Cost.zero(), resumed: 0 })
   var allowed = course.starts.span_from(0)
   for moment in 0..=length {
     if moment >= breath and arrivals[moment - breath] is some(arrival) {

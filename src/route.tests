@@ -3,6 +3,7 @@ import ./altos
 import ./marks { Marks }
 import ./model
 import ./music { Phrase }
+import ./smoothing { Cost }
 
 fn total(starts: [Ticks], costs: [Cost]) -> (Int, Int, Int, Int) {
   (
