@@ -17,7 +17,6 @@ None.
 ## Other rules
 
 ### Breaths
-- Phrases with no break between them have to be written as one.
 - A breath takes exactly that singer's breathing time. It may be at the very start or end of a phrase, or straight after another, if that's what it takes. "Impossible" means that there is no plan of such breaths.
 - A breath that only partly overlaps a protected window is within it. One singer may breathe more than once in a window, and windows that overlap are each protected separately.
 - If the times of a phrase, its windows, rests and holds, and all the singers, absent or not, are whole beats, or half beats, so are the breaths.

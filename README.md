@@ -1,46 +1,43 @@
 # Staggered breath scheduler
 
-Plans when each choir singer breathes, so that long phrases sound unbroken and neighbors never breathe in the same exposed passage. It's a Stet library, with a small command.
+A long phrase can sound unbroken if a choir's singers take turns breathing. This program plans those turns for a director. Nobody is asked to outlast their breath, no part drops below its minimum, and two neighbors never breathe in the same exposed passage. It's a Stet library, with a small command.
 
-    stet build
-    tmp/main examples/evensong.txt
+## Planning a piece
 
-## The director's file
+The director describes the choir and the phrases in a text file. This one is examples/trio.txt:
 
-    # Lines that start with # are comments. All times are in beats.
+    # Three altos in one row. All times are in beats.
     part alto: at least 1
     singer Ann: alto, lasts 8, breathes 1
     singer Bea: alto, lasts 10, breathes 1
-    row: Ann, Bea
+    singer Cleo: alto, lasts 9, breathes 1
+    row: Ann, Bea, Cleo
 
-    phrase Amen: 16
-      protect: 6 to 10
+    phrase Kyrie: 14
+      protect: 5 to 10
 
-For that file, the command prints when each breath starts and ends:
+    phrase Amen: 12
 
-    Phrase 1, Amen (16 beats)
-      Ann  alto  8 to 9
-      Bea  alto  10 to 11
+Build the command, and give it the file:
 
-- `part` gives the fewest voices that a part needs at any moment.
-- `singer` gives a singer's part, how long they can sing on one breath, and how long breathing takes them.
-- `row` lists singers in the order that they stand, and makes each a neighbor of the next. Use as many rows as you like, such as one for a pair who stand one behind the other. A row that starts and ends with the same singer is a ring, as in `row: Ann, Bea, Cleo, Ann`.
-- `phrase` gives a phrase's length. Everyone starts it on full lungs.
-- `protect` marks a window in the phrase above it.
-- `rest tenor, bass: 0 to 8` has those parts silent for some of the phrase above it. Their minimums don't apply there, and a rest that's as long as a singer's breathing time refills them. So does any rest that opens the phrase, and nobody has to last through one that closes it. A breath may overlap a rest, to stretch a short one. A singer whose part rests for the whole phrase is shown as `rests`.
-- `hold alto: 12 to 16` keeps those parts' breaths out of some of the phrase above it, such as an entry or a last chord.
+    stet build
+    tmp/main examples/trio.txt
 
-A rest or a hold that names no part, as in `rest: 8 to 9`, is for every part. Windows, rests and holds include their start and not their end, and may overlap. examples/fugue.txt has staggered entries.
+It prints the beats at which each singer's breaths start and end:
 
-Times count from 0 at the start of the phrase, in steps of 0.25, up to a billion beats. List a part or a singer before the lines that name it. A file named `-` is standard input.
+    Phrase 1, Kyrie (14 beats)
+      Ann   alto  8 to 9
+      Bea   alto  4 to 5
+      Cleo  alto  9 to 10
 
-These slips are mistakes in the file. Each is reported with its line, and no plans are printed.
+    Phrase 2, Amen (12 beats)
+      Ann   alto  7 to 8
+      Bea   alto  6 to 7
+      Cleo  alto  5 to 6
 
-- **A line that's left under a commented-out phrase.** A comment ends the phrase above it if, without its leading `#` signs and blanks, it would be a correct `phrase` line. From there to the next real phrase, comment out each `protect`, `rest` and `hold` too. Other comments change nothing, so after `# phrase Gloria` or `# phrase Gloria: 12 (cut)`, or if the `phrase` line is deleted, those lines still go to the phrase above.
-- **A singer who is in no row,** if the file has any, whether or not they're absent. Someone who stands alone needs a row of their own, such as `row: Bea`. A singer who is in one row can still be missing from another, and in a file with no rows nobody has neighbors.
-- **A remark in a phrase's name.** A word there can't start with `#`, unless a digit comes right after it. So `phrase Amen 16 # was: 8` is refused, and `Mass in F# minor` and `Hymn #12` are names. A line that lacks its own length can still take one from a remark that's written another way: `phrase Amen 16 #2: 8` and `phrase Amen 16 // was: 8` are 8 beats, as their headings show.
+Ann and Cleo both breathe in the Kyrie's protected window, so Bea, who stands between them, breathes before it. examples/evensong.txt has a larger choir, and examples/fugue.txt has staggered entries. To read from standard input, give `-` as the file.
 
-A phrase with no plan is named on standard error, and the others are still planned.
+A phrase with no plan is named on standard error, and the others are still planned. The exit code says how the run went.
 
 | Exit code | Meaning |
 |-|-|
@@ -50,13 +47,41 @@ A phrase with no plan is named on standard error, and the others are still plann
 | 3 | The search gave up on a phrase, and none was found impossible. |
 | 101 | The output couldn't be written, or the program panicked. |
 
-The search gives up after a few seconds on a phrase. `--effort 20000` makes it try ten times as long. A part that needs nearly all of its spare voices all the time is the likeliest to end this way, even with only a few singers. A long hold can make a part that tight, since everyone has to breathe close to it.
+## The director's file
+
+Each line says one thing, and a line that starts with `#` is a comment.
+
+- `part` gives the fewest voices that a part needs at any moment.
+- `singer` gives a singer's part, how long they can sing on one breath, and how long breathing takes them.
+- `row` lists singers in the order that they stand, and makes each a neighbor of the next. Use as many rows as you like, such as one for a pair who stand one behind the other. A row that starts and ends with the same singer is a ring, as in `row: Ann, Bea, Cleo, Ann`.
+- `phrase` gives a phrase's length. Each phrase is planned by itself, and everyone starts it on full lungs. So phrases with no break between them have to be written as one.
+- `protect` marks a window in the phrase above it, where a gap would be easy to hear. Two neighbors never both breathe in one window.
+- `rest tenor, bass: 0 to 8` has those parts silent for some of the phrase above it. Their minimums don't apply there, and a rest that's as long as a singer's breathing time refills them. So does any rest that opens the phrase, and nobody has to last through one that closes it. A breath may overlap a rest, to lengthen a short one. A singer whose part rests for the whole phrase is shown as `rests`.
+- `hold alto: 12 to 16` keeps those parts' breaths out of some of the phrase above it, such as an entry or a last chord.
+
+A rest or a hold that names no part, as in `rest: 8 to 9`, is for every part. Windows, rests and holds include their start and not their end, and may overlap.
+
+Times count from 0 at the start of the phrase, in steps of 0.25, up to a billion beats. List a part or a singer before the lines that name it.
 
 ## When someone is absent
 
-Leave the file as it is, and name each singer who is away:
+Leave the file as it is, and name the singer who is away:
 
-    tmp/main --absent Cleo --absent "Ann Lee" concert.txt
+    tmp/main --absent Bea examples/trio.txt
+
+Ann and Cleo now stand together, so the Kyrie needs new breaths, and the Amen keeps its own:
+
+    Phrase 1, Kyrie (14 beats), planned afresh
+      Ann   alto  8 to 9
+      Bea   alto  absent
+      Cleo  alto  4 to 5
+
+    Phrase 2, Amen (12 beats)
+      Ann   alto  7 to 8
+      Bea   alto  absent
+      Cleo  alto  5 to 6
+
+Repeat the option for each absent singer, and put quotes around a name that has a space, as in `--absent "Ann Lee"`.
 
 - A name matches as it does in the file, whatever its case. One that isn't a singer's is named on standard error, and no plans are printed.
 - An absent singer keeps their place in each table, with `absent` where their breaths would be.
@@ -64,6 +89,20 @@ Leave the file as it is, and name each singer who is away:
 - A gap doesn't close from one `row` line to another, so write a whole row or ring on one line.
 - A phrase keeps the breaths that it gets without the option, if they still keep the rules. If they'd leave a part short, or have two new neighbors breathe in one window, or if the phrase had no plan, the whole phrase is planned afresh, as if the absent singers had been deleted from the file, and each ring written from its first singer who is there. Anyone's breaths in that phrase may then move, and it takes a second search.
 - If such a phrase gets a plan, its heading says so, as in `Phrase 1, Amen (16 beats), planned afresh`. Only those phrases need new pencil marks. The comparison is always with the same file and effort and nobody absent, and not with another night's absences.
+
+## When the search gives up
+
+A search that gives up hasn't shown that the phrase is impossible, so there may still be a plan. It stops after a fixed number of steps on each phrase, and not after a fixed time. For an ordinary choir that takes a few seconds, but a very large part can take much longer. One part of 5,000 singers with only four voices to spare has taken from 10 to 17 seconds. `--effort 20000` allows ten times as many steps.
+
+A part that needs nearly all of its spare voices all the time is the likeliest to end this way, even with only a few singers. A long hold can make a part that tight, since everyone has to breathe close to it.
+
+## Slips in the file
+
+These slips are mistakes in the file. Each is reported with its line, and no plans are printed.
+
+- **A line that's left under a commented-out phrase.** A comment ends the phrase above it if, without its leading `#` signs and blanks, it would be a correct `phrase` line. From there to the next real phrase, comment out each `protect`, `rest` and `hold` too. Other comments change nothing, so after `# phrase Gloria` or `# phrase Gloria: 12 (cut)`, or if the `phrase` line is deleted, those lines still go to the phrase above.
+- **A singer who is in no row,** if the file has any, whether or not they're absent. Someone who stands alone needs a row of their own, such as `row: Bea`. A singer who is in one row can still be missing from another, and in a file with no rows nobody has neighbors.
+- **A remark in a phrase's name.** A word there can't start with `#`, unless a digit comes right after it. So `phrase Amen 16 # was: 8` is refused, and `Mass in F# minor` and `Hymn #12` are names. A line that lacks its own length can still take one from a remark that's written another way: `phrase Amen 16 #2: 8` and `phrase Amen 16 // was: 8` are 8 beats, as their headings show.
 
 ## The library
 
@@ -79,7 +118,13 @@ To plan with singers absent:
 
 `line_up` fails with `UnknownSingers` if a name isn't a singer's. For a choir that you built yourself, give each row as a list of positions in its singers. Every singer keeps their position in the plan, the absent have no breaths, and `tonight.is_absent(position)` says who those are. `breaths.is_valid_for` checks such a plan.
 
-The planner first looks for plain obstacles, such as a part with too few spare voices. It then combines an exhaustive search, which can show that a phrase is impossible, with a negotiation among the singers, which finds plans for large choirs. Last, it spreads the breaths out.
+`line_up` closes gaps only along the rows that it's given, whatever the choir's neighbors are. Two neighbors who are both there stay neighbors, but those on either side of an absent singer don't meet unless one row has all three. With no rows, no gap is closed.
+
+## Finding your way in the code
+
+The planner, in src/planner.stet, first looks for plain obstacles, such as a part with too few spare voices. It then combines an exhaustive search, which can show that a phrase is impossible, with a negotiation among the singers, which finds plans for large choirs. Last, it smooths the plan by spreading the breaths out. src/budget.stet says how many of the steps each stage gets.
+
+src/rules.stet states the rules for the proofs, and nothing in it or in src/proofs runs. Each module's tests are beside it, and the command's are in src/main.tests and src/command. To check a change, run `stet prove --thorough` and then `stet test --thorough --scripts`. NOTES.md has the finer rules.
 
 ## What's proved and what's tested
 
@@ -95,7 +140,7 @@ With singers absent, a valid plan gives them no breaths, and keeps those rules f
 
 **Checked on every call, by a check that's proved.** Every plan that the library returns is valid. The searches aren't proved to propose valid plans. If one didn't, the program would stop with a panic and not return it.
 
-**Proved,** for choirs and phrases of any size:
+**Proved.** These hold for choirs and phrases of any size.
 
 - A phrase is called impossible only if it has no valid plan in quarter beats, counting all that its rests allow.
 - When planning fails, the failure has the phrase's name.
@@ -110,7 +155,7 @@ With singers absent, a valid plan gives them no breaths, and keeps those rules f
 
 The proofs are about runs that finish, and take the claims of Stet's own libraries as given.
 
-**Only tested.**
+**Only tested.** Tests try these, but nothing proves them.
 
 - The planner doesn't panic, and usually finds a plan or shows that there is none. The proofs would let it give up on any phrase. Small cases are compared with a model that tries every plan, larger ones are built around a known plan, and a script runs up to 20,000 singers.
 - The part or the singers that a refusal names are the ones in the way. Small cases are compared with the model.
@@ -121,4 +166,4 @@ The proofs are about runs that finish, and take the claims of Stet's own librari
 - A correct file is accepted, and each line's words and numbers are read rightly. Generated files are run through the command, and the printed plans are read back and given to the model.
 - A remark after a correct line, or an unusual line break, is refused or changes nothing. A word in a phrase's name that starts with `#` is refused, unless a digit comes next.
 - Names match whatever their case, in the file and in `--absent`. Accents count, and Turkish İ and ı don't match i and I.
-- The number, name and length in a heading, the messages on standard error and the lines that they give, and exit codes 2 and 3.
+- A heading has the right number, name and length, the messages on standard error are right and give the right lines, and exit codes 2 and 3 mean what the table says.

@@ -67,3 +67,8 @@ test "neighbors whom a caller's rows leave out are still neighbors" {
   choir = piece.parse("{singers}row: Cleo, Bea, Dot\nrow: Zoë, Ann Lee").choir
   expect pairs(Lineup(choir, [[2, 1, 3]], ["Bea"])) == "Cleo-Dot, Zoë-Ann Lee"
 }
+
+test "a gap closes only along a caller's rows, whatever the choir's neighbors are" {
+  choir = piece.parse("{singers}row: Cleo, Bea, Dot\nrow: Zoë, Ann Lee").choir
+  expect pairs(Lineup(choir, [], ["Bea"])) == "Zoë-Ann Lee"
+}

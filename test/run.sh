@@ -18,7 +18,25 @@ expect_text() {
   grep -qF -- "$2" "$1" || { echo "expected '$2' in $1, but got: $(cat "$1")"; exit 1; }
 }
 
-expect_exit 0 "$PROGRAM" "$(dirname "$0")/../examples/fugue.txt"
+project=$(dirname "$0")/..
+
+# Checks that README.md shows the whole of a file, as an indented block.
+expect_in_readme() {
+  case "$(cat "$project/README.md")" in
+    *"$(sed 's/^./    &/' "$1")"*) ;;
+    *) echo "README.md doesn't show: $(cat "$1")"; exit 1 ;;
+  esac
+}
+
+expect_in_readme "$project/examples/trio.txt"
+expect_exit 0 "$PROGRAM" "$project/examples/trio.txt"
+expect_text out 'Phrase 2, Amen'
+expect_in_readme out
+expect_exit 0 "$PROGRAM" --absent Bea "$project/examples/trio.txt"
+expect_text out 'planned afresh'
+expect_in_readme out
+
+expect_exit 0 "$PROGRAM" "$project/examples/fugue.txt"
 expect_text out 'Gus   bass     rests'
 
 cat > in <<'END'
