@@ -61,7 +61,6 @@ pub fn parse_with_rows(text: Str) -> (Piece, List<Row>) fails BadLine {
   var reader = Reader {}
   lines = text.lines()
   for index, line in lines {
-    invariant every earlier in lines[..index] { entry.parse(earlier) succeeds }
     invariant reader.has_read(entries_of(lines[..index]))
     invariant reader.is_commented_out == meaning.ends_commented_out(entries_of(lines[..index]))
     invariant meaning.has_no_strays(entries_of(lines[..index]))
