@@ -9,7 +9,7 @@ import ./music { Choir, Phrase, Plan, Singer, Window }
 import ./roster { Roster }
 import ./route { RouteCost }
 
-// One part at one moment. No minimum applies unless it's sung.
+// One part at one moment. Unless it's sung, no minimum applies and nobody counts as silent.
 pub data Slot { is_sung: Bool = false, silent: Int = 0, price: Int = 1 }
 
 // A neighbor, and the position of the pair in the choir's list.
@@ -97,7 +97,9 @@ pub fn Draft.start_from(edit self, take plan: Plan) {
 fn Draft.count_silences(edit self, singer: Size, change: Int) {
   voice = @choir.singers[singer]
   for start in @breaths[singer] {
-    for edit slot in @slots[voice.part][start..start + voice.breath] { slot.silent += change }
+    for edit slot in @slots[voice.part][start..start + voice.breath] {
+      if slot.is_sung { slot.silent += change }
+    }
   }
 }
 

@@ -2,7 +2,7 @@
 // notice them least.
 import ./beats { Span }
 import ./budget { Budget, OutOfSteps }
-import ./draft { Draft, Slot, for_each_breath_in }
+import ./draft { Draft, for_each_breath_in }
 import ./moments { Moments }
 import ./music { Choir, Phrase, Plan, Singer }
 import ./route { RouteCost }
@@ -61,15 +61,15 @@ pub fn smooth(choir: Choir, phrase: Phrase, take plan: Plan, allowance: Budget) 
 fn breath_costs(others: Draft, voice: Singer, prices_of_clashes: [Int]) -> List<Cost> {
   slots = others.slots[voice.part]
   sung = others.marks[voice.part].sung
-  var others_silent = slots.first_items(voice.breath - 1).sum(slot => missed_voices(slot))
+  var others_silent = slots.first_items(voice.breath - 1).sum(slot => slot.silent)
   var passage = sung.span_from(0)
   var costs = List.filled_by(prices_of_clashes.size, start => {
     end = start + voice.breath
-    others_silent += missed_voices(slots[end - 1])
+    others_silent += slots[end - 1].silent
     if passage is some(span) and span.end < end { passage = sung.span_from(end - 1) }
     too_close = max(0, voice.capacity / 2 - clearance(passage, start, end))
     blemishes = blemish_for_each_other_silent_voice * others_silent + too_close
-    others_silent -= missed_voices(slots[start])
+    others_silent -= slots[start].silent
     Cost { clashes: prices_of_clashes[start], breaths: 1, blemishes }
   })
 
@@ -81,10 +81,6 @@ fn breath_costs(others: Draft, voice: Singer, prices_of_clashes: [Int]) -> List<
   }
 
   costs
-}
-
-fn missed_voices(slot: Slot) -> Int {
-  if slot.is_sung { slot.silent } else { 0 }
 }
 
 // Returns how far a breath is from the part's nearest entry or ending, given the passage that it
