@@ -152,7 +152,7 @@ fn is_colon_before_length(line: Str, at: Size) -> Bool {
 
 fn is_digit_at(text: Str, at: Int) -> Bool { text.get(at) is some(byte) and byte.is_digit() }
 
-fn parse_span(kind: SpanKind, names: Str, details: Str) -> SpanEntry {
+inline fn parse_span(kind: SpanKind, names: Str, details: Str) -> SpanEntry {
   [from, "to", to] = details.words().list() else fail expected("{kind.head}: BEAT to BEAT")
   start = parse_time(from)
   end = parse_time(to)

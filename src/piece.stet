@@ -214,7 +214,7 @@ fn Reader.add_phrase(edit self, phrase: PhraseEntry) {
 }
 
 // Gives a window, a rest or a hold to the phrase above it.
-fn Reader.add_span(edit self, line: SpanEntry) {
+inline fn Reader.add_span(edit self, line: SpanEntry) {
   claim every above: List<Entry> {
     if succeeds and (old self).has_read(above) {
       has_windows(above + [Entry.span(line)], @phrases)
